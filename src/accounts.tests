@@ -1,0 +1,27 @@
+import keys
+import server/scenarios { anonymous }
+import ./office { add_person, admin, with_server }
+
+with scenarios, Keys, keys.KeyChecks = office.test_keys()
+
+test "only an admin adds accounts and hands out tokens" {
+  with_server(() => {
+    (ann, cy) = (add_person("ann", :owner), add_person("cy", :accountant))
+    for person in [ann, cy] {
+      expect person.client.post("/accounts", `{"name":"eve","role":"admin"}`).status() == 403
+      expect person.client.post("/accounts/{ann.id}/token", "").status() == 403
+    }
+
+    expect cy.client.get("/accounts").text_at("items.1.name") == "ann"
+    expect ann.client.get("/accounts").status() == 403
+    expect anonymous().get("/accounts").status() == 401
+  })
+}
+
+test "a new token ends the last one" {
+  with_server(() => {
+    cy = add_person("cy", :accountant)
+    expect admin().post("/accounts/{cy.id}/token", "").status() == 201
+    expect cy.client.get("/accounts").status() == 401
+  })
+}
