@@ -1,0 +1,151 @@
+// What a month's closing books for one line, and how later invoices clear it.
+must not panic
+
+import time { YearMonth }
+import ./accrual { Amount, Billing, Count, Line, Money, Total }
+
+// Where a line stood at a closing. The defaults are for a line that has never been through one.
+pub data Standing { received: Count = 0, accrual: Amount = 0, invoiced_to_date: Total = 0 }
+
+// What's known about a line, counting only the documents that landed in `month` or before it.
+pub data Facts { month: YearMonth, confirmed: Count, billing: Billing }
+
+pub data Figure {
+  opening_accrual: Amount,
+  cleared: Amount,  // The part of the opening accrual that this month's invoices replaced.
+  accrued: Money,   // The new estimate, which is negative if an owner took back some progress.
+  invoiced: Money,
+  expense: Money,
+  unbilled: Count,      // The quantity that the closing accrual is for.
+  unconfirmed: Amount,  // The price of the flagged work.
+  is_flagged: Bool,
+  closing: Standing,
+}
+
+// Returns what's left of a closing's accrual, given the line's invoices up to some later time.
+pub fn uncleared(line: Line, closed: Standing, billing: Billing) -> Amount {
+  claim result <= closed.accrual
+  claim if line.is_fully_invoiced(billing) or billing.quantity >= closed.received { result == 0 }
+
+  // A credit note can put back what an invoice cleared, but only a closing books more than that.
+  min(closed.accrual, line.estimate(closed.received, billing))
+}
+
+fn is_flagged(line: Line, facts: Facts) -> Bool {
+  :milestone(due_on) = line.method else return false
+  due_on.year_month() <= facts.month
+    and facts.confirmed < line.ordered
+    and not line.is_fully_invoiced(facts.billing)
+}
+
+pub fn close(line: Line, opening: Standing, facts: Facts) -> Figure {
+  // The expense is the month's invoices and the change in the accrual, and the columns add up.
+  claim result.invoiced == facts.billing.amount - opening.invoiced_to_date
+  claim result.closing.invoiced_to_date == facts.billing.amount
+  claim result.expense == result.invoiced + result.closing.accrual - opening.accrual
+  claim result.opening_accrual == opening.accrual
+  claim result.closing.accrual == result.opening_accrual - result.cleared + result.accrued
+
+  // What's received and unbilled is accrued at the order's price, and nothing else is.
+  claim result.closing.received == line.received_by(facts.month, facts.confirmed)
+  claim if facts.billing.is_final or facts.billing.quantity >= result.closing.received {
+    result.closing.accrual == 0
+  } else {
+    result.closing.accrual == line.price_of(result.closing.received - facts.billing.quantity)
+  }
+
+  claim result.closing.accrual <= line.amount
+
+  // Milestone work is accrued only as far as it's confirmed. The rest is flagged once it's due.
+  claim if line.method is :milestone(_) {
+    result.closing.accrual <= line.price_of(min(facts.confirmed, line.ordered))
+      and (facts.confirmed > 0 or result.closing.accrual == 0)
+  }
+
+  claim result.is_flagged
+    == (line.method is :milestone(due_on)
+      and (due_on.year, due_on.month) <= (facts.month.year, facts.month.month)
+      and facts.confirmed < line.ordered
+      and facts.billing.quantity < line.ordered
+      and not facts.billing.is_final)
+
+  received = line.received_by(facts.month, facts.confirmed)
+  accrual = line.estimate(received, facts.billing)
+  carried = uncleared(line, opening, facts.billing)
+  invoiced = facts.billing.amount - opening.invoiced_to_date
+  has_flag = is_flagged(line, facts)
+
+  Figure {
+    opening_accrual: opening.accrual,
+    cleared: opening.accrual - carried,
+    accrued: accrual - carried,
+    invoiced,
+    expense: invoiced + accrual - opening.accrual,
+    unbilled: line.unbilled(received, facts.billing),
+    unconfirmed: if has_flag { line.price_of(line.ordered - received) } else { 0 },
+    is_flagged: has_flag,
+    closing: Standing { received, accrual, invoiced_to_date: facts.billing.amount },
+  }
+}
+
+// Like `close`, but returns none for a line that's finished, so that it isn't listed forever.
+pub fn close_if_active(line: Line, opening: Standing, facts: Facts) -> Figure? {
+  claim match result {
+    some(figure) => figure == close(line, opening, facts)
+    none => {
+      left_out = close(line, opening, facts)
+      left_out.expense == 0
+        and left_out.invoiced == 0
+        and left_out.closing.accrual == 0
+        and not left_out.is_flagged
+    }
+  }
+
+  is_finished = line.is_fully_invoiced(facts.billing)
+    and opening.accrual == 0
+    and opening.invoiced_to_date == facts.billing.amount
+  if is_finished { none } else { close(line, opening, facts) }
+}
+
+// `standings[i]` is where the line stood before month i, which was closed with `facts[i]`.
+spec fn is_history(line: Line, facts: [Facts], standings: [Standing], expenses: [Money]) -> Bool {
+  standings.size == facts.size + 1
+    and expenses.size == facts.size
+    and standings[0] == Standing {}
+    and every i in 0..facts.size {
+      match close_if_active(line, standings[i], facts[i]) {
+        some(figure) => expenses[i] == figure.expense and standings[i + 1] == figure.closing
+        none => expenses[i] == 0 and standings[i + 1] == standings[i]
+      }
+    }
+}
+
+// However a line was confirmed, billed and credited on the way, once it's fully invoiced its
+// expense across all months equals its invoices.
+pub proof fn expense_equals_invoices(
+  line: Line,
+  facts: [Facts],
+  standings: [Standing],
+  expenses: [Money],
+) {
+  require is_history(line, facts, standings, expenses)
+  claim if facts.last() is some(last)
+      and (last.billing.is_final or last.billing.quantity >= line.ordered) {
+    expenses.sum() == last.billing.amount
+  }
+
+  expense_so_far(line, facts, standings, expenses, facts.size)
+}
+
+proof fn expense_so_far(
+  line: Line,
+  facts: [Facts],
+  standings: [Standing],
+  expenses: [Money],
+  months: Int,
+) {
+  require is_history(line, facts, standings, expenses), 0 <= months <= facts.size
+  claim expenses[..months].sum() == standings[months].invoiced_to_date + standings[months].accrual
+
+  if months > 0 { expense_so_far(line, facts, standings, expenses, months - 1) }
+}
