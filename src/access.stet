@@ -1,10 +1,13 @@
 // Who is calling, and which rows they may reach. A statement takes each table from one of these
 // functions, and the library adds the owner's condition, so a handler can't forget it.
 
+import error
 import json { Json }
 import keys
 import sql { Row }
+import time { YearMonth }
 import server/auth
+import server/db { Tx }
 import server/http { MaybeStaff, SignedIn, Staff }
 import server/tables
 import server/verbs
@@ -52,7 +55,7 @@ pub fn sign_in(request: http.SignInRequest, admin_token: keys.Key) -> auth.SignI
   })
 }
 
-// ## Tables
+// ## Accounts
 
 pub type Accounts {}
 
@@ -67,4 +70,20 @@ pub fn accounts(accountant: Accountant) -> sql.Rows<Accounts> {
 
 pub fn accounts_to_manage(admin: Admin) -> sql.Writable<Accounts, sql.Everyone> {
   Accounts.whole().for_staff(admin.staff)
+}
+
+// ## The books
+// This table has one row, once the books have been opened.
+
+pub type Books {}
+Books is tables.Shared { name = "books" }
+
+pub fn books_to_open(_: Accountant) -> sql.Writable<Books, sql.Everyone> { Books.rows() }
+
+pub fn first_open_month(edit tx: Tx) -> YearMonth {
+  tx.one<YearMonth>("select first_open_month from {Books.rows()}") else fail books_not_open()
+}
+
+fn books_not_open() -> error.Error {
+  error.conflict("An accountant has to open the books first.", code: "books_not_open")
 }
