@@ -9,6 +9,7 @@ import time { YearMonth }
 import server/auth
 import server/db { Tx }
 import server/http { MaybeStaff, SignedIn, Staff }
+import server/row_ids
 import server/tables
 import server/verbs
 
@@ -35,6 +36,24 @@ pub Admin is verbs.Caller<Text> {
   fn admit(take by: Staff<Text>, _given: (), edit _tx: verbs.NoDatabase) -> Admin {
     Admin { staff: by }
   }
+}
+
+// Anyone who's signed in. An accountant sees every order, and an owner only their own.
+pub check Viewer { pub id: Int, sees_all: Bool }
+
+pub Viewer is verbs.Caller<Text> {
+  checks = []
+  fn admit(take by: SignedIn<Text>, _given: (), edit _tx: verbs.NoDatabase) -> Viewer {
+    Viewer { id: account_id(by.id), sees_all: by.role >= Int(Role.accountant) }
+  }
+}
+
+pub fn as_viewer(accountant: Accountant) -> Viewer {
+  Viewer { id: account_id(accountant.id), sees_all: true }
+}
+
+fn account_id(id: Str) -> Int {
+  id.to_int() else panic("sign_in returns an account's number")
 }
 
 data TokenOwner is Row { id: Int, role: Role }
@@ -84,6 +103,53 @@ pub fn first_open_month(edit tx: Tx) -> YearMonth {
   tx.one<YearMonth>("select first_open_month from {Books.rows()}") else fail books_not_open()
 }
 
+// An accountant's turn to write. It holds the lock on the books' row until the transaction ends,
+// and the tables can only be written through one. So writes happen one at a time across all copies
+// of the server, and no month closes between a document's choice of month and its commit.
+pub check Turn { pub viewer: Viewer, pub first_open: YearMonth }
+
+pub fn take_turn(edit tx: Tx, accountant: Accountant) -> Turn {
+  Turn { viewer: as_viewer(accountant), first_open: lock_books(edit tx) }
+}
+
+fn lock_books(edit tx: Tx) -> YearMonth {
+  tx.one<YearMonth>("select first_open_month from {Books.rows()} for update")
+    else fail books_not_open()
+}
+
 fn books_not_open() -> error.Error {
   error.conflict("An accountant has to open the books first.", code: "books_not_open")
 }
+
+// ## Orders
+
+pub type Orders {}
+Orders is tables.Shared { name = "purchase_order" }
+
+pub Orders is row_ids.Table {
+  Key = Int
+  fn column() -> row_ids.Column { Orders.whole().ids_in("id") }
+}
+
+pub fn orders(viewer: Viewer) -> sql.Rows<Orders> {
+  all = Orders.rows().read_only()
+  if viewer.sees_all { all } else { all.where("owner_id = {viewer.id}") }
+}
+
+pub fn Turn.orders(self) -> sql.Writable<Orders, sql.Everyone> { Orders.rows() }
+
+pub type Lines {}
+Lines is tables.Shared { name = "line" }
+
+pub Lines is row_ids.Table {
+  Key = Int
+  fn column() -> row_ids.Column { Lines.whole().ids_in("id") }
+}
+
+pub fn lines(viewer: Viewer) -> sql.Rows<Lines> {
+  all = Lines.rows().read_only()
+  if viewer.sees_all { return all }
+  all.where("order_id in (select purchase_order.id from {orders(viewer)})")
+}
+
+pub fn Turn.lines(self) -> sql.Writable<Lines, sql.Everyone> { Lines.rows() }

@@ -4,6 +4,9 @@ must not panic
 import error
 import time { Date, YearMonth }
 
+// Postgres has no year 0.
+pub type Day = Date where it.year >= 1
+
 // Months close in order, so those before `first_open` are the closed ones.
 pub fn landing_month(dated: Date, first_open: YearMonth) -> YearMonth {
   claim (result.year, result.month) >= (first_open.year, first_open.month)

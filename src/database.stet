@@ -39,5 +39,29 @@ pub Migrations is db.Schema {
       "new.first_open_month > old.first_open_month",
     ),
     db_rules.on_delete("books_are_kept", "books", "false"),
+    db.step(
+      "create_orders",
+      """
+        create table purchase_order (
+          id bigserial primary key,
+          reference text not null unique,
+          vendor text not null,
+          owner_id bigint not null references account);
+        create index order_by_owner on purchase_order (owner_id, id);
+
+        create table line (
+          id bigserial primary key,
+          order_id bigint not null references purchase_order,
+          description text not null,
+          method text not null check (method in ('goods', 'service', 'milestone')),
+          ordered numeric(19, 3) not null check (ordered > 0),
+          amount numeric(19, 2) not null check (amount >= 0),
+          unit_price numeric(19, 4) check ((unit_price is not null) = (method = 'goods')),
+          starts_on date check ((starts_on is not null) = (method = 'service')),
+          ends_on date check ((ends_on is not null) = (method = 'service')),
+          due_on date check ((due_on is not null) = (method = 'milestone')));
+        create index line_by_order on line (order_id, id)
+        """,
+    ),
   ]
 }

@@ -3,7 +3,7 @@
 import json
 import keys { FakeKeys }
 import server/db { Schema }
-import server/scenarios { TestClient, as_user }
+import server/scenarios { Reply, TestClient, as_user }
 import server/test_db
 import ./access { Role }
 import ./database
@@ -31,4 +31,47 @@ pub fn add_person(name: Str, role: Role) -> Person {
   id = admin().post("/accounts", body).int_at("id")
   token = admin().post("/accounts/{id}/token", "").text_at("token")
   Person { id, client: with_token(name, token) }
+}
+
+pub data Team { accountant: TestClient, owner: Person }
+
+// Runs a scene whose books are open from July 2026.
+pub fn with_office(scene: fn(Team)) {
+  with_server(() => {
+    team = Team {
+      accountant: add_person("cy", :accountant).client,
+      owner: add_person("ann", :owner),
+    }
+
+    expect team.accountant.post("/books", `{"first_open_month":"2026-07"}`).status() == 201
+    scene(team)
+  })
+}
+
+// Ten chairs for 1,000, 92 days of cleaning for 920, and a design for 5,000.
+pub const chairs: Str = `{"method":"goods","description":"Chairs","quantity":10,"unit_price":100}`
+pub const cleaning: Str = """
+  \{"method":"service","description":"Cleaning","amount":920,
+    "starts_on":"2026-07-01","ends_on":"2026-09-30"}
+  """
+
+pub const design: Str =
+  `{"method":"milestone","description":"Design","amount":5000,"due_on":"2026-08-15"}`
+
+pub fn Team.enter_order(self, reference: Str, lines: [Str], owner_id: Int? = none) -> Reply {
+  @accountant.post(
+    "/orders",
+    """
+      \{"reference":"{reference}","vendor":"Acme","owner_id":{owner_id else @owner.id},
+        "lines":[{lines.join(",")}]}
+      """,
+  )
+}
+
+pub data TestLine { id: Int, order_id: Int }
+
+// Enters an order that has just this line.
+pub fn Team.add_line(self, line: Str, reference: Str = "PO-1", owner_id: Int? = none) -> TestLine {
+  order = @enter_order(reference, [line], owner_id)
+  TestLine { id: order.int_at("lines.0.id"), order_id: order.int_at("id") }
 }

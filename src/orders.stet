@@ -1,0 +1,76 @@
+// Accountants enter orders, and each order has an owner.
+import error
+import format
+import json { Json }
+import sql { Row }
+import server/db { Page, Tx }
+import server/http { Created }
+import server/owned
+import server/row_ids { Id }
+import server/verbs { Verbs }
+import ./access { Accountant, Orders, Viewer }
+import ./lines { LineView }
+import ./terms { NewLine, Terms }
+
+pub fn add_routes(edit router: http.Router<Text>) {
+  router.change("POST /orders", enter)
+  router.read("GET /orders", list)
+  router.query("GET /orders/:id", show)
+  router.change("PUT /orders/:id/owner", hand_over)
+}
+
+type Name = Text where 1 <= it.char_count() <= 100
+type NewLines = List<NewLine> where 1 <= it.size <= 1_000
+
+data NewOrder is Json { reference: Name, vendor: Name, owner_id: Int, lines: NewLines }
+data LineToAdd is Row { order_id: Int, terms: Terms }
+
+pub data Order is Json, Row { id: Id<Orders>, reference: Text, vendor: Text, owner_id: Int }
+data OrderView is Json { order: format.Flat<Order>, lines: List<LineView> }
+
+fn enter(accountant: Accountant, edit tx: Tx, new: NewOrder) -> Created<OrderView> {
+  turn = access.take_turn(edit tx, accountant)
+  check_owner(edit tx, accountant, new.owner_id)
+  id = tx.execute_one<Int>("""
+    insert into {turn.orders()} (reference, vendor, owner_id)
+    values ({new.reference}, {new.vendor}, {new.owner_id})
+    on conflict (reference) do nothing returning id
+    """)
+    else fail error.conflict("An order has that reference.", code: "duplicate_order")
+
+  _ = tx.insert_all(
+    turn.lines(),
+    new.lines.map(line => LineToAdd { order_id: id, terms: line.terms() }),
+  )
+  Created(show(turn.viewer, edit tx, id))
+}
+
+fn check_owner(edit tx: Tx, accountant: Accountant, id: Int) {
+  found = tx.one<Int>("select id from {access.accounts(accountant)} where id = {id}")
+  _ = error.check_field("owner_id", found, "isn't an account")
+}
+
+fn list(viewer: Viewer, paging: owned.Wanted<200>) -> Page<Order> {
+  db.page<Order>(access.orders(viewer), "id", paging.page())
+}
+
+pub fn find(edit tx: Tx, viewer: Viewer, id: Int) -> Order {
+  error.found(tx.find<Order>(access.orders(viewer), id))
+}
+
+fn show(viewer: Viewer, edit tx: Tx, id: Int) -> OrderView {
+  OrderView {
+    order: format.Flat(find(edit tx, viewer, id)),
+    lines: lines.of_order(edit tx, viewer, id).map(line => line.view()),
+  }
+}
+
+data NewOwner is Json { owner_id: Int }
+
+// Only an owner can confirm progress, so someone has to take over when one leaves.
+fn hand_over(accountant: Accountant, edit tx: Tx, id: Int, new: NewOwner) -> OrderView {
+  turn = access.take_turn(edit tx, accountant)
+  check_owner(edit tx, accountant, new.owner_id)
+  tx.must_change("update {turn.orders()} set owner_id = {new.owner_id} where id = {id}")
+  show(turn.viewer, edit tx, id)
+}

@@ -1,0 +1,83 @@
+// What a line of an order is for, as an accountant enters it and as it's stored.
+import error
+import json { Json }
+import sql { Row }
+import time { Date }
+import ./accrual { Amount, Line, Money, OrderedCount, Quantity }
+import ./calendar { Day }
+
+type Description = Text where 1 <= it.char_count() <= 200
+pub type Price = Decimal(4)
+pub type UnitPrice = Price where 0 <= it <= 100_000_000_000
+
+data Goods { description: Description, quantity: OrderedCount, unit_price: UnitPrice }
+data Service { description: Description, amount: Amount, starts_on: Day, ends_on: Day }
+data Milestone { description: Description, amount: Amount, due_on: Day }
+
+pub type NewLine = goods(Goods) | service(Service) | milestone(Milestone)
+pub NewLine is Json { tag = :member("method") }
+
+pub type MethodName = goods | service | milestone
+pub MethodName is Json
+pub MethodName is Row
+
+// A check on the table ensures that a line has the optional columns of its method, and no others.
+pub data Terms is Json, Row {
+  description: Text,
+  method: MethodName,
+  ordered: OrderedCount,
+  amount: Amount,
+  unit_price: UnitPrice? = none,
+  starts_on: Date? = none,
+  ends_on: Date? = none,
+  due_on: Date? = none,
+}
+
+pub fn NewLine.terms(self) -> Terms {
+  match self {
+    :goods(goods) => Terms {
+      description: goods.description,
+      method: :goods,
+      ordered: goods.quantity,
+      amount: goods.amount() else fail error.bad_request("A line's amount is too large."),
+      unit_price: goods.unit_price,
+    }
+    :service(service) => Terms {
+      description: service.description,
+      method: :service,
+      ordered: service.days() else fail error.bad_request("A service can't end before it starts."),
+      amount: service.amount,
+      starts_on: service.starts_on,
+      ends_on: service.ends_on,
+    }
+    :milestone(milestone) => Terms {
+      description: milestone.description,
+      method: :milestone,
+      ordered: 100,
+      amount: milestone.amount,
+      due_on: milestone.due_on,
+    }
+  }
+}
+
+fn Goods.amount(self) -> Amount? {
+  rounded = try @unit_price.mul_to_places(@quantity, Money.places, :half_up)
+  Amount.of(try Money.from_decimal(rounded, :half_up))
+}
+
+// A term includes its first day and its last.
+fn Service.days(self) -> OrderedCount? {
+  OrderedCount.of(Quantity(time.days_between(@starts_on, @ends_on) + 1))
+}
+
+pub fn Terms.line(self) -> Line {
+  Line {
+    method: match @method {
+      :goods => :goods
+      :service => :service(@starts_on else panic("a service has a term"))
+      :milestone => :milestone(@due_on else panic("a milestone has a due date"))
+    },
+    ordered: @ordered,
+    amount: @amount,
+  }
+}
