@@ -153,3 +153,37 @@ pub fn lines(viewer: Viewer) -> sql.Rows<Lines> {
 }
 
 pub fn Turn.lines(self) -> sql.Writable<Lines, sql.Everyone> { Lines.rows() }
+
+// ## Confirmations
+
+pub type Confirmations {}
+Confirmations is tables.Shared { name = "confirmation" }
+
+pub fn confirmations(viewer: Viewer) -> sql.Rows<Confirmations> {
+  all = Confirmations.rows().read_only()
+  if viewer.sees_all {
+    all
+  } else {
+    all.where("line_id in (select line.id from {lines(viewer)})")
+  }
+}
+
+// Like a Turn, for the owner of one line's order.
+pub check OwnersTurn { pub first_open: YearMonth, line_id: Int }
+
+pub fn take_owners_turn(edit tx: Tx, viewer: Viewer, line_id: Int) -> OwnersTurn {
+  first_open = lock_books(edit tx)
+  owner_id = error.found(tx.one<Int>("""
+    select owner_id from {orders(viewer)} join {lines(viewer)} on line.order_id = purchase_order.id
+    where line.id = {line_id}
+    """))
+  if owner_id != viewer.id {
+    fail error.forbidden("Only the order's owner confirms its progress.")
+  }
+
+  OwnersTurn { first_open, line_id }
+}
+
+pub fn OwnersTurn.confirmations(self) -> sql.Writable<Confirmations, sql.Everyone> {
+  Confirmations.rows().restrict_to("line_id = {@line_id}")
+}

@@ -63,5 +63,25 @@ pub Migrations is db.Schema {
         create index line_by_order on line (order_id, id)
         """,
     ),
+    db.step(
+      "create_confirmations",
+      """
+        create table confirmation (
+          id bigserial primary key,
+          line_id bigint not null references line,
+          confirmed_by bigint not null references account,
+          as_of date not null,
+          month text not null,
+          confirmed numeric(19, 3) not null check (confirmed >= 0));
+        create index confirmation_by_line on confirmation (line_id, as_of, id)
+        """,
+    ),
+    db_rules.on_insert(
+      "confirmation_in_open_month",
+      "confirmation",
+      "new.month >= (select first_open_month from books)",
+    ),
+    db_rules.on_update("confirmation_is_final", "confirmation", "false"),
+    db_rules.on_delete("confirmation_is_kept", "confirmation", "false"),
   ]
 }

@@ -3,18 +3,35 @@ import error
 import format
 import json { Json }
 import sql { Row }
+import time { YearMonth }
 import server/db { Tx }
 import server/http
 import server/row_ids { Id }
 import server/verbs { Verbs }
 import ./access { Lines, Viewer }
+import ./accrual { Count }
 import ./terms { Terms }
 
 pub fn add_routes(edit router: http.Router<Text>) { router.query("GET /lines/:id", show) }
 
-pub data Position is Row { id: Int, order_id: Int, terms: Terms }
+pub data Position is Row { id: Int, order_id: Int, terms: Terms, confirmed: Count }
 
-pub fn positions(viewer: Viewer) -> sql.Rows<Position> { "select * from {access.lines(viewer)}" }
+// Returns the lines, counting the documents that landed in `month` or before it.
+fn positions_in(viewer: Viewer, month: YearMonth) -> sql.Rows<Position> {
+  """
+    select line.*,
+      coalesce((
+        select confirmed from {access.confirmations(viewer)}
+        where confirmation.line_id = line.id and confirmation.month <= {month}
+        order by as_of desc, confirmation.id desc limit 1), 0) as confirmed
+    from {access.lines(viewer)}
+    """
+}
+
+// Returns the lines as they are now, counting every document.
+fn positions(viewer: Viewer) -> sql.Rows<Position> {
+  positions_in(viewer, YearMonth { year: 9999, month: 12 })
+}
 
 pub fn find(edit tx: Tx, viewer: Viewer, id: Int) -> Position {
   error.found(tx.find<Position>(positions(viewer), id))
@@ -24,10 +41,20 @@ pub fn of_order(edit tx: Tx, viewer: Viewer, order_id: Int) -> List<Position> {
   tx.all<Position>("select * from {positions(viewer)} line where order_id = {order_id} order by id")
 }
 
-pub data LineView is Json { id: Id<Lines>, order_id: Int, terms: format.Flat<Terms> }
+pub data LineView is Json {
+  id: Id<Lines>,
+  order_id: Int,
+  terms: format.Flat<Terms>,
+  confirmed: Count?,
+}
 
 pub fn Position.view(self) -> LineView {
-  LineView { id: Id<Lines>(@id), order_id: @order_id, terms: format.Flat(@terms) }
+  LineView {
+    id: Id<Lines>(@id),
+    order_id: @order_id,
+    terms: format.Flat(@terms),
+    confirmed: if @terms.method == :service { none } else { @confirmed },
+  }
 }
 
 fn show(viewer: Viewer, edit tx: Tx, id: Int) -> LineView { find(edit tx, viewer, id).view() }

@@ -12,6 +12,7 @@ import server/http
 import ./access { Role }
 import ./accounts
 import ./books
+import ./confirmations
 import ./database
 import ./lines
 import ./orders
@@ -21,6 +22,7 @@ fn add_routes(edit router: http.Router<Text>) {
   books.add_routes(edit router)
   orders.add_routes(edit router)
   lines.add_routes(edit router)
+  confirmations.add_routes(edit router)
   router.health("/healthz", () => true)
 }
 

@@ -75,3 +75,10 @@ pub fn Team.add_line(self, line: Str, reference: Str = "PO-1", owner_id: Int? = 
   order = @enter_order(reference, [line], owner_id)
   TestLine { id: order.int_at("lines.0.id"), order_id: order.int_at("id") }
 }
+
+pub fn Team.show(self, line: TestLine) -> Reply { @accountant.get("/lines/{line.id}") }
+
+// `measure` is a field of the body, such as `"percent":40`.
+pub fn Team.confirm(self, line: TestLine, as_of: Str, measure: Str) -> Reply {
+  @owner.client.post("/lines/{line.id}/confirmations", "\{\"as_of\":\"{as_of}\",{measure}}")
+}

@@ -81,3 +81,18 @@ pub fn Terms.line(self) -> Line {
     amount: @amount,
   }
 }
+
+// How much of a line a document is about. Each method has its own word, so that a milestone's
+// `"quantity": 1` is refused, and isn't taken for 1%.
+pub data Measures { quantity: Quantity? = none, days: Quantity? = none, percent: Quantity? = none }
+
+pub fn MethodName.measure(self, given: Measures) -> Quantity {
+  match (self, given.quantity, given.days, given.percent) {
+    (:goods, some(quantity), none, none) => quantity
+    (:service, none, some(days), none) => days
+    (:milestone, none, none, some(percent)) => percent
+    else => fail error.bad_request(
+      "Give a quantity for goods, days for a service, or a percent for a milestone."
+    )
+  }
+}
