@@ -187,3 +187,32 @@ pub fn take_owners_turn(edit tx: Tx, viewer: Viewer, line_id: Int) -> OwnersTurn
 pub fn OwnersTurn.confirmations(self) -> sql.Writable<Confirmations, sql.Everyone> {
   Confirmations.rows().restrict_to("line_id = {@line_id}")
 }
+
+// ## Invoices
+// One can span several owners' orders, so an owner only reaches the items on their own lines.
+
+pub type Invoices {}
+Invoices is tables.Shared { name = "invoice" }
+
+pub Invoices is row_ids.Table {
+  Key = Int
+  fn column() -> row_ids.Column { Invoices.whole().ids_in("id") }
+}
+
+pub fn invoices(_: Accountant) -> sql.Rows<Invoices> { Invoices.rows().read_only() }
+
+pub fn Turn.invoices(self) -> sql.Writable<Invoices, sql.Everyone> { Invoices.rows() }
+
+pub type InvoiceItems {}
+InvoiceItems is tables.Shared { name = "invoice_item" }
+
+pub fn invoice_items(viewer: Viewer) -> sql.Rows<InvoiceItems> {
+  all = InvoiceItems.rows().read_only()
+  if viewer.sees_all {
+    all
+  } else {
+    all.where("line_id in (select line.id from {lines(viewer)})")
+  }
+}
+
+pub fn Turn.invoice_items(self) -> sql.Writable<InvoiceItems, sql.Everyone> { InvoiceItems.rows() }

@@ -83,5 +83,49 @@ pub Migrations is db.Schema {
     ),
     db_rules.on_update("confirmation_is_final", "confirmation", "false"),
     db_rules.on_delete("confirmation_is_kept", "confirmation", "false"),
+    db.step(
+      "create_invoices",
+      """
+        create table invoice (
+          id bigserial primary key,
+          vendor text not null,
+          number text not null,
+          vendor_key text not null,
+          number_key text not null,
+          entered_by bigint not null references account,
+          unique (vendor_key, number_key));
+
+        create table invoice_item (
+          id bigserial primary key,
+          invoice_id bigint not null references invoice,
+          line_id bigint not null references line,
+          delivered_on date not null,
+          month text not null,
+          amount numeric(19, 2) not null,
+          billed numeric(19, 3) not null);
+        create index item_by_invoice on invoice_item (invoice_id, id);
+        create index item_by_line on invoice_item (line_id, month)
+        """,
+    ),
+    db_rules.on_insert(
+      "item_in_open_month",
+      "invoice_item",
+      "new.month >= (select first_open_month from books)",
+    ),
+    db_rules.on_insert(
+      "credit_within_invoices",
+      "invoice_item",
+      """
+        (new.billed >= 0 and new.amount >= 0) or not exists (
+          select 1 from (
+            select sum(billed) over (order by month) as billed,
+              sum(amount) over (order by month) as amount
+            from invoice_item where line_id = new.line_id) to_date
+          where to_date.billed < 0 or to_date.amount < 0)
+        """,
+      message: "A credit note can't take back more than has been billed by its month or a later one.",
+    ),
+    db_rules.on_update("item_is_final", "invoice_item", "false"),
+    db_rules.on_delete("item_is_kept", "invoice_item", "false"),
   ]
 }

@@ -9,22 +9,36 @@ import server/http
 import server/row_ids { Id }
 import server/verbs { Verbs }
 import ./access { Lines, Viewer }
-import ./accrual { Count }
+import ./accrual { Billing, Count, Total }
 import ./terms { Terms }
 
 pub fn add_routes(edit router: http.Router<Text>) { router.query("GET /lines/:id", show) }
 
-pub data Position is Row { id: Int, order_id: Int, terms: Terms, confirmed: Count }
+pub data Position is Row {
+  id: Int,
+  order_id: Int,
+  terms: Terms,
+  confirmed: Count,
+  billed: Count,
+  invoiced: Total,
+}
+
+pub fn Position.billing(self) -> Billing { Billing { quantity: @billed, amount: @invoiced } }
 
 // Returns the lines, counting the documents that landed in `month` or before it.
 fn positions_in(viewer: Viewer, month: YearMonth) -> sql.Rows<Position> {
   """
-    select line.*,
+    select line.*, items.billed, items.invoiced,
       coalesce((
         select confirmed from {access.confirmations(viewer)}
         where confirmation.line_id = line.id and confirmation.month <= {month}
         order by as_of desc, confirmation.id desc limit 1), 0) as confirmed
     from {access.lines(viewer)}
+    cross join lateral (
+      select coalesce(sum(invoice_item.billed), 0) as billed,
+        coalesce(sum(invoice_item.amount), 0) as invoiced
+      from {access.invoice_items(viewer)}
+      where invoice_item.line_id = line.id and invoice_item.month <= {month}) items
     """
 }
 
@@ -46,6 +60,9 @@ pub data LineView is Json {
   order_id: Int,
   terms: format.Flat<Terms>,
   confirmed: Count?,
+  billed: Count,
+  invoiced: Total,
+  is_fully_invoiced: Bool,
 }
 
 pub fn Position.view(self) -> LineView {
@@ -54,6 +71,9 @@ pub fn Position.view(self) -> LineView {
     order_id: @order_id,
     terms: format.Flat(@terms),
     confirmed: if @terms.method == :service { none } else { @confirmed },
+    billed: @billed,
+    invoiced: @invoiced,
+    is_fully_invoiced: @terms.line().is_fully_invoiced(@billing()),
   }
 }
 

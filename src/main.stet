@@ -14,6 +14,7 @@ import ./accounts
 import ./books
 import ./confirmations
 import ./database
+import ./invoices
 import ./lines
 import ./orders
 
@@ -23,6 +24,7 @@ fn add_routes(edit router: http.Router<Text>) {
   orders.add_routes(edit router)
   lines.add_routes(edit router)
   confirmations.add_routes(edit router)
+  invoices.add_routes(edit router)
   router.health("/healthz", () => true)
 }
 

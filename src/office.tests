@@ -82,3 +82,17 @@ pub fn Team.show(self, line: TestLine) -> Reply { @accountant.get("/lines/{line.
 pub fn Team.confirm(self, line: TestLine, as_of: Str, measure: Str) -> Reply {
   @owner.client.post("/lines/{line.id}/confirmations", "\{\"as_of\":\"{as_of}\",{measure}}")
 }
+
+// `fields` has the item's amount and measure, such as `"quantity":2,"amount":200`.
+pub fn item(line: TestLine, delivered_on: Str, fields: Str) -> Text {
+  "\{\"line_id\":{line.id},\"delivered_on\":\"{delivered_on}\",{fields}}"
+}
+
+pub fn Team.invoice(self, number: Str, items: [Text]) -> Reply {
+  @accountant.post("/invoices", "\{\"number\":\"{number}\",\"items\":[{items.join(",")}]}")
+}
+
+// Enters an invoice that has one item.
+pub fn Team.bill(self, line: TestLine, number: Str, delivered_on: Str, fields: Str) -> Reply {
+  @invoice(number, [item(line, delivered_on, fields)])
+}
