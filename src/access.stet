@@ -112,6 +112,8 @@ pub fn take_turn(edit tx: Tx, accountant: Accountant) -> Turn {
   Turn { viewer: as_viewer(accountant), first_open: lock_books(edit tx) }
 }
 
+pub fn Turn.books(self) -> sql.Writable<Books, sql.Everyone> { Books.rows() }
+
 fn lock_books(edit tx: Tx) -> YearMonth {
   tx.one<YearMonth>("select first_open_month from {Books.rows()} for update")
     else fail books_not_open()
@@ -216,3 +218,26 @@ pub fn invoice_items(viewer: Viewer) -> sql.Rows<InvoiceItems> {
 }
 
 pub fn Turn.invoice_items(self) -> sql.Writable<InvoiceItems, sql.Everyone> { InvoiceItems.rows() }
+
+// ## Closed months
+
+pub type ClosedMonths {}
+ClosedMonths is tables.Shared { name = "closed_month" }
+
+pub fn closed_months(_: Accountant) -> sql.Rows<ClosedMonths> { ClosedMonths.rows().read_only() }
+
+pub fn Turn.closed_months(self) -> sql.Writable<ClosedMonths, sql.Everyone> { ClosedMonths.rows() }
+
+pub type Figures {}
+Figures is tables.Shared { name = "figure" }
+
+pub fn figures(viewer: Viewer) -> sql.Rows<Figures> {
+  all = Figures.rows().read_only()
+  if viewer.sees_all {
+    all
+  } else {
+    all.where("line_id in (select line.id from {lines(viewer)})")
+  }
+}
+
+pub fn Turn.figures(self) -> sql.Writable<Figures, sql.Everyone> { Figures.rows() }

@@ -127,5 +127,73 @@ pub Migrations is db.Schema {
     ),
     db_rules.on_update("item_is_final", "invoice_item", "false"),
     db_rules.on_delete("item_is_kept", "invoice_item", "false"),
+    db.step(
+      "create_figures",
+      """
+        create table closed_month (
+          month text primary key,
+          closed_by bigint not null references account,
+          closed_at timestamptz not null,
+          lines bigint not null,
+          opening_accrual numeric(19, 2) not null,
+          cleared numeric(19, 2) not null,
+          accrued numeric(19, 2) not null,
+          closing_accrual numeric(19, 2) not null,
+          invoiced numeric(19, 2) not null,
+          expense numeric(19, 2) not null,
+          flagged_lines bigint not null,
+          unconfirmed numeric(19, 2) not null);
+
+        create table figure (
+          month text not null,
+          line_id bigint not null references line,
+          owner_id bigint not null references account,
+          opening_accrual numeric(19, 2) not null,
+          cleared numeric(19, 2) not null,
+          accrued numeric(19, 2) not null,
+          invoiced numeric(19, 2) not null,
+          expense numeric(19, 2) not null,
+          unbilled numeric(19, 3) not null,
+          unconfirmed numeric(19, 2) not null,
+          is_flagged boolean not null,
+          received numeric(19, 3) not null,
+          accrual numeric(19, 2) not null,
+          invoiced_to_date numeric(19, 2) not null,
+          place bigint not null check (place >= 1),
+          primary key (month, line_id),
+          unique (month, place));
+        create index figure_by_line on figure (line_id, month)
+        """,
+    ),
+    db_rules.on_update("closed_month_is_final", "closed_month", "false"),
+    db_rules.on_delete("closed_month_is_kept", "closed_month", "false"),
+    db_rules.on_update("figure_is_final", "figure", "false"),
+    db_rules.on_delete("figure_is_kept", "figure", "false"),
+
+    // A closing fills each of its month's places, so no figure can be added to it afterward.
+    db_rules.on_insert(
+      "closing_fills_its_month",
+      "closed_month",
+      """
+        new.month < (select first_open_month from books)
+        and new.lines = (select count(*) from figure where month = new.month)
+        """,
+    ),
+    db_rules.on_insert(
+      "figure_has_a_place",
+      "figure",
+      "new.place <= (select lines from closed_month where month = new.month)",
+    ),
+
+    // The proofs in figures.stet trust what a closing reads. This adds up the stored rows afresh.
+    db_rules.on_insert(
+      "expense_is_invoices_plus_accrual",
+      "figure",
+      """
+        (select sum(expense) from figure where line_id = new.line_id) = new.accrual + (
+          select coalesce(sum(amount), 0) from invoice_item
+          where line_id = new.line_id and month <= new.month)
+        """,
+    ),
   ]
 }

@@ -1,16 +1,22 @@
 // What a month's closing books for one line, and how later invoices clear it.
 must not panic
 
+import json { Json }
+import sql { Row }
 import time { YearMonth }
 import ./accrual { Amount, Billing, Count, Line, Money, Total }
 
 // Where a line stood at a closing. The defaults are for a line that has never been through one.
-pub data Standing { received: Count = 0, accrual: Amount = 0, invoiced_to_date: Total = 0 }
+pub data Standing is Json, Row {
+  received: Count = 0,
+  accrual: Amount = 0,
+  invoiced_to_date: Total = 0,
+}
 
 // What's known about a line, counting only the documents that landed in `month` or before it.
 pub data Facts { month: YearMonth, confirmed: Count, billing: Billing }
 
-pub data Figure {
+pub data Figure is Json, Row {
   opening_accrual: Amount,
   cleared: Amount,  // The part of the opening accrual that this month's invoices replaced.
   accrued: Money,   // The new estimate, which is negative if an owner took back some progress.

@@ -9,7 +9,8 @@ import server/http
 import server/row_ids { Id }
 import server/verbs { Verbs }
 import ./access { Lines, Viewer }
-import ./accrual { Billing, Count, Total }
+import ./accrual { Amount, Billing, Count, Money, Total }
+import ./figures { Standing }
 import ./terms { Terms }
 
 pub fn add_routes(edit router: http.Router<Text>) { router.query("GET /lines/:id", show) }
@@ -17,23 +18,38 @@ pub fn add_routes(edit router: http.Router<Text>) { router.query("GET /lines/:id
 pub data Position is Row {
   id: Int,
   order_id: Int,
+  owner_id: Int,
   terms: Terms,
   confirmed: Count,
   billed: Count,
   invoiced: Total,
+  last_closing: Standing,
 }
 
 pub fn Position.billing(self) -> Billing { Billing { quantity: @billed, amount: @invoiced } }
 
+// Returns what's left of the last closing's accrual.
+pub fn Position.open_accrual(self) -> Amount {
+  figures.uncleared(@terms.line(), @last_closing, @billing())
+}
+
 // Returns the lines, counting the documents that landed in `month` or before it.
 fn positions_in(viewer: Viewer, month: YearMonth) -> sql.Rows<Position> {
   """
-    select line.*, items.billed, items.invoiced,
+    select line.*, owner_id, items.billed, items.invoiced,
+      coalesce(latest.received, 0) as received,
+      coalesce(latest.accrual, 0) as accrual,
+      coalesce(latest.invoiced_to_date, 0) as invoiced_to_date,
       coalesce((
         select confirmed from {access.confirmations(viewer)}
         where confirmation.line_id = line.id and confirmation.month <= {month}
         order by as_of desc, confirmation.id desc limit 1), 0) as confirmed
     from {access.lines(viewer)}
+    join {access.orders(viewer)} on purchase_order.id = line.order_id
+    left join lateral (
+      select figure.received, figure.accrual, figure.invoiced_to_date from {access.figures(viewer)}
+      where figure.line_id = line.id
+      order by figure.month desc limit 1) latest on true
     cross join lateral (
       select coalesce(sum(invoice_item.billed), 0) as billed,
         coalesce(sum(invoice_item.amount), 0) as invoiced
@@ -55,6 +71,13 @@ pub fn of_order(edit tx: Tx, viewer: Viewer, order_id: Int) -> List<Position> {
   tx.all<Position>("select * from {positions(viewer)} line where order_id = {order_id} order by id")
 }
 
+// Returns the next few lines as of the first open `month`, or none of them after the last.
+pub fn next_batch(edit tx: Tx, viewer: Viewer, month: YearMonth, after_id: Int) -> List<Position> {
+  tx.all<Position>(
+    "select * from {positions_in(viewer, month)} line where id > {after_id} order by id limit 1000"
+  )
+}
+
 pub data LineView is Json {
   id: Id<Lines>,
   order_id: Int,
@@ -62,6 +85,8 @@ pub data LineView is Json {
   confirmed: Count?,
   billed: Count,
   invoiced: Total,
+  open_accrual: Amount,
+  expense: Money,  // Across all months, including the open ones.
   is_fully_invoiced: Bool,
 }
 
@@ -73,6 +98,8 @@ pub fn Position.view(self) -> LineView {
     confirmed: if @terms.method == :service { none } else { @confirmed },
     billed: @billed,
     invoiced: @invoiced,
+    open_accrual: @open_accrual(),
+    expense: @invoiced + @open_accrual(),
     is_fully_invoiced: @terms.line().is_fully_invoiced(@billing()),
   }
 }

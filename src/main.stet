@@ -12,6 +12,7 @@ import server/http
 import ./access { Role }
 import ./accounts
 import ./books
+import ./closing
 import ./confirmations
 import ./database
 import ./invoices
@@ -25,6 +26,7 @@ fn add_routes(edit router: http.Router<Text>) {
   lines.add_routes(edit router)
   confirmations.add_routes(edit router)
   invoices.add_routes(edit router)
+  closing.add_routes(edit router)
   router.health("/healthz", () => true)
 }
 

@@ -96,3 +96,5 @@ pub fn Team.invoice(self, number: Str, items: [Text]) -> Reply {
 pub fn Team.bill(self, line: TestLine, number: Str, delivered_on: Str, fields: Str) -> Reply {
   @invoice(number, [item(line, delivered_on, fields)])
 }
+
+pub fn Team.close(self, month: Str) -> Reply { @accountant.post("/months/{month}/close", "") }

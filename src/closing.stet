@@ -1,0 +1,142 @@
+// Closes the first open month, and shows the months that are closed.
+import error
+import format
+import json { Json }
+import sql { Row }
+import time { YearMonth }
+import server/db { Page, Tx }
+import server/http { Created }
+import server/owned
+import server/verbs { Verbs }
+import ./access { Accountant, Viewer }
+import ./accrual { Money }
+import ./calendar
+import ./figures { Facts, Figure }
+import ./lines { Position }
+
+pub fn add_routes(edit router: http.Router<Text>) {
+  // A closing reads every line.
+  router.with(http.Options { time_limit: 10m }, group => {
+    group.change("POST /months/:month/close", close)
+  })
+
+  router.read("GET /months", list_months)
+  router.query("GET /months/:month", show_month)
+  router.query("GET /months/:month/figures", list_for_month)
+  router.query("GET /lines/:id/figures", list_for_line)
+}
+
+data LineFigure is Json, Row {
+  month: YearMonth,
+  line_id: Int,
+  owner_id: Int,
+  figure: format.Flat<Figure>,
+}
+
+data Totals is Json, Row {
+  month: YearMonth,
+  lines: Int = 0,
+  opening_accrual: Money = 0,
+  cleared: Money = 0,
+  accrued: Money = 0,
+  closing_accrual: Money = 0,
+  invoiced: Money = 0,
+  expense: Money = 0,
+  flagged_lines: Int = 0,
+  unconfirmed: Money = 0,
+}
+
+fn Totals.add(edit self, figure: Figure) {
+  @lines += 1
+  @opening_accrual += figure.opening_accrual
+  @cleared += figure.cleared
+  @accrued += figure.accrued
+  @closing_accrual += figure.closing.accrual
+  @invoiced += figure.invoiced
+  @expense += figure.expense
+  if figure.is_flagged { @flagged_lines += 1 }
+  @unconfirmed += figure.unconfirmed
+}
+
+data ClosedMonth is Json, Row { totals: format.Flat<Totals>, closed_by: Int, closed_at: Moment }
+
+// A month's figures are numbered from 1, which is how the database refuses a later addition.
+data PlacedFigure is Row { place: Int, figure: LineFigure }
+
+fn close(accountant: Accountant, edit tx: Tx, month: YearMonth) -> Created<ClosedMonth> {
+  turn = access.take_turn(edit tx, accountant)
+  if month < turn.first_open {
+    fail error.conflict("That month is closed.", code: "already_closed")
+  }
+
+  if month > turn.first_open {
+    fail error.conflict("An earlier month is still open.", code: "earlier_month_open")
+  }
+
+  if month >= calendar.today().year_month() {
+    fail error.conflict("That month hasn't ended.", code: "month_not_ended")
+  }
+
+  var totals = Totals { month }, after_line = 0
+  loop {
+    batch = lines.next_batch(edit tx, turn.viewer, month, after_line)
+    after_line = (batch.last() else break).id
+    var booked = List<PlacedFigure>()
+    for line in batch {
+      found = figure_of(line, month) else continue
+      totals.add(found.figure.value)
+      booked.push(PlacedFigure { place: totals.lines, figure: found })
+    }
+
+    _ = tx.insert_all(turn.figures(), booked)
+  }
+
+  closed = ClosedMonth {
+    totals: format.Flat(totals),
+    closed_by: turn.viewer.id,
+    closed_at: Clock.now(),
+  }
+
+  tx.insert(turn.closed_months(), closed)
+  next = month.plus_months(1) else panic("a month that has ended has a next one")
+  tx.must_change("update {turn.books()} set first_open_month = {next} where id = 1")
+  Created(closed)
+}
+
+fn figure_of(line: Position, month: YearMonth) -> LineFigure? {
+  facts = Facts { month, confirmed: line.confirmed, billing: line.billing() }
+  figure = try figures.close_if_active(line.terms.line(), line.last_closing, facts)
+  LineFigure { month, line_id: line.id, owner_id: line.owner_id, figure: format.Flat(figure) }
+}
+
+type Paging = owned.Wanted<200>
+
+fn list_months(accountant: Accountant, paging: Paging) -> Page<ClosedMonth> {
+  db.page<ClosedMonth>(access.closed_months(accountant), "month", paging.page())
+}
+
+fn show_month(accountant: Accountant, edit tx: Tx, month: YearMonth) -> ClosedMonth {
+  error.found(
+    tx.one<ClosedMonth>("select * from {access.closed_months(accountant)} where month = {month}")
+  )
+}
+
+data Filter is http.Query { is_flagged: Bool? = none }
+
+fn list_for_month(
+  accountant: Accountant,
+  edit tx: Tx,
+  month: YearMonth,
+  filter: Filter,
+  paging: Paging,
+) -> Page<LineFigure> {
+  _ = show_month(accountant, edit tx, month)
+  var rows = access.figures(access.as_viewer(accountant)).where("month = {month}")
+  if filter.is_flagged is some(is_flagged) { rows = rows.where("is_flagged = {is_flagged}") }
+  tx.page<LineFigure>(rows, "line_id", paging.page())
+}
+
+fn list_for_line(viewer: Viewer, edit tx: Tx, id: Int, paging: Paging) -> Page<LineFigure> {
+  line = lines.find(edit tx, viewer, id)
+  tx.page<LineFigure>(access.figures(viewer).where("line_id = {line.id}"), "month", paging.page())
+}

@@ -1,0 +1,85 @@
+import keys
+import server/scenarios
+import ./office { chairs, cleaning, design, with_office }
+
+with scenarios, keys.Keys, keys.KeyChecks = office.test_keys()
+
+test "a closing accrues each line by its own method, and flags unconfirmed milestone work" {
+  with_office(team => {
+    (goods, _, milestone) =
+      (team.add_line(chairs), team.add_line(cleaning, "PO-2"), team.add_line(design, "PO-3"))
+    _ = team.confirm(goods, "2026-07-20", `"quantity":6`)
+    _ = team.confirm(goods, "2026-08-01", `"quantity":10`)
+    july = team.close("2026-07")
+    expect july.json_at("expense") == "910.00" and july.int_at("flagged_lines") == 0
+
+    august = team.close("2026-08")
+    expect august.json_at("accrued") == "710.00" and august.json_at("unconfirmed") == "5000.00"
+    flagged = team.accountant.get("/months/2026-08/figures?is_flagged=true")
+    expect flagged.int_at("items.size") == 1 and flagged.int_at("items.0.line_id") == milestone.id
+    expect flagged.json_at("items.0.closing.accrual") == "0.00"
+
+    _ = team.confirm(milestone, "2026-09-10", `"percent":40`)
+    september = team.close("2026-09")
+    expect september.json_at("accrued") == "2300.00"
+      and september.json_at("unconfirmed") == "3000.00"
+    expect september.json_at("closing_accrual") == "3920.00"
+    expect team.accountant.get("/months").json_at("items.2") == september.body
+  })
+}
+
+test "late documents land in the first open month, and the closed one stays as it was" {
+  with_office(team => {
+    line = team.add_line(chairs)
+    _ = team.confirm(line, "2026-07-20", `"quantity":6`)
+    july = team.close("2026-07").body
+    july_figures = team.accountant.get("/months/2026-07/figures").body
+
+    expect team.confirm(line, "2026-07-30", `"quantity":8`).text_at("month") == "2026-08"
+    late = team.bill(line, "A-1", "2026-07-20", `"quantity":4,"amount":440`)
+    expect late.text_at("items.0.month") == "2026-08"
+    expect team.show(line).json_at("open_accrual") == "200.00"
+    _ = team.add_line(cleaning, "PO-2")
+
+    august = team.close("2026-08")
+    expect august.json_at("cleared") == "400.00" and august.json_at("accrued") == "820.00"
+    expect august.json_at("expense") == "860.00"
+    expect team.accountant.get("/months/2026-07").body == july
+    expect team.accountant.get("/months/2026-07/figures").body == july_figures
+  })
+}
+
+test "a fully invoiced line's expense equals its invoices, and it then leaves the closings" {
+  with_office(team => {
+    line = team.add_line(cleaning)
+    _ = team.bill(line, "A-1", "2026-08-31", `"days":62,"amount":600.01`)
+    expect team.close("2026-07").json_at("expense") == "310.00"
+    expect team.close("2026-08").json_at("expense") == "290.01"
+    expect team.close("2026-09").json_at("expense") == "300.00"
+
+    _ = team.bill(line, "A-2", "2026-09-30", `"days":30,"amount":280`)
+    expect team.show(line).json_at("expense") == "880.01"
+    expect team.close("2026-10").json_at("expense") == "-20.00"
+    expect team.close("2026-11").int_at("lines") == 0
+
+    _ = team.bill(line, "C-1", "2026-09-30", `"days":0,"amount":-30`)
+    expect team.close("2026-12").json_at("expense") == "-30.00"
+    expect team.owner.client.get("/lines/{line.id}/figures").int_at("items.size") == 5
+  })
+}
+
+test "months close once, in order, and only after they've ended" {
+  with_office(team => {
+    expect team.owner.client.post("/months/2026-07/close", "").status() == 403
+    expect team.close("2026-08").text_at("code") == "earlier_month_open"
+    expect team.accountant.get("/months/2026-07").status() == 404
+    for month in [
+      "2026-07", "2026-08", "2026-09", "2026-10", "2026-11", "2026-12", "2027-01", "2027-02",
+    ] {
+      expect team.close(month).status() == 201
+      expect team.close(month).text_at("code") == "already_closed"
+    }
+
+    expect team.close("2027-03").text_at("code") == "month_not_ended"
+  })
+}
