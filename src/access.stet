@@ -141,7 +141,13 @@ pub fn orders(viewer: Viewer) -> sql.Rows<Orders> {
 pub fn Turn.orders(self) -> sql.Writable<Orders, sql.Everyone> { Orders.rows() }
 
 pub type Lines {}
-Lines is tables.Shared { name = "line" }
+
+Lines is tables.Shared {
+  name = "line"
+  fixed = [
+    "order_id", "method", "ordered", "amount", "unit_price", "starts_on", "ends_on", "due_on",
+  ]
+}
 
 pub Lines is row_ids.Table {
   Key = Int

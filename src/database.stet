@@ -195,5 +195,6 @@ pub Migrations is db.Schema {
           where line_id = new.line_id and month <= new.month)
         """,
     ),
+    db.step("add_final_month", "alter table line add column final_month text"),
   ]
 }

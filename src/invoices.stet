@@ -35,6 +35,7 @@ data NewItem {
   quantity: ItemQuantity? = none,
   days: ItemQuantity? = none,
   percent: ItemQuantity? = none,
+  is_final: Bool = false,
 }
 
 type NewItems = List<NewItem> where 1 <= it.size <= 1_000
@@ -91,6 +92,7 @@ fn enter(accountant: Accountant, edit tx: Tx, new: NewInvoice) -> Created<Invoic
   })
 
   _ = tx.insert_all(turn.invoice_items(), items)
+  lines.mark_final(edit tx, turn, new.items.filter(item => item.is_final).map(item => item.line_id))
   Created(show(accountant, edit tx, invoice_id))
 }
 

@@ -8,12 +8,16 @@ import server/db { Tx }
 import server/http
 import server/row_ids { Id }
 import server/verbs { Verbs }
-import ./access { Lines, Viewer }
+import ./access { Accountant, Lines, Turn, Viewer }
 import ./accrual { Amount, Billing, Count, Money, Total }
 import ./figures { Standing }
 import ./terms { Terms }
 
-pub fn add_routes(edit router: http.Router<Text>) { router.query("GET /lines/:id", show) }
+pub fn add_routes(edit router: http.Router<Text>) {
+  router.query("GET /lines/:id", show)
+  router.change("PUT /lines/:id/final", finish)
+  router.change("DELETE /lines/:id/final", reopen)
+}
 
 pub data Position is Row {
   id: Int,
@@ -23,10 +27,14 @@ pub data Position is Row {
   confirmed: Count,
   billed: Count,
   invoiced: Total,
+  final_month: YearMonth?,
+  is_final: Bool,
   last_closing: Standing,
 }
 
-pub fn Position.billing(self) -> Billing { Billing { quantity: @billed, amount: @invoiced } }
+pub fn Position.billing(self) -> Billing {
+  Billing { quantity: @billed, amount: @invoiced, is_final: @is_final }
+}
 
 // Returns what's left of the last closing's accrual.
 pub fn Position.open_accrual(self) -> Amount {
@@ -37,6 +45,7 @@ pub fn Position.open_accrual(self) -> Amount {
 fn positions_in(viewer: Viewer, month: YearMonth) -> sql.Rows<Position> {
   """
     select line.*, owner_id, items.billed, items.invoiced,
+      coalesce(final_month <= {month}, false) as is_final,
       coalesce(latest.received, 0) as received,
       coalesce(latest.accrual, 0) as accrual,
       coalesce(latest.invoiced_to_date, 0) as invoiced_to_date,
@@ -88,6 +97,7 @@ pub data LineView is Json {
   open_accrual: Amount,
   expense: Money,  // Across all months, including the open ones.
   is_fully_invoiced: Bool,
+  final_month: YearMonth?,
 }
 
 pub fn Position.view(self) -> LineView {
@@ -101,7 +111,33 @@ pub fn Position.view(self) -> LineView {
     open_accrual: @open_accrual(),
     expense: @invoiced + @open_accrual(),
     is_fully_invoiced: @terms.line().is_fully_invoiced(@billing()),
+    final_month: @final_month,
   }
 }
 
 fn show(viewer: Viewer, edit tx: Tx, id: Int) -> LineView { find(edit tx, viewer, id).view() }
+
+// Records that these lines expect no more invoices. That counts from the month of a line's last
+// invoice if it's still open, so that the months before it still get their accruals.
+pub fn mark_final(edit tx: Tx, turn: Turn, ids: [Int]) {
+  tx.execute("""
+    update {turn.lines()} set final_month = greatest({turn.first_open}, (
+      select max(invoice_item.month) from {turn.invoice_items()} where invoice_item.line_id = line.id))
+    where id = any({ids}) and final_month is null
+    """)
+}
+
+// This is for a short delivery, a canceled order, or an accrual that will never be billed.
+fn finish(accountant: Accountant, edit tx: Tx, id: Int) -> LineView {
+  turn = access.take_turn(edit tx, accountant)
+  mark_final(edit tx, turn, [id])
+  tx.log_after_commit("account {turn.viewer.id} marked line {id} as final")
+  show(turn.viewer, edit tx, id)
+}
+
+fn reopen(accountant: Accountant, edit tx: Tx, id: Int) -> LineView {
+  turn = access.take_turn(edit tx, accountant)
+  tx.must_change("update {turn.lines()} set final_month = null where id = {id}")
+  tx.log_after_commit("account {turn.viewer.id} reopened line {id}")
+  show(turn.viewer, edit tx, id)
+}
