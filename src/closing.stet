@@ -9,10 +9,9 @@ import server/http { Created }
 import server/owned
 import server/verbs { Verbs }
 import ./access { Accountant, Viewer }
-import ./accrual { Money }
 import ./calendar
-import ./figures { Facts, Figure }
-import ./lines { Position }
+import ./draft { Filter, LineFigure, Totals }
+import ./lines
 
 pub fn add_routes(edit router: http.Router<Text>) {
   // A closing reads every line.
@@ -24,38 +23,6 @@ pub fn add_routes(edit router: http.Router<Text>) {
   router.query("GET /months/:month", show_month)
   router.query("GET /months/:month/figures", list_for_month)
   router.query("GET /lines/:id/figures", list_for_line)
-}
-
-data LineFigure is Json, Row {
-  month: YearMonth,
-  line_id: Int,
-  owner_id: Int,
-  figure: format.Flat<Figure>,
-}
-
-data Totals is Json, Row {
-  month: YearMonth,
-  lines: Int = 0,
-  opening_accrual: Money = 0,
-  cleared: Money = 0,
-  accrued: Money = 0,
-  closing_accrual: Money = 0,
-  invoiced: Money = 0,
-  expense: Money = 0,
-  flagged_lines: Int = 0,
-  unconfirmed: Money = 0,
-}
-
-fn Totals.add(edit self, figure: Figure) {
-  @lines += 1
-  @opening_accrual += figure.opening_accrual
-  @cleared += figure.cleared
-  @accrued += figure.accrued
-  @closing_accrual += figure.closing.accrual
-  @invoiced += figure.invoiced
-  @expense += figure.expense
-  if figure.is_flagged { @flagged_lines += 1 }
-  @unconfirmed += figure.unconfirmed
 }
 
 data ClosedMonth is Json, Row { totals: format.Flat<Totals>, closed_by: Int, closed_at: Moment }
@@ -77,15 +44,12 @@ fn close(accountant: Accountant, edit tx: Tx, month: YearMonth) -> Created<Close
     fail error.conflict("That month hasn't ended.", code: "month_not_ended")
   }
 
-  var totals = Totals { month }, after_line = 0
-  loop {
-    batch = lines.next_batch(edit tx, turn.viewer, month, after_line)
-    after_line = (batch.last() else break).id
+  var totals = Totals { month }, cursor = draft.Cursor { month }
+  while cursor.next_batch(edit tx, turn.viewer) is some(batch) {
     var booked = List<PlacedFigure>()
-    for line in batch {
-      found = figure_of(line, month) else continue
-      totals.add(found.figure.value)
-      booked.push(PlacedFigure { place: totals.lines, figure: found })
+    for figure in batch {
+      totals.add(figure.figure.value)
+      booked.push(PlacedFigure { place: totals.lines, figure })
     }
 
     _ = tx.insert_all(turn.figures(), booked)
@@ -103,12 +67,6 @@ fn close(accountant: Accountant, edit tx: Tx, month: YearMonth) -> Created<Close
   Created(closed)
 }
 
-fn figure_of(line: Position, month: YearMonth) -> LineFigure? {
-  facts = Facts { month, confirmed: line.confirmed, billing: line.billing() }
-  figure = try figures.close_if_active(line.terms.line(), line.last_closing, facts)
-  LineFigure { month, line_id: line.id, owner_id: line.owner_id, figure: format.Flat(figure) }
-}
-
 type Paging = owned.Wanted<200>
 
 fn list_months(accountant: Accountant, paging: Paging) -> Page<ClosedMonth> {
@@ -120,8 +78,6 @@ fn show_month(accountant: Accountant, edit tx: Tx, month: YearMonth) -> ClosedMo
     tx.one<ClosedMonth>("select * from {access.closed_months(accountant)} where month = {month}")
   )
 }
-
-data Filter is http.Query { is_flagged: Bool? = none }
 
 fn list_for_month(
   accountant: Accountant,

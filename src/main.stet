@@ -15,6 +15,7 @@ import ./books
 import ./closing
 import ./confirmations
 import ./database
+import ./draft
 import ./invoices
 import ./lines
 import ./orders
@@ -27,6 +28,7 @@ fn add_routes(edit router: http.Router<Text>) {
   confirmations.add_routes(edit router)
   invoices.add_routes(edit router)
   closing.add_routes(edit router)
+  draft.add_routes(edit router)
   router.health("/healthz", () => true)
 }
 

@@ -1,0 +1,102 @@
+// What closing the first open month would book. A closing can't be undone, so an accountant can
+// look at this first, and chase the owners of flagged work. The closing saves these same figures.
+import format
+import json { Json }
+import sql { Row }
+import time { YearMonth }
+import server/db { Page, Tx }
+import server/http
+import server/verbs { Verbs }
+import ./access { Accountant, Viewer }
+import ./accrual { Money }
+import ./figures { Facts, Figure }
+import ./lines { Position }
+
+pub fn add_routes(edit router: http.Router<Text>) {
+  // These may read every line.
+  router.with(http.Options { time_limit: 10m }, group => {
+    group.query("GET /draft", show)
+    group.query("GET /draft/figures", list)
+  })
+}
+
+pub data LineFigure is Json, Row {
+  month: YearMonth,
+  line_id: Int,
+  owner_id: Int,
+  figure: format.Flat<Figure>,
+}
+
+pub data Totals is Json, Row {
+  month: YearMonth,
+  lines: Int = 0,
+  opening_accrual: Money = 0,
+  cleared: Money = 0,
+  accrued: Money = 0,
+  closing_accrual: Money = 0,
+  invoiced: Money = 0,
+  expense: Money = 0,
+  flagged_lines: Int = 0,
+  unconfirmed: Money = 0,
+}
+
+pub fn Totals.add(edit self, figure: Figure) {
+  @lines += 1
+  @opening_accrual += figure.opening_accrual
+  @cleared += figure.cleared
+  @accrued += figure.accrued
+  @closing_accrual += figure.closing.accrual
+  @invoiced += figure.invoiced
+  @expense += figure.expense
+  if figure.is_flagged { @flagged_lines += 1 }
+  @unconfirmed += figure.unconfirmed
+}
+
+// Goes through the lines in order, a batch at a time. `month` has to be the first open one.
+pub data Cursor { month: YearMonth, after_line: Int = 0 }
+
+// Returns none after the last line. A batch is empty if all of its lines are finished.
+pub fn Cursor.next_batch(edit self, edit tx: Tx, viewer: Viewer) -> List<LineFigure>? {
+  batch = lines.next_batch(edit tx, viewer, @month, @after_line)
+  @after_line = (try batch.last()).id
+  batch.filter_map(line => figure_of(line, @month))
+}
+
+fn figure_of(line: Position, month: YearMonth) -> LineFigure? {
+  facts = Facts { month, confirmed: line.confirmed, billing: line.billing() }
+  figure = try figures.close_if_active(line.terms.line(), line.last_closing, facts)
+  LineFigure { month, line_id: line.id, owner_id: line.owner_id, figure: format.Flat(figure) }
+}
+
+fn show(accountant: Accountant, edit tx: Tx) -> Totals {
+  month = access.first_open_month(edit tx)
+  var totals = Totals { month }, cursor = Cursor { month }
+  while cursor.next_batch(edit tx, access.as_viewer(accountant)) is some(batch) {
+    for line in batch { totals.add(line.figure.value) }
+  }
+
+  totals
+}
+
+pub data Filter is http.Query { is_flagged: Bool? = none }
+
+fn Filter.keeps(self, figure: Figure) -> Bool {
+  @is_flagged is none or @is_flagged == figure.is_flagged
+}
+
+type PageSize = Int where 1 <= it <= 200
+data Paging is http.Query { after: Int? = none, limit: PageSize = 200 }
+
+fn list(accountant: Accountant, edit tx: Tx, filter: Filter, paging: Paging) -> Page<LineFigure> {
+  var cursor = Cursor { month: access.first_open_month(edit tx), after_line: paging.after else 0 }
+  var items = List<LineFigure>()
+  while items.size <= paging.limit {
+    batch = cursor.next_batch(edit tx, access.as_viewer(accountant))
+      else return Page { items, next: none }
+    items.append(batch.filter(line => filter.keeps(line.figure.value)))
+  }
+
+  next = "{items[paging.limit - 1].line_id}"
+  items.truncate(paging.limit)
+  Page { items, next }
+}
