@@ -68,7 +68,7 @@ fn positions_in(viewer: Viewer, month: YearMonth) -> sql.Rows<Position> {
 }
 
 // Returns the lines as they are now, counting every document.
-fn positions(viewer: Viewer) -> sql.Rows<Position> {
+pub fn positions(viewer: Viewer) -> sql.Rows<Position> {
   positions_in(viewer, YearMonth { year: 9999, month: 12 })
 }
 

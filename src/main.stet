@@ -19,6 +19,7 @@ import ./draft
 import ./invoices
 import ./lines
 import ./orders
+import ./stale
 
 fn add_routes(edit router: http.Router<Text>) {
   accounts.add_routes(edit router)
@@ -29,6 +30,7 @@ fn add_routes(edit router: http.Router<Text>) {
   invoices.add_routes(edit router)
   closing.add_routes(edit router)
   draft.add_routes(edit router)
+  stale.add_routes(edit router)
   router.health("/healthz", () => true)
 }
 
