@@ -1,0 +1,103 @@
+// Reports which owners regularly guess too low, by looking back at closed months. When goods or
+// work from such a month are billed after its closing, the bill shows what the accrual should have
+// been. Services are left out, since they accrue by the calendar and not on an owner's word.
+import json { Json }
+import sql { Row }
+import time { YearMonth }
+import server/db { Tx }
+import server/http
+import server/verbs { Verbs }
+import ./access { Accountant }
+import ./accrual { Money }
+
+pub fn add_routes(edit router: http.Router<Text>) {
+  router.query("GET /reports/owner-estimates", report)
+}
+
+// What an owner's late invoices for one month came to, and what its closing had accrued for them.
+data Guess is Row { owner_id: Int, name: Text, month: YearMonth, estimated: Money, invoiced: Money }
+
+// Invoices have to be more than 5% over, so that rounding and small charges don't count.
+fn Guess.is_too_low(self) -> Bool { i128(@invoiced.units) * 100 > i128(@estimated.units) * 105 }
+
+fn is_regularly_low(months_too_low: Size, months_judged: Size) -> Bool {
+  months_too_low >= 3 and months_too_low * 2 >= months_judged
+}
+
+// Each invoice counts for the month of its delivery alone, so one miss isn't counted again at each
+// closing that it waits through. It's compared with the accrual for the quantity that it bills,
+// less any that belongs to still earlier deliveries. The owner is whoever had the order at that
+// closing, and a line that the closing didn't have isn't judged.
+fn guesses_since(edit tx: Tx, accountant: Accountant, first_month: YearMonth) -> List<Guess> {
+  viewer = access.as_viewer(accountant)
+  items = access.invoice_items(viewer)
+  tx.all<Guess>("""
+    select figure.owner_id, account.name, figure.month,
+      sum(round(
+        line.amount * greatest(0, least(late.billed, figure.unbilled - earlier.billed))
+          / line.ordered,
+        2)) as estimated,
+      sum(late.amount) as invoiced
+    from (
+      select line_id, to_char(delivered_on, 'YYYY-MM') as delivered_in,
+        sum(billed) as billed, sum(amount) as amount
+      from {items}
+      where delivered_on >= {first_month.first_day()} and month > to_char(delivered_on, 'YYYY-MM')
+      group by 1, 2) late
+    join {access.figures(viewer)} on figure.line_id = late.line_id and figure.month = late.delivered_in
+    join {access.lines(viewer)} on line.id = late.line_id
+    join {access.accounts(accountant)} on account.id = figure.owner_id
+    cross join lateral (
+      select greatest(0, sum(invoice_item.billed)) as billed from {items}
+      where invoice_item.line_id = line.id and invoice_item.month > figure.month
+        and to_char(invoice_item.delivered_on, 'YYYY-MM') < figure.month) earlier
+    where line.method <> 'service' and late.billed > 0
+    group by figure.owner_id, account.name, figure.month
+    order by figure.owner_id, figure.month
+    """)
+}
+
+type Months = Int where 1 <= it <= 120
+
+// How many of the latest closed months to look at.
+data Window is http.Query { months: Months = 12 }
+
+data MonthView is Json { month: YearMonth, estimated: Money, invoiced: Money, is_too_low: Bool }
+
+data OwnerView is Json {
+  owner_id: Int,
+  name: Text,
+  is_regularly_low: Bool,
+  months_too_low: Int,
+  months: List<MonthView>,
+}
+
+data Report is Json { owners: List<OwnerView> }
+
+fn report(accountant: Accountant, edit tx: Tx, window: Window) -> Report {
+  earliest = YearMonth { year: 1, month: 1 }
+  first_month =
+    max(access.first_open_month(edit tx).plus_months(-window.months) else earliest, earliest)
+  guesses = guesses_since(edit tx, accountant, first_month)
+  var owners = guesses.group_by(guess => guess.owner_id).values().map(own => owner_view(own))
+  owners.sort_by(owner => (not owner.is_regularly_low, -owner.months_too_low))
+  Report { owners }
+}
+
+fn owner_view(guesses: [Guess]) -> OwnerView {
+  require not guesses.is_empty()
+
+  months_too_low = guesses.count(guess => guess.is_too_low())
+  OwnerView {
+    owner_id: guesses[0].owner_id,
+    name: guesses[0].name,
+    is_regularly_low: is_regularly_low(months_too_low, guesses.size),
+    months_too_low,
+    months: guesses.map(guess => MonthView {
+      month: guess.month,
+      estimated: guess.estimated,
+      invoiced: guess.invoiced,
+      is_too_low: guess.is_too_low(),
+    }),
+  }
+}

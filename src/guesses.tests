@@ -1,0 +1,76 @@
+import keys
+import server/scenarios
+import ./office { Team, add_person, chairs, cleaning, design, with_office }
+
+with scenarios, keys.Keys, keys.KeyChecks = office.test_keys()
+
+const path: Str = "/reports/owner-estimates"
+
+fn guess(estimated: Money, invoiced: Money) -> Guess {
+  Guess { owner_id: 1, name: "ann", month: YearMonth { year: 2026, month: 7 }, estimated, invoiced }
+}
+
+expect not guess(100, 105).is_too_low() and guess(100, 105.01).is_too_low()
+expect not guess(0, 0).is_too_low() and guess(0, 0.01).is_too_low()
+expect is_regularly_low(3, 6) and not is_regularly_low(3, 7) and not is_regularly_low(2, 2)
+
+test "an owner who's low month after month is named, and one who's right isn't" {
+  with_office(team => {
+    bo = Team { ..team, owner: add_person("bo", :owner) }
+    (anns, bos) = (team.add_line(chairs), bo.add_line(design, "PO-2"))
+    for i, month in ["2026-07", "2026-08", "2026-09"] {
+      _ = team.confirm(anns, "{month}-20", "\"quantity\":{2 * i + 2}")
+      _ = bo.confirm(bos, "{month}-20", "\"percent\":{20 * i + 10}")
+      _ = team.close(month)
+      _ = team.bill(anns, "A-{i}", "{month}-20", `"quantity":1,"amount":100`)
+      _ = team.bill(anns, "B-{i}", "{month}-20", `"quantity":1,"amount":100`)
+      _ = team.bill(bos, "C-{i}", "{month}-20", `"percent":20,"amount":1000`)
+    }
+
+    report = team.accountant.get(path)
+    expect report.text_at("owners.0.name") == "bo"
+    expect report.json_at("owners.0.is_regularly_low") == "true"
+    expect report.json_at("owners.0.months.2")
+      == `{"month":"2026-09","estimated":500.00,"invoiced":1000.00,"is_too_low":true}`
+    expect report.int_at("owners.1.months.size") == 3
+    expect report.int_at("owners.1.months_too_low") == 0
+    expect team.accountant.get("{path}?months=2").json_at("owners.0.is_regularly_low") == "false"
+    expect team.owner.client.get(path).status() == 403
+  })
+}
+
+test "one miss counts once, against whoever owned the order then" {
+  with_office(team => {
+    line = team.add_line(chairs)
+    for month in ["2026-07", "2026-08", "2026-09"] { _ = team.close(month) }
+    bo = add_person("bo", :owner)
+    _ = team.accountant.put("/orders/{line.order_id}/owner", "\{\"owner_id\":{bo.id}}")
+    _ = team.bill(line, "A-1", "2026-07-20", `"quantity":10,"amount":1000`)
+
+    report = team.accountant.get(path)
+    expect report.int_at("owners.size") == 1 and report.text_at("owners.0.name") == "ann"
+    expect report.int_at("owners.0.months_too_low") == 1
+    expect report.json_at("owners.0.months.0.estimated") == "0.00"
+  })
+}
+
+test "an owner isn't blamed for bills out of order, a later delivery, a service or a late order" {
+  with_office(team => {
+    (goods, service) = (team.add_line(chairs), team.add_line(cleaning, "PO-2"))
+    _ = team.confirm(goods, "2026-07-20", `"quantity":3`)
+    _ = team.confirm(goods, "2026-08-20", `"quantity":5`)
+    for month in ["2026-07", "2026-08"] { _ = team.close(month) }
+
+    _ = team.bill(goods, "A-3", "2026-09-20", `"quantity":5,"amount":900`)
+    _ = team.bill(goods, "A-2", "2026-08-20", `"quantity":2,"amount":200`)
+    _ = team.bill(goods, "A-1", "2026-07-20", `"quantity":3,"amount":300`)
+    _ = team.bill(service, "B-1", "2026-07-31", `"days":31,"amount":900`)
+    _ = team.bill(team.add_line(design, "PO-3"), "C-1", "2026-07-20", `"percent":100,"amount":5000`)
+
+    report = team.accountant.get(path)
+    expect report.int_at("owners.0.months.size") == 2
+    expect report.json_at("owners.0.months.0.estimated") == "300.00"
+    expect report.json_at("owners.0.months.1.estimated") == "200.00"
+    expect report.int_at("owners.0.months_too_low") == 0
+  })
+}
