@@ -37,7 +37,8 @@ test "an order with a bad line or an unknown owner isn't saved" {
 test "an owner sees an order only while it's theirs" {
   with_office(team => {
     (line, ann, bo) = (team.add_line(chairs), team.owner.client, add_person("bo", :owner))
-    paths = ["/orders/{line.order_id}", "/lines/{line.id}"]
+    _ = team.close("2026-07")
+    paths = ["/orders/{line.order_id}", "/lines/{line.id}", "/lines/{line.id}/figures"]
     expect paths.all(path => ann.get(path).status() == 200 and bo.client.get(path).status() == 404)
     expect bo.client.get("/orders").int_at("items.size") == 0
 
