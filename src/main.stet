@@ -36,6 +36,19 @@ fn add_routes(edit router: http.Router<Text>) {
   router.health("/healthz", () => true)
 }
 
+fn open_database() -> db.Database {
+  url = settings.postgres("DATABASE_URL") else fail config.invalid("DATABASE_URL", "it isn't set")
+
+  // A closing looks up each line's documents by an index. If a table was small when Postgres last
+  // sampled it, it would scan the whole table for each line instead, and take minutes. Compiling is
+  // off because the few scans that are left would look costly enough to need it.
+  by_index = url.with_setting("enable_seqscan", "off").with_setting("jit", "off")
+
+  // Writers take turns by a lock (`access.Turn`). A serializable closing, which reads every line,
+  // would start again whenever a document came in.
+  db.open(by_index, db.all_read_committed())
+}
+
 // HOSTS lists the names that the server answers to, and DATABASE_URL names the database.
 fn main() {
   system.private_file_modes()  // so that this machine's other users can't read what it saves
@@ -51,9 +64,7 @@ fn main() {
   // Check the settings first, since a migration can't be undone.
   http_config.validate(host)
 
-  // Writers take turns by a lock (`access.Turn`). A serializable closing, which reads every line,
-  // would start again whenever a document came in.
-  var opened = db.open_from_settings(db.all_read_committed())
+  var opened = open_database()
   opened.migrate<database.Migrations>()
 
   // Up to four cores serve requests. They share what's created above, and the database's

@@ -1,0 +1,129 @@
+#!/usr/bin/env python3
+"""Runs two copies of the built server on one database. It sends the largest orders and invoices
+that they accept, races invoices against closings, and checks that the books add up.
+
+ORDERS is the number of 1,000-line orders. With STALE_STATISTICS set, it has Postgres sample the
+tables just before they grow, which needs psql."""
+import json
+import os
+import subprocess
+import time
+import urllib.error
+import urllib.request
+from concurrent.futures import ThreadPoolExecutor
+from decimal import Decimal
+
+ADMIN = "a token for this script alone"
+PORTS = [int(os.environ["PORT"]), int(os.environ["PORT"]) + 1]
+ORDERS = int(os.environ.get("ORDERS", 3))
+LARGEST = 100_000_000_000
+MONTHS = ["2024-01", "2024-02", "2024-03", "2024-04", "2024-05"]
+slowest = {}
+
+
+def call(method, path, body=None, token=ADMIN, copy=0):
+    request = urllib.request.Request(
+        f"http://127.0.0.1:{PORTS[copy]}{path}",
+        method=method,
+        data=None if body is None else json.dumps(body, ensure_ascii=False).encode(),
+        headers={"authorization": f"Bearer {token}", "content-type": "application/json"},
+    )
+    began = time.monotonic()
+    try:
+        with urllib.request.urlopen(request, timeout=600) as reply:
+            answer = json.loads(reply.read(), parse_float=Decimal)
+    except urllib.error.HTTPError as error:
+        raise AssertionError(f"{method} {path}: {error.code} {error.read()}") from None
+    route = method + " " + "".join(c for c in path if not c.isdigit())
+    slowest[route] = max(slowest.get(route, 0), time.monotonic() - began)
+    return answer
+
+
+def start(port):
+    environment = {**os.environ, "PORT": str(port), "ADMIN_TOKEN": ADMIN}
+    log = open(f"server-{port}.log", "w")
+    return subprocess.Popen([os.environ["PROGRAM"]], env=environment, stdout=log, stderr=log)
+
+
+def wait_until_up(port):
+    for _ in range(600):
+        try:
+            urllib.request.urlopen(f"http://127.0.0.1:{port}/healthz", timeout=5).close()
+            return
+        except OSError:
+            time.sleep(0.1)
+    raise AssertionError("the server didn't start")
+
+
+def enter_order(number, owner_id):
+    line = {"method": "goods", "description": "𝄞" * 200, "quantity": 10**9, "unit_price": 100}
+    order = {"reference": f"PO-{number}", "vendor": "𝄞" * 100, "owner_id": owner_id}
+    return call("POST", "/orders", {**order, "lines": [line] * 1000})
+
+
+def bill(number, line_ids, quantity, amount, copy=0):
+    item = {"delivered_on": "2024-01-15", "quantity": quantity, "amount": amount}
+    items = [{**item, "line_id": line_id} for line_id in line_ids]
+    return call("POST", "/invoices", {"number": number, "items": items}, copy=copy)
+
+
+def sample_tables():
+    if os.environ.get("STALE_STATISTICS"):
+        statement = "analyze purchase_order, line, confirmation, invoice_item, figure"
+        subprocess.run(["psql", os.environ["DATABASE_URL"], "-qc", statement], check=True)
+
+
+def run():
+    owner_id = call("POST", "/accounts", {"name": "ann", "role": "owner"})["id"]
+    owner = call("POST", f"/accounts/{owner_id}/token")["token"]
+    call("POST", "/books", {"first_open_month": MONTHS[0]})
+    orders = [enter_order(0, owner_id)]
+    sample_tables()
+    orders += [enter_order(number, owner_id) for number in range(1, ORDERS)]
+    line_ids = [[line["id"] for line in order["lines"]] for order in orders]
+    for line_id in line_ids[0][:200]:
+        progress = {"as_of": "2024-01-15", "quantity": 10**9}
+        call("POST", f"/lines/{line_id}/confirmations", progress, token=owner)
+
+    # One copy takes bills of 1.00 while the other closes. Each is in the month that its reply named.
+    closed = []
+    with ThreadPoolExecutor(8) as pool:
+        for month in MONTHS[:4]:
+            bills = [pool.submit(bill, f"{month}-{n}", line_ids[0][:1], 0, 1, 1) for n in range(20)]
+            bills[0].result()
+            closed.append(call("POST", f"/months/{month}/close"))
+            landed = [each.result()["items"][0]["month"] for each in bills]
+            carried = 20 * (len(closed) - 1) - sum(earlier["invoiced"] for earlier in closed[:-1])
+            assert closed[-1]["invoiced"] == carried + landed.count(month), closed[-1]
+            assert closed[-1]["closing_accrual"] == 200 * LARGEST, closed[-1]
+
+    assert len(call("GET", "/reports/stale-accruals")["items"]) == 200
+    assert len(call("GET", f"/orders/{orders[0]['id']}", token=owner)["lines"]) == 1000
+    assert len(call("GET", f"/months/{MONTHS[0]}/figures")["items"]) == 200
+    assert call("GET", "/draft/figures?is_flagged=true")["items"] == []
+
+    sample_tables()
+    for number, ids in enumerate(line_ids):
+        bill(f"all-{number}", ids, 10**9, LARGEST)
+    assert call("GET", "/reports/stale-accruals")["items"] == []
+    [guess] = call("GET", "/reports/owner-estimates")["owners"][0]["months"]
+    assert guess["estimated"] == 200 * LARGEST and guess["is_too_low"], guess
+
+    draft = call("GET", "/draft")
+    closed.append(call("POST", f"/months/{MONTHS[4]}/close"))
+    assert draft.items() <= closed[-1].items() and draft["closing_accrual"] == 0, draft
+    assert sum(month["expense"] for month in closed) == ORDERS * 1000 * LARGEST + 80
+    assert call("GET", "/months", copy=1)["items"] == closed
+
+
+servers = [start(port) for port in PORTS]
+try:
+    for port in PORTS:
+        wait_until_up(port)
+    run()
+finally:
+    for server in servers:
+        server.terminate()
+        server.wait()
+    for route, seconds in slowest.items():
+        print(f"{seconds:6.2f} s  {route}")
