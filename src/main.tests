@@ -147,8 +147,12 @@ fn set_up_owner(name: Str, closes_a_month: Bool) -> Customer {
   }
 
   line = team.add_line(chairs.replace("Chairs", name), "{name} 1")
-  _ = team.add_line(cleaning, "{name} 2")
-  _ = team.confirm(team.add_line(design, "{name} 3"), "2026-07-10", `"percent":40`)
+  _ = team.add_line(cleaning.replace("Cleaning", name), "{name} 2")
+  _ = team.confirm(
+    team.add_line(design.replace("Design", name), "{name} 3"),
+    "2026-07-10",
+    `"percent":40`,
+  )
   for quantity in [2, 6] {
     _ = team.confirm(line, "2026-07-10", "\"quantity\":{quantity}")
   }
