@@ -21,3 +21,29 @@
 6. No invoice is counted twice.
 7. Only an order's owner confirms its progress, only accountants keep the books, and an owner sees
    nobody else's orders.
+
+## Other rules
+- There's one company and one currency. Amounts have two decimal places, unit prices four, and
+  quantities three. Rounding is to the nearest cent, with halves going up.
+- A line or an invoice's item is for at most 100,000,000,000 and a quantity of 1,000,000,000. An
+  order or an invoice has at most 1,000 lines, and a request at most 1 MiB.
+- "Today" is the date at UTC+14, so that nobody's own date is in the future. A document can't be
+  dated after it, and a month can be closed once it's past.
+- An order's reference is unique. Its lines can't be edited: mark a wrong one as final, and enter
+  another order. An order that's entered late catches up in the first open month.
+- Any account can own an order, and an accountant can hand one to a new owner. An accountant or an
+  admin can't confirm someone else's.
+- An owner can't confirm more than was ordered. An invoice may bill more, and is expensed in full.
+- Of a line's confirmations, the one with the latest date counts, and then the last one entered.
+- An invoice's lines are all on one vendor's orders. Vendors and invoice numbers are compared without
+  regard to case or surrounding spaces.
+- A credit note is refused if it would take a line's billed quantity or amount below zero in any
+  month. It doesn't undo a line's final mark.
+- A final mark counts from the first open month, or from the month of the line's latest invoice if
+  that's later. Invoices are still accepted after it.
+- A milestone isn't flagged before the month when it's due, or once it's fully invoiced.
+- A line is left out of closings once it's fully invoiced and its accrual is gone, until another
+  invoice or credit note comes.
+- The report on owners leaves out services, bills that cover no quantity, and lines that a month's
+  closing didn't have. It holds a month against whoever owned the order at that closing.
+- Writes wait while a month is closing.
