@@ -60,6 +60,11 @@ pub fn Line.received_by(self, month: YearMonth, confirmed: Count) -> Count {
 // Returns the quantity to accrue for.
 pub fn Line.unbilled(self, received: Count, billing: Billing) -> Count {
   claim result <= @ordered
+  claim if billing.is_final {
+    result == 0
+  } else {
+    result == max(min(received, @ordered) - billing.quantity, 0)
+  }
 
   if @is_fully_invoiced(billing) or billing.quantity >= received { return 0 }
   min(received, @ordered) - billing.quantity

@@ -32,6 +32,9 @@ pub data Figure is Json, Row {
 pub fn uncleared(line: Line, closed: Standing, billing: Billing) -> Amount {
   claim result <= closed.accrual
   claim if line.is_fully_invoiced(billing) or billing.quantity >= closed.received { result == 0 }
+  claim if not billing.is_final and billing.quantity <= closed.received <= line.ordered {
+    result == min(closed.accrual, line.price_of(closed.received - billing.quantity))
+  }
 
   // A credit note can put back what an invoice cleared, but only a closing books more than that.
   min(closed.accrual, line.estimate(closed.received, billing))
@@ -52,12 +55,22 @@ pub fn close(line: Line, opening: Standing, facts: Facts) -> Figure {
   claim result.opening_accrual == opening.accrual
   claim result.closing.accrual == result.opening_accrual - result.cleared + result.accrued
 
+  // The opening accrual is cleared, except for the price of whatever part of it is still unbilled.
+  claim result.cleared <= opening.accrual
+  claim if facts.billing.is_final or facts.billing.quantity >= opening.received {
+    result.cleared == opening.accrual
+  } else if opening.received <= line.ordered {
+    result.cleared
+      == max(opening.accrual - line.price_of(opening.received - facts.billing.quantity), 0)
+  }
+
   // What's received and unbilled is accrued at the order's price, and nothing else is.
   claim result.closing.received == line.received_by(facts.month, facts.confirmed)
   claim if facts.billing.is_final or facts.billing.quantity >= result.closing.received {
-    result.closing.accrual == 0
+    result.unbilled == 0 and result.closing.accrual == 0
   } else {
-    result.closing.accrual == line.price_of(result.closing.received - facts.billing.quantity)
+    result.unbilled == result.closing.received - facts.billing.quantity
+      and result.closing.accrual == line.price_of(result.unbilled)
   }
 
   claim result.closing.accrual <= line.amount
@@ -74,6 +87,11 @@ pub fn close(line: Line, opening: Standing, facts: Facts) -> Figure {
       and facts.confirmed < line.ordered
       and facts.billing.quantity < line.ordered
       and not facts.billing.is_final)
+  claim if result.is_flagged {
+    result.unconfirmed == line.price_of(line.ordered - facts.confirmed)
+  } else {
+    result.unconfirmed == 0
+  }
 
   received = line.received_by(facts.month, facts.confirmed)
   accrual = line.estimate(received, facts.billing)
@@ -96,6 +114,10 @@ pub fn close(line: Line, opening: Standing, facts: Facts) -> Figure {
 
 // Like `close`, but returns none for a line that's finished, so that it isn't listed forever.
 pub fn close_if_active(line: Line, opening: Standing, facts: Facts) -> Figure? {
+  claim (result is none)
+    == ((facts.billing.is_final or facts.billing.quantity >= line.ordered)
+      and opening.accrual == 0
+      and opening.invoiced_to_date == facts.billing.amount)
   claim match result {
     some(figure) => figure == close(line, opening, facts)
     none => {
@@ -112,6 +134,45 @@ pub fn close_if_active(line: Line, opening: Standing, facts: Facts) -> Figure? {
     and opening.invoiced_to_date == facts.billing.amount
   if is_finished { none } else { close(line, opening, facts) }
 }
+
+// ## What must never happen between one closing and the next
+
+// An estimate doesn't vanish as "cleared" while nothing more has been billed.
+pub proof fn only_invoices_clear(line: Line, opening: Standing, earlier: Facts, later: Facts) {
+  require later.billing.quantity <= earlier.billing.quantity, not later.billing.is_final
+  claim close(line, close(line, opening, earlier).closing, later).cleared == 0
+}
+
+// A cost isn't counted twice, once as an estimate and again as its invoice. Billing a part of what
+// was accrued clears that part's price, give or take a cent of rounding, and accrues nothing anew.
+pub proof fn invoice_replaces_its_estimate(
+  line: Line,
+  opening: Standing,
+  earlier: Facts,
+  later: Facts,
+  part: Count,
+) {
+  spec first = close(line, opening, earlier)
+  spec second = close(line, first.closing, later)
+
+  require part <= first.unbilled, later.billing.quantity == earlier.billing.quantity + part
+  require later.billing.is_final == earlier.billing.is_final
+
+  claim -1 <= second.cleared.units - line.price_of(part).units <= 1
+  claim if second.closing.received == first.closing.received { second.accrued == 0 }
+}
+
+// A month in which nothing is received, billed or marked as final costs nothing.
+pub proof fn quiet_month_is_free(line: Line, opening: Standing, earlier: Facts, later: Facts) {
+  spec first = close(line, opening, earlier)
+  spec second = close(line, first.closing, later)
+
+  require later.billing == earlier.billing, second.closing.received == first.closing.received
+
+  claim second.expense == 0 and second.cleared == 0 and second.accrued == 0
+}
+
+// ## A line's whole history
 
 // `standings[i]` is where the line stood before month i, which was closed with `facts[i]`.
 spec fn is_history(line: Line, facts: [Facts], standings: [Standing], expenses: [Money]) -> Bool {
