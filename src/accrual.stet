@@ -47,12 +47,29 @@ pub fn Line.price_of(self, part: Count) -> Amount {
 pub fn Line.received_by(self, month: YearMonth, confirmed: Count) -> Count {
   claim result <= @ordered
   claim if @method is not :service(_) { result == min(confirmed, @ordered) }
+  claim if @method is :service(starts_on) {
+    days = month.last_day().day_number() - starts_on.day_number() + 1
+    result.units == min(max(days, 0) * 1_000, @ordered.units)
+  }
 
   match @method {
     :goods | :milestone(_) => min(confirmed, @ordered)
     :service(starts_on) => {
       days = time.days_between(starts_on, month.last_day()) + 1
       Quantity(days).clamp(0, @ordered)
+    }
+  }
+}
+
+// A service's days are received in the months that they fall in. Its nth day counts at a closing
+// exactly if that day is in the term, and in the closing's month or an earlier one.
+pub proof fn days_count_in_their_months(line: Line, month: YearMonth, confirmed: Count, day: Date) {
+  claim if line.method is :service(starts_on) {
+    nth = day.day_number() - starts_on.day_number() + 1
+    if nth >= 1 {
+      (nth * 1_000 <= line.received_by(month, confirmed).units)
+        == (nth * 1_000 <= line.ordered.units
+          and (day.year, day.month) <= (month.year, month.month))
     }
   }
 }

@@ -34,6 +34,42 @@ pub data Terms is Json, Row {
 }
 
 pub fn NewLine.terms(self) -> Terms {
+  // Goods cost their quantity times their unit price, to the nearest cent.
+  claim if self is :goods(goods) {
+    exact = goods.quantity.units * goods.unit_price.units  // In hundred-thousandths of a cent.
+    cents = (exact + 50_000) / 100_000
+    if cents > 100_000_000_000 * 100 {
+      fails
+    } else {
+      succeeds
+        and result.line().method == :goods
+        and result.line().ordered == goods.quantity
+        and result.line().amount.units == cents
+    }
+  }
+
+  // A service is ordered for each day of its term, and a milestone for 100 percent.
+  claim if self is :service(service) {
+    if service.ends_on.day_number() < service.starts_on.day_number() {
+      fails
+    } else {
+      succeeds
+        and result.starts_on == service.starts_on
+        and result.ends_on == service.ends_on
+        and result.line().method == :service(service.starts_on)
+        and result.line().ordered.units
+          == (service.ends_on.day_number() - service.starts_on.day_number() + 1) * 1_000
+        and result.line().amount == service.amount
+    }
+  }
+
+  claim if self is :milestone(milestone) {
+    succeeds
+      and result.due_on == milestone.due_on
+      and result.line()
+        == Line { method: :milestone(milestone.due_on), ordered: 100, amount: milestone.amount }
+  }
+
   match self {
     :goods(goods) => Terms {
       description: goods.description,
