@@ -196,5 +196,48 @@ pub Migrations is db.Schema {
         """,
     ),
     db.step("add_final_month", "alter table line add column final_month text"),
+
+    // Every earlier build keeps the rules from here on, so it's safe to go back to one.
+    db.step(
+      "add_figure_adds_up",
+      """
+        alter table figure add constraint figure_adds_up check (
+          accrual = opening_accrual - cleared + accrued and expense = invoiced - cleared + accrued)
+          not valid
+        """,
+    ).ignorable(),
+    db.step("check_figure_adds_up", "alter table figure validate constraint figure_adds_up")
+      .ignorable(),
+    db_rules.on_insert(
+      "totals_are_sums_of_figures",
+      "closed_month",
+      """
+        (select new.opening_accrual = coalesce(sum(opening_accrual), 0)
+          and new.cleared = coalesce(sum(cleared), 0)
+          and new.accrued = coalesce(sum(accrued), 0)
+          and new.closing_accrual = coalesce(sum(accrual), 0)
+          and new.invoiced = coalesce(sum(invoiced), 0)
+          and new.expense = coalesce(sum(expense), 0)
+          and new.flagged_lines = count(*) filter (where is_flagged)
+          and new.unconfirmed = coalesce(sum(unconfirmed), 0)
+        from figure where month = new.month)
+        """,
+    ).ignorable(),
+
+    // A closing and the step to the next month only happen together, so no month is skipped.
+    db_rules.on_update(
+      "books_move_by_one_closing",
+      "books",
+      "exists (select 1 from closed_month where month = old.first_open_month)",
+    ).ignorable(),
+    db_rules.on_insert(
+      "closing_is_of_the_open_month",
+      "closed_month",
+      """
+        (select first_open_month from books) = case right(new.month, 2)
+          when '12' then to_char(left(new.month, 4)::int + 1, 'FM0000') || '-01'
+          else left(new.month, 5) || to_char(right(new.month, 2)::int + 1, 'FM00') end
+        """,
+    ).ignorable(),
   ]
 }

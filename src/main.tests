@@ -71,72 +71,6 @@ test "a closing is saved whole or not at all, whatever fails" {
   })
 }
 
-// Returns whether the database rolled the change back on account of this rule.
-fn breaks(rule: Str, change: fn(edit Tx)) -> Bool {
-  db.transaction(tx => change(edit tx)) catch e { return "{e.detail()}".contains(rule) }
-  false
-}
-
-// Runs a scene in which July is closed, with a figure for line 1 and none for line 2.
-fn with_july_closed(scene: fn()) {
-  with_office(team => {
-    line = team.add_line(chairs)
-    _ = team.confirm(line, "2026-07-10", `"quantity":6`)
-    _ = team.bill(line, "A-1", "2026-07-10", `"quantity":2,"amount":230`)
-    _ = team.close("2026-07")
-    _ = team.add_line(design, "PO-2")
-    scene()
-  })
-}
-
-test "the database itself refuses to change a closed month" {
-  with_july_closed(() => with db.Pool = db.new_pool(), Db = test_db.of_scene() {
-    expect breaks(
-      "months_never_reopen",
-      tx => tx.execute("update books set first_open_month = '2026-07'"),
-    )
-    expect breaks("books_are_kept", tx => tx.execute("delete from books"))
-    expect breaks("closed_month_is_final", tx => tx.execute("update closed_month set expense = 0"))
-    expect breaks("closed_month_is_kept", tx => tx.execute("delete from closed_month"))
-    expect breaks("figure_is_final", tx => tx.execute("update figure set expense = 0"))
-    expect breaks("figure_is_kept", tx => tx.execute("delete from figure"))
-    expect breaks("item_is_final", tx => tx.execute("update invoice_item set amount = 0"))
-    expect breaks("item_is_kept", tx => tx.execute("delete from invoice_item"))
-    expect breaks(
-      "confirmation_is_final",
-      tx => tx.execute("update confirmation set confirmed = 0"),
-    )
-    expect breaks("confirmation_is_kept", tx => tx.execute("delete from confirmation"))
-    expect breaks("figure_has_a_place", tx => tx.execute("""
-      insert into figure values ('2026-07', 2, 1, 0, 0, 0, 0, 0, 0, 0, false, 0, 0, 0, 2)
-      """))
-    expect breaks("item_in_open_month", tx => tx.execute("""
-      insert into invoice_item values (default, 1, 1, '2026-07-10', '2026-07', 1, 1)
-      """))
-    expect breaks("confirmation_in_open_month", tx => tx.execute("""
-      insert into confirmation values (default, 1, 1, '2026-07-10', '2026-07', 1)
-      """))
-  })
-}
-
-fn close_august_by_hand(edit tx: Tx, expense: Int, lines: Int) {
-  tx.execute("""
-    insert into figure values ('2026-08', 1, 1, 400, 0, 0, 0, {expense}, 4, 0, false, 6, 400, 230, 1)
-    """)
-  tx.execute(
-    "insert into closed_month values ('2026-08', 1, now(), {lines}, 0, 0, 0, 0, 0, 0, 0, 0)"
-  )
-  tx.execute("update books set first_open_month = '2026-09'")
-}
-
-test "the database itself refuses a closing that doesn't add up" {
-  with_july_closed(() => with db.Pool = db.new_pool(), Db = test_db.of_scene() {
-    expect breaks("expense_is_invoices_plus_accrual", tx => close_august_by_hand(edit tx, 1, 1))
-    expect breaks("closing_fills_its_month", tx => close_august_by_hand(edit tx, 0, 2))
-    db.transaction(tx => close_august_by_hand(edit tx, 0, 1))
-  })
-}
-
 fn with_open_books(scene: fn()) { with_office(_ => scene()) }
 
 // Gives an owner three orders, some confirmations and an invoice.

@@ -1,0 +1,192 @@
+// Sends plain statements that no route would, as a later bug or another program might.
+import json
+import keys
+import time { YearMonth }
+import server/db { Db, Tx }
+import server/scenarios
+import server/test_db
+import ./draft { LineFigure, Totals }
+import ./figures { Figure }
+import ./office { Team, TestLine, chairs, design, with_office }
+
+with scenarios, keys.Keys, keys.KeyChecks = office.test_keys()
+
+// Returns whether the database rolled the change back on account of this rule.
+fn breaks(rule: Str, change: fn(edit Tx)) -> Bool {
+  db.transaction(tx => change(edit tx)) catch e { return "{e.detail()}".contains(rule) }
+  false
+}
+
+// Runs a scene in which July is closed, with a figure for line 1 and none for line 2.
+fn with_july_closed(scene: fn(Team)) {
+  with_office(team => {
+    line = team.add_line(chairs)
+    _ = team.confirm(line, "2026-07-10", `"quantity":6`)
+    _ = team.bill(line, "A-1", "2026-07-10", `"quantity":2,"amount":230`)
+    _ = team.close("2026-07")
+    _ = team.add_line(design, "PO-2")
+    scene(team)
+  })
+}
+
+test "the database itself refuses to change a closed month" {
+  with_july_closed(_ => with db.Pool = db.new_pool(), Db = test_db.of_scene() {
+    expect breaks(
+      "months_never_reopen",
+      tx => tx.execute("update books set first_open_month = '2026-07'"),
+    )
+    expect breaks("books_are_kept", tx => tx.execute("delete from books"))
+    expect breaks("closed_month_is_final", tx => tx.execute("update closed_month set expense = 0"))
+    expect breaks("closed_month_is_kept", tx => tx.execute("delete from closed_month"))
+    expect breaks(
+      "figure_is_final",
+      tx => tx.execute("update figure set expense = 400, invoiced = 0"),
+    )
+    expect breaks("figure_is_kept", tx => tx.execute("delete from figure"))
+    expect breaks("item_is_final", tx => tx.execute("update invoice_item set amount = 0"))
+    expect breaks("item_is_kept", tx => tx.execute("delete from invoice_item"))
+    expect breaks(
+      "confirmation_is_final",
+      tx => tx.execute("update confirmation set confirmed = 0"),
+    )
+    expect breaks("confirmation_is_kept", tx => tx.execute("delete from confirmation"))
+    expect breaks("figure_has_a_place", tx => tx.execute("""
+      insert into figure values ('2026-07', 2, 1, 0, 0, 0, 0, 0, 0, 0, false, 0, 0, 0, 2)
+      """))
+    expect breaks("item_in_open_month", tx => tx.execute("""
+      insert into invoice_item values (default, 1, 1, '2026-07-10', '2026-07', 1, 1)
+      """))
+    expect breaks("confirmation_in_open_month", tx => tx.execute("""
+      insert into confirmation values (default, 1, 1, '2026-07-10', '2026-07', 1)
+      """))
+  })
+}
+
+// A closing to be saved by hand. It starts as the server's draft, and a test then spoils it.
+data Closing { figures: List<LineFigure>, totals: Totals, next_month: Text }
+
+data Listed is json.Json { items: List<LineFigure> }
+
+fn draft_closing(team: Team) -> Closing {
+  totals = json.decode<Totals>(team.accountant.get("/draft").body)
+  Closing {
+    figures: json.decode<Listed>(team.accountant.get("/draft/figures").body).items,
+    totals,
+    next_month: "{totals.month.plus_months(1) else panic("there's a next month")}",
+  }
+}
+
+// Returns the closing with other figures, and with the totals that go with them.
+fn Closing.with_figures(self, take figures: List<LineFigure>) -> Closing {
+  var totals = Totals { month: @totals.month }
+  for line in figures { totals.add(line.figure.value) }
+  Closing { figures, totals, next_month: @next_month }
+}
+
+fn Closing.changing(self, line_id: Int, change: fn(edit Figure)) -> Closing {
+  var figures = @figures
+  for edit line in figures {
+    if line.line_id == line_id { change(edit line.figure.value) }
+  }
+
+  @with_figures(figures)
+}
+
+fn Closing.save_figures(self, edit tx: Tx) {
+  for i, line in @figures {
+    f = line.figure.value
+    tx.execute("""
+      insert into figure values ({@totals.month}, {line.line_id}, {line.owner_id},
+        {f.opening_accrual}, {f.cleared}, {f.accrued}, {f.invoiced}, {f.expense}, {f.unbilled},
+        {f.unconfirmed}, {f.is_flagged}, {f.closing.received}, {f.closing.accrual},
+        {f.closing.invoiced_to_date}, {i + 1})
+      """)
+  }
+
+  t = @totals
+  tx.execute("""
+    insert into closed_month values ({t.month}, 1, now(), {t.lines}, {t.opening_accrual}, {t.cleared},
+      {t.accrued}, {t.closing_accrual}, {t.invoiced}, {t.expense}, {t.flagged_lines}, {t.unconfirmed})
+    """)
+}
+
+fn Closing.save(self, edit tx: Tx) {
+  @save_figures(edit tx)
+  tx.execute("update books set first_open_month = {@next_month}")
+}
+
+// Runs a scene in which August is ready to close, with something in each of its totals. Line 1 has
+// 6 chairs confirmed and 3 billed, and line 2 is a design that's due and 40% confirmed. Afterward,
+// the unspoiled closing has to be accepted.
+fn with_august_ready(scene: fn(Closing)) {
+  with_july_closed(team => {
+    _ = team.bill(TestLine { id: 1, order_id: 1 }, "A-2", "2026-08-10", `"quantity":1,"amount":110`)
+    _ = team.confirm(TestLine { id: 2, order_id: 2 }, "2026-08-10", `"percent":40`)
+    august = draft_closing(team)
+    scene(august)
+    with db.Pool = db.new_pool(), Db = test_db.of_scene() {
+      db.transaction(tx => august.save(edit tx))
+    }
+  })
+}
+
+fn Closing.breaks(self, rule: Str) -> Bool {
+  with db.Pool = db.new_pool(), Db = test_db.of_scene() { breaks(rule, tx => @save(edit tx)) }
+}
+
+test "the database itself refuses a closing that doesn't add up" {
+  with_august_ready(august => {
+    expect august
+      .changing(1, figure => {
+        figure.invoiced += 1
+        figure.expense += 1
+      })
+      .breaks("expense_is_invoices_plus_accrual")
+    expect Closing { ..august, totals: Totals { ..august.totals, lines: 3 } }.breaks(
+      "closing_fills_its_month"
+    )
+
+    expect august.changing(1, figure => figure.expense += 0.01).breaks("figure_adds_up")
+    expect august.changing(1, figure => figure.opening_accrual += 0.01).breaks("figure_adds_up")
+  })
+}
+
+test "the database itself refuses a month's total that isn't the sum of its figures" {
+  with_august_ready(august => {
+    right = august.totals
+    for totals in [
+      Totals { month: right.month, lines: right.lines },
+      Totals { ..right, opening_accrual: right.opening_accrual + 0.01 },
+      Totals { ..right, cleared: right.cleared + 0.01 },
+      Totals { ..right, accrued: right.accrued + 0.01 },
+      Totals { ..right, closing_accrual: right.closing_accrual + 0.01 },
+      Totals { ..right, invoiced: right.invoiced + 0.01 },
+      Totals { ..right, expense: right.expense + 0.01 },
+      Totals { ..right, flagged_lines: right.flagged_lines + 1 },
+      Totals { ..right, unconfirmed: right.unconfirmed + 0.01 },
+    ] {
+      expect Closing { ..august, totals }.breaks("totals_are_sums_of_figures")
+    }
+  })
+}
+
+test "the database itself refuses to move the first open month, except past one closing" {
+  with_august_ready(august => with db.Pool = db.new_pool(), Db = test_db.of_scene() {
+    expect breaks(
+      "books_move_by_one_closing",
+      tx => tx.execute("update books set first_open_month = '2026-09'"),
+    )
+    for next_month in ["2026-10", "2027-09", "2026-21"] {
+      expect Closing { ..august, next_month }.breaks("closing_is_of_the_open_month")
+    }
+
+    expect breaks("closing_fills_its_month", tx => august.save_figures(edit tx))
+
+    // This month is from before the books were opened.
+    june = Totals { month: YearMonth { year: 2026, month: 6 } }
+    expect breaks(
+      "closing_is_of_the_open_month",
+      tx => Closing { ..august, figures: [], totals: june }.save_figures(edit tx),
+    )
+  })
+}
