@@ -239,5 +239,75 @@ pub Migrations is db.Schema {
           else left(new.month, 5) || to_char(right(new.month, 2)::int + 1, 'FM00') end
         """,
     ).ignorable(),
+
+    // These three work a closing out again from the stored documents, and share no SQL with
+    // lines.stet. Each runs once for a month, which is much faster than once for each figure.
+    db_rules.on_insert(
+      "only_finished_lines_are_left_out",
+      "closed_month",
+      """
+        not exists (
+          select 1 from line
+          cross join lateral (
+            select coalesce(sum(billed), 0) as billed,
+              coalesce(sum(amount) filter (where month = new.month), 0) as invoiced
+            from invoice_item where line_id = line.id and month <= new.month) items
+          where not exists (select 1 from figure where month = new.month and line_id = line.id)
+            and (items.invoiced <> 0
+              or (items.billed < line.ordered and not coalesce(line.final_month <= new.month, false))
+              or (select accrual from figure where line_id = line.id order by month desc limit 1) <> 0))
+        """,
+    ).ignorable(),
+    db_rules.on_insert(
+      "figures_follow_the_invoices",
+      "closed_month",
+      """
+        not exists (
+          select 1 from figure booked
+          join line on line.id = booked.line_id
+          cross join lateral (
+            select coalesce(sum(billed), 0) as billed, coalesce(sum(amount), 0) as to_date,
+              coalesce(sum(amount) filter (where month = new.month), 0) as in_month,
+              coalesce(line.final_month <= new.month, false) as is_final
+            from invoice_item where line_id = line.id and month <= new.month) items
+          where booked.month = new.month and not (
+            booked.invoiced = items.in_month
+            and booked.invoiced_to_date = items.to_date
+            and (select sum(expense) from figure where line_id = line.id)
+              = items.to_date + booked.accrual
+            and booked.unbilled
+              = case when items.is_final then 0 else greatest(booked.received - items.billed, 0) end
+            and booked.is_flagged = (line.method = 'milestone'
+              and to_char(line.due_on, 'YYYY-MM') <= new.month
+              and greatest(booked.received, items.billed) < line.ordered
+              and not items.is_final)))
+        """,
+    ).ignorable(),
+
+    // A price is rounded with `div`, which is exact. Postgres's `/` would round before `round` did.
+    db_rules.on_insert(
+      "accruals_follow_the_progress",
+      "closed_month",
+      """
+        not exists (
+          select 1 from figure booked
+          join line on line.id = booked.line_id
+          where booked.month = new.month and not (
+            booked.received = least(line.ordered, case line.method
+              when 'service' then
+                greatest((to_date(new.month, 'YYYY-MM') + interval '1 month')::date - line.starts_on, 0)
+              else coalesce((
+                select confirmed from confirmation where line_id = line.id and month <= new.month
+                order by as_of desc, id desc limit 1), 0) end)
+            and 100 * booked.accrual
+              = div(200 * line.amount * booked.unbilled + line.ordered, 2 * line.ordered)
+            and 100 * booked.unconfirmed = case when booked.is_flagged then
+              div(200 * line.amount * (line.ordered - booked.received) + line.ordered, 2 * line.ordered)
+              else 0 end))
+        """,
+    ).ignorable(),
+
+    // `figures_follow_the_invoices` makes this same check, for a whole month at once.
+    db_rules.drop("expense_is_invoices_plus_accrual").ignorable(),
   ]
 }

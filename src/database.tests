@@ -5,9 +5,12 @@ import time { YearMonth }
 import server/db { Db, Tx }
 import server/scenarios
 import server/test_db
+import ./accrual { Amount, Count }
 import ./draft { LineFigure, Totals }
 import ./figures { Figure }
-import ./office { Team, TestLine, chairs, design, with_office }
+import ./office {
+  Team, TestLine, add_person, admin, chairs, cleaning, design, item, with_office, with_server,
+}
 
 with scenarios, keys.Keys, keys.KeyChecks = office.test_keys()
 
@@ -124,10 +127,12 @@ fn with_august_ready(scene: fn(Closing)) {
     _ = team.confirm(TestLine { id: 2, order_id: 2 }, "2026-08-10", `"percent":40`)
     august = draft_closing(team)
     scene(august)
-    with db.Pool = db.new_pool(), Db = test_db.of_scene() {
-      db.transaction(tx => august.save(edit tx))
-    }
+    august.commit()
   })
+}
+
+fn Closing.commit(self) {
+  with db.Pool = db.new_pool(), Db = test_db.of_scene() { db.transaction(tx => @save(edit tx)) }
 }
 
 fn Closing.breaks(self, rule: Str) -> Bool {
@@ -141,7 +146,17 @@ test "the database itself refuses a closing that doesn't add up" {
         figure.invoiced += 1
         figure.expense += 1
       })
-      .breaks("expense_is_invoices_plus_accrual")
+      .breaks("figures_follow_the_invoices")
+
+    // This forgets July's accrual, and so expenses the same chairs again.
+    expect august
+      .changing(1, figure => {
+        figure.opening_accrual = 0
+        figure.cleared = 0
+        figure.accrued = 300
+        figure.expense = 410
+      })
+      .breaks("figures_follow_the_invoices")
     expect Closing { ..august, totals: Totals { ..august.totals, lines: 3 } }.breaks(
       "closing_fills_its_month"
     )
@@ -188,5 +203,120 @@ test "the database itself refuses to move the first open month, except past one 
       "closing_is_of_the_open_month",
       tx => Closing { ..august, figures: [], totals: june }.save_figures(edit tx),
     )
+  })
+}
+
+fn Closing.without(self, line_id: Int) -> Closing {
+  @with_figures(@figures.filter(line => line.line_id != line_id))
+}
+
+test "the database itself refuses a closing that leaves out a line, unless it's finished" {
+  with_office(team => {
+    [released, billed_again, waiting, finished] =
+      List.filled_by(4, i => team.add_line(chairs, "PO-{i}")) else panic("there are four")
+    _ = team.confirm(released, "2026-07-10", `"quantity":6`)
+    _ = team.invoice(
+      "A-1",
+      [billed_again, finished].map(line => item(line, "2026-07-10", `"quantity":10,"amount":1000`)),
+    )
+    _ = team.close("2026-07")
+    _ = team.accountant.put("/lines/{released.id}/final", "")
+    _ = team.bill(billed_again, "A-2", "2026-07-10", `"quantity":0,"amount":25`)
+    late = team.add_line(cleaning, "PO-4")
+
+    // These aren't August's, so they neither bring one line back nor finish the other.
+    _ = team.bill(finished, "A-3", "2026-09-10", `"quantity":0,"amount":25`)
+    _ = team.bill(waiting, "A-4", "2026-09-10", `"quantity":10,"amount":1000,"is_final":true`)
+
+    august = draft_closing(team)
+    for line in [released, billed_again, waiting, late] {
+      expect august.without(line.id).breaks("only_finished_lines_are_left_out")
+    }
+
+    august.without(finished.id).commit()
+  })
+}
+
+// Books another accrual for the line, and keeps its columns adding up.
+fn Figure.accrue(edit self, unbilled: Count, accrual: Amount) {
+  @accrued += accrual - @closing.accrual
+  @expense += accrual - @closing.accrual
+  @unbilled = unbilled
+  @closing.accrual = accrual
+}
+
+test "the database itself refuses to accrue what's billed, unconfirmed or at another price" {
+  with_august_ready(august => {
+    for spoiled in [
+      august.changing(1, figure => figure.accrue(4, 400)),  // One of these chairs is billed.
+      august.changing(1, figure => figure.accrue(0, 0)),
+      august.changing(1, figure => figure.closing.invoiced_to_date = 230),
+      august.changing(1, figure => {
+        figure.invoiced = 10
+        figure.opening_accrual = 300
+        figure.cleared = 0
+      }),
+      august.changing(2, figure => {
+        figure.is_flagged = false
+        figure.unconfirmed = 0
+      }),
+    ] {
+      expect spoiled.breaks("figures_follow_the_invoices")
+    }
+
+    for spoiled in [
+      august.changing(1, figure => figure.accrue(3, 300.01)),
+      august.changing(2, figure => figure.unconfirmed = 2_999.99),
+      august.changing(2, figure => {
+        figure.closing.received = 50  // Its owner confirmed 40.
+        figure.accrue(50, 2_500)
+        figure.unconfirmed = 2_500
+      }),
+    ] {
+      expect spoiled.breaks("accruals_follow_the_progress")
+    }
+  })
+}
+
+test "the database itself refuses to accrue a day too many, or for a line that's final" {
+  with_office(team => {
+    (service, goods) = (team.add_line(cleaning), team.add_line(chairs, "PO-2"))
+    _ = team.confirm(goods, "2026-07-10", `"quantity":6`)
+    _ = team.bill(goods, "A-1", "2026-07-10", `"quantity":5,"amount":500,"is_final":true`)
+    july = draft_closing(team)
+    expect july
+      .changing(goods.id, figure => figure.accrue(1, 100))
+      .breaks("figures_follow_the_invoices")
+    expect july
+      .changing(service.id, figure => {
+        figure.closing.received = 32
+        figure.accrue(32, 320)
+      })
+      .breaks("accruals_follow_the_progress")
+    july.commit()
+  })
+}
+
+// A rule that refused a right closing would stop the books for good.
+test "the database accepts closings at the edges of rounding and of the calendar" {
+  with_server(() => {
+    team = Team { accountant: admin(), owner: add_person("ann", :owner) }
+    _ = admin().post("/books", `{"first_open_month":"0000-12"}`)
+    _ = team.add_line(
+      cleaning.replace("2026-07-01", "0001-01-01").replace("2026-09-30", "9999-12-31")
+    )
+    half =
+      team.add_line(`{"method":"goods","description":"a","quantity":2,"unit_price":0.005}`, "PO-2")
+    _ = team.confirm(half, "0001-01-01", `"quantity":1`)
+
+    // This part's price is a hair under 28671245229.595, so it rounds down.
+    huge = team.add_line(
+      `{"method":"goods","description":"a","quantity":999999999.999,"unit_price":98.7654}`,
+      "PO-3",
+    )
+    _ = team.confirm(huge, "0001-01-01", `"quantity":290296452.296`)
+
+    expect team.close("0000-12").json_at("closing_accrual") == "0.00"
+    expect team.close("0001-01").json_at("closing_accrual") == "28671245229.61"
   })
 }
