@@ -309,5 +309,47 @@ pub Migrations is db.Schema {
 
     // `figures_follow_the_invoices` makes this same check, for a whole month at once.
     db_rules.drop("expense_is_invoices_plus_accrual").ignorable(),
+
+    // A document that landed too late would be missing from the closings in between.
+    db_rules.on_insert(
+      "item_lands_in_its_month",
+      "invoice_item",
+      "new.month = greatest(to_char(new.delivered_on, 'YYYY-MM'), (select first_open_month from books))",
+    ).ignorable(),
+    db_rules.on_insert(
+      "confirmation_lands_in_its_month",
+      "confirmation",
+      "new.month = greatest(to_char(new.as_of, 'YYYY-MM'), (select first_open_month from books))",
+    ).ignorable(),
+
+    // The two above ask more than these did.
+    db_rules.drop("item_in_open_month").ignorable(),
+    db_rules.drop("confirmation_in_open_month").ignorable(),
+
+    db_rules.on_insert(
+      "confirmation_is_the_owners",
+      "confirmation",
+      """
+        new.confirmed_by = (
+          select purchase_order.owner_id
+          from line join purchase_order on purchase_order.id = line.order_id
+          where line.id = new.line_id)
+        """,
+    ).ignorable(),
+
+    // An invoice that was renumbered could be entered again.
+    db_rules.on_update("invoice_is_final", "invoice", "false").ignorable(),
+
+    // What's left of a closed month's accrual is priced from these.
+    db_rules.on_update(
+      "line_keeps_its_terms",
+      "line",
+      """
+        (new.order_id, new.method, new.ordered, new.amount, new.unit_price, new.starts_on,
+          new.ends_on, new.due_on)
+        is not distinct from (old.order_id, old.method, old.ordered, old.amount, old.unit_price,
+          old.starts_on, old.ends_on, old.due_on)
+        """,
+    ).ignorable(),
   ]
 }

@@ -56,12 +56,53 @@ test "the database itself refuses to change a closed month" {
     expect breaks("figure_has_a_place", tx => tx.execute("""
       insert into figure values ('2026-07', 2, 1, 0, 0, 0, 0, 0, 0, 0, false, 0, 0, 0, 2)
       """))
-    expect breaks("item_in_open_month", tx => tx.execute("""
+    expect breaks("item_lands_in_its_month", tx => tx.execute("""
       insert into invoice_item values (default, 1, 1, '2026-07-10', '2026-07', 1, 1)
       """))
-    expect breaks("confirmation_in_open_month", tx => tx.execute("""
-      insert into confirmation values (default, 1, 1, '2026-07-10', '2026-07', 1)
+    expect breaks("confirmation_lands_in_its_month", tx => tx.execute("""
+      insert into confirmation values (default, 1, 3, '2026-07-10', '2026-07', 1)
       """))
+  })
+}
+
+test "the database itself refuses a document in the wrong month, or from the wrong person" {
+  with_july_closed(team => with db.Pool = db.new_pool(), Db = test_db.of_scene() {
+    owner_id = team.owner.id
+    for (day, wrong, right) in [
+      ("2026-07-10", "2026-09", "2026-08"),
+      ("2026-09-01", "2026-08", "2026-09"),
+      ("2026-09-30", "2026-10", "2026-09"),
+    ] {
+      expect breaks("item_lands_in_its_month", tx => add_item(edit tx, day, wrong))
+      db.transaction(tx => add_item(edit tx, day, right))
+      expect breaks(
+        "confirmation_lands_in_its_month",
+        tx => add_confirmation(edit tx, owner_id, day, wrong),
+      )
+      expect breaks("confirmation_is_the_owners", tx => add_confirmation(edit tx, 1, day, right))
+      db.transaction(tx => add_confirmation(edit tx, owner_id, day, right))
+    }
+  })
+}
+
+fn add_item(edit tx: Tx, day: Str, month: Str) {
+  tx.execute("insert into invoice_item values (default, 1, 1, {day}::text::date, {month}, 1, 1)")
+}
+
+fn add_confirmation(edit tx: Tx, by: Int, day: Str, month: Str) {
+  tx.execute("insert into confirmation values (default, 1, {by}, {day}::text::date, {month}, 1)")
+}
+
+test "the database itself refuses to repeat or renumber an invoice, or to change a line's terms" {
+  with_july_closed(_ => with db.Pool = db.new_pool(), Db = test_db.of_scene() {
+    expect breaks("invoice_vendor_key_number_key_key", tx => tx.execute("""
+      insert into invoice select 2, vendor, number, vendor_key, number_key, entered_by from invoice
+      """))
+    expect breaks("invoice_is_final", tx => tx.execute("update invoice set number_key = 'old'"))
+    expect breaks("line_keeps_its_terms", tx => tx.execute("update line set amount = 1"))
+    expect breaks("line_keeps_its_terms", tx => tx.execute("update line set ordered = 1"))
+    expect breaks("line_keeps_its_terms", tx => tx.execute("update line set order_id = 1"))
+    expect breaks("line_keeps_its_terms", tx => tx.execute("update line set due_on = due_on + 31"))
   })
 }
 
