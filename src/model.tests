@@ -1,169 +1,231 @@
-// Runs generated documents and closings through the server and through a plain model, which counts
-// in whole cents and calls none of the server's code. Months are numbered from 0, for July 2026.
-import keys
-import server/scenarios
-import ./office { Team, TestLine, with_office }
+// A plain model of the books, which calls none of the server's code. It counts in whole cents, and
+// in whole units of a line. A month is a number, such as 12 * 2026 for January 2026.
+import json { Json }
 
-with scenarios, keys.Keys, keys.KeyChecks = office.test_keys()
+pub type Money = Decimal(2)
+pub type Quantity = Decimal(3)
 
-// The prices don't divide evenly, so that rounding matters. A step is a unit of generated progress.
-table Kind  | measure: Str | ordered: Int | step: Int | cents: Int {
-  goods     | "quantity"   | 4            | 1         | 1_333
-  service   | "days"       | 60           | 15        | 10_001
-  milestone | "percent"    | 100          | 25        | 99_999
+pub fn month_text(month: Int) -> Text { "{month / 12}-{(month % 12 + 1).zero_pad(2)}" }
+
+// This is right for the years that the tests use.
+pub fn days_in(month: Int) -> Int {
+  february = if month / 12 % 4 == 0 { 29 } else { 28 }
+  [31, february, 31, 30, 31, 30, 31, 31, 30, 31, 30, 31][month % 12]
 }
 
-const order: [Str] = [
-  `{"method":"goods","description":"a","quantity":4,"unit_price":3.3333}`,
-  `{"method":"service","description":"b","amount":100.01,"starts_on":"2026-07-20","ends_on":"2026-09-17"}`,
-  `{"method":"milestone","description":"c","amount":999.99,"due_on":"2026-08-31"}`,
-]
+pub data Day { month: Int, day: Int }
 
-const months: [Str] = ["2026-07", "2026-08", "2026-09", "2026-10", "2026-11", "2026-12"]
+pub fn Day.text(self) -> Text { "{month_text(@month)}-{@day.zero_pad(2)}" }
 
-type Month = Int where 0 <= it <= 3
-type Steps = Int where 0 <= it <= 4
-type SignedSteps = Int where -2 <= it <= 4
-type Cents = Int where -20_000 <= it <= 90_000
+pub fn Day.next(self) -> Day {
+  if @day < days_in(@month) {
+    Day { ..self, day: @day + 1 }
+  } else {
+    Day { month: @month + 1, day: 1 }
+  }
+}
 
-type Action =
-  | confirm(Kind, Month, Steps)
-  | bill(Kind, Month, SignedSteps, Cents)
-  | finish(Kind)
-  | reopen(Kind)
+pub type Kind = goods | service(term: List<Day>) | milestone(due_on: Day)
 
-// What's entered before one closing.
-type Round = List<Action> where it.size <= 5
+pub data Confirmation { as_of: Day, landed: Int, units: Int }
+pub data Bill { delivered: Int, landed: Int, units: Int, cents: Int }
 
-data Confirmation { dated: Int, landed: Int, quantity: Int }
-data Bill { landed: Int, quantity: Int, cents: Int }
+// Where a line stood at a closing. It `is_listed` unless the closing left it out.
+pub data Closing {
+  month: Int = 0,
+  owner_id: Int = 0,
+  received: Int = 0,
+  billed: Int = 0,
+  invoiced: Int = 0,
+  is_done: Bool = false,
+  is_listed: Bool = false,
+}
 
-data ModelLine {
+pub data Line {
+  id: Int,
+  order_id: Int,
+  owner_id: Int,
   kind: Kind,
+  units: Int,
+  unit: Quantity,  // How much one unit is, in the line's own measure.
+  cents: Int,
   confirmations: List<Confirmation> = [],
   bills: List<Bill> = [],
   final_from: Int? = none,
-  expensed: Int = 0,
+  closings: List<Closing> = [],
 }
 
-fn ModelLine.billed(self, month: Int) -> Int {
-  @bills.filter(bill => bill.landed <= month).sum(bill => bill.quantity)
+// As of this month, every document counts.
+pub const ever = 1_000_000
+
+pub fn Line.price(self, units: Int) -> Int { (2 * @cents * units + @units) / (2 * @units) }
+
+pub fn Line.billed(self, month: Int) -> Int {
+  @bills.filter(bill => bill.landed <= month).sum(bill => bill.units)
 }
 
-fn ModelLine.invoiced(self, month: Int) -> Int {
+pub fn Line.invoiced(self, month: Int) -> Int {
   @bills.filter(bill => bill.landed <= month).sum(bill => bill.cents)
 }
 
-fn ModelLine.received(self, month: Int) -> Int {
-  if @kind == :service { return [12, 43].get(month) else 60 }
-  known = @confirmations.filter(each => each.landed <= month).sorted_by(each => each.dated)
-  known.last()?.quantity else 0
+fn Line.received(self, month: Int) -> Int {
+  if @kind is :service(term) { return term.count(day => day.month <= month) }
+  known = @confirmations
+    .filter(each => each.landed <= month)
+    .sorted_by(each => (each.as_of.month, each.as_of.day))
+  known.last()?.units else 0
 }
 
-fn ModelLine.is_fully_invoiced(self, month: Int) -> Bool {
-  @billed(month) >= @kind.ordered or (@final_from is some(from) and from <= month)
+fn Line.is_done(self, month: Int) -> Bool {
+  @billed(month) >= @units or (@final_from is some(from) and from <= month)
 }
 
-fn ModelLine.accrual(self, month: Int) -> Int {
-  if @is_fully_invoiced(month) { return 0 }
-  unbilled = max(@received(month) - @billed(month), 0)
-  (2 * @kind.cents * unbilled + @kind.ordered) / (2 * @kind.ordered)
+pub fn Line.is_credited_too_much(self) -> Bool {
+  @bills.any(bill => @billed(bill.landed) < 0 or @invoiced(bill.landed) < 0)
 }
 
-fn money(cents: Int) -> Text {
-  "{if cents < 0 { "-" } else { "" }}{cents.abs() / 100}.{(cents.abs() % 100).zero_pad(2)}"
+pub fn Line.mark_final(edit self, first_open: Int) {
+  last_bill = @bills.map(bill => bill.landed).max() else 0
+  if @final_from is none { @final_from = max(last_bill, first_open) }
 }
 
-data World { team: Team, order_id: Int, lines: List<ModelLine>, open: Int = 0, bills: Int = 0 }
-
-fn World.line(self, kind: Kind) -> TestLine { TestLine { id: Int(kind) + 1, order_id: @order_id } }
-
-fn World.act(edit self, action: Action) {
-  match action {
-    :confirm(kind, dated, steps) => {
-      quantity = steps * kind.step
-      reply = @team.confirm(@line(kind), "{months[dated]}-15", "\"{kind.measure}\":{quantity}")
-      expect reply.status() == if kind == :service { 400 } else { 201 }
-      @lines[Int(kind)].confirmations.push(Confirmation {
-        dated,
-        landed: max(dated, @open),
-        quantity,
-      })
-    }
-    :bill(kind, dated, steps, cents) => {
-      @bills += 1
-      fields = "\"{kind.measure}\":{steps * kind.step},\"amount\":{money(cents)}"
-      reply = @team.bill(@line(kind), "N-{@bills}", "{months[dated]}-15", fields)
-
-      edit line = @lines[Int(kind)]
-      line.bills.push(Bill { landed: max(dated, @open), quantity: steps * kind.step, cents })
-      credits_too_much =
-        line.bills.any(bill => line.billed(bill.landed) < 0 or line.invoiced(bill.landed) < 0)
-      expect reply.status() == if credits_too_much { 409 } else { 201 }
-      if credits_too_much { _ = line.bills.pop() }
-    }
-    :finish(kind) => {
-      expect @team.accountant.put("/lines/{@line(kind).id}/final", "").status() == 200
-      edit line = @lines[Int(kind)]
-      last_bill = line.bills.map(bill => bill.landed).max() else 0
-      if line.final_from is none { line.final_from = max(last_bill, @open) }
-    }
-    :reopen(kind) => {
-      expect @team.accountant.delete("/lines/{@line(kind).id}/final").status() == 200
-      @lines[Int(kind)].final_from = none
-    }
+// Returns the units that were accrued. They're numbered, and are received and billed in that order.
+fn Closing.accrued_units(self) -> List<Int> {
+  if @is_done {
+    []
+  } else {
+    List.filled_by(@received, unit => unit).filter(unit => unit >= @billed)
   }
 }
 
-// Returns the month's figures, as the server first showed them.
-fn World.close(edit self) -> Text {
-  month = @open
-  var expense = 0, accrual = 0
-  for edit line in @lines {
-    to_date = line.invoiced(month) + line.accrual(month)
-    expense += to_date - line.expensed
-    accrual += line.accrual(month)
-    line.expensed = to_date
+// Returns those of them that the invoices up to `month` haven't replaced.
+fn Line.uncleared_units(self, closing: Closing, month: Int) -> List<Int> {
+  if @is_done(month) {
+    []
+  } else {
+    closing.accrued_units().filter(unit => unit >= @billed(month))
+  }
+}
+
+fn Line.accrual(self, closing: Closing) -> Int { @price(closing.accrued_units().size) }
+
+fn Line.last_closing(self) -> Closing { @closings.last() else Closing {} }
+
+// ## What the server should show
+
+pub data Standing { received: Quantity, accrual: Money, invoiced_to_date: Money }
+
+pub data Figure is Json {
+  month: Text,
+  line_id: Int,
+  owner_id: Int,
+  opening_accrual: Money,
+  cleared: Money,
+  accrued: Money,
+  invoiced: Money,
+  expense: Money,
+  unbilled: Quantity,
+  unconfirmed: Money,
+  is_flagged: Bool,
+  closing: Standing,
+}
+
+// Returns none if the closing leaves the line out.
+pub fn Line.close(edit self, month: Int) -> Figure? {
+  before = @last_closing()
+  opening = @accrual(before)
+  is_done = @is_done(month)
+  now = Closing {
+    month,
+    owner_id: @owner_id,
+    received: @received(month),
+    billed: @billed(month),
+    invoiced: @invoiced(month),
+    is_done,
+    is_listed: not is_done or opening > 0 or @invoiced(month) != before.invoiced,
   }
 
-  milestone = @lines[Int(Kind.milestone)]
+  @closings.push(now)
+  if not now.is_listed { return none }
+
+  accrual = @accrual(now)
+  carried = @price(@uncleared_units(before, month).size)
   is_flagged =
-    month >= 1 and milestone.received(month) < 100 and not milestone.is_fully_invoiced(month)
-
-  closed = @team.close(months[month])
-  expect closed.json_at("expense") == money(expense)
-  expect closed.json_at("closing_accrual") == money(accrual)
-  expect closed.int_at("flagged_lines") == if is_flagged { 1 } else { 0 }
-  @open += 1
-  @team.accountant.get("/months/{months[month]}/figures").body
+    @kind is :milestone(due_on) and due_on.month <= month and now.received < @units and not is_done
+  Figure {
+    month: month_text(month),
+    line_id: @id,
+    owner_id: @owner_id,
+    opening_accrual: Money.units(opening),
+    cleared: Money.units(opening - carried),
+    accrued: Money.units(accrual - carried),
+    invoiced: Money.units(now.invoiced - before.invoiced),
+    expense: Money.units(now.invoiced + accrual - (before.invoiced + opening)),
+    unbilled: @unit * now.accrued_units().size,
+    unconfirmed: Money.units(if is_flagged { @price(@units - now.received) } else { 0 }),
+    is_flagged,
+    closing: Standing {
+      received: @unit * now.received,
+      accrual: Money.units(accrual),
+      invoiced_to_date: Money.units(now.invoiced),
+    },
+  }
 }
 
-// Adds up what the server booked for a line in all of its closed months.
-fn World.booked_cents(self, kind: Kind) -> Int {
-  listed = @team.accountant.get("/lines/{@line(kind).id}/figures")
-  List
-    .filled_by(listed.int_at("items.size"), i => listed.json_at("items.{i}.expense"))
-    .sum(text => text.replace(".", "").to_int() else panic("that's an amount"))
+pub data Totals is Json {
+  month: Text,
+  lines: Int,
+  opening_accrual: Money,
+  cleared: Money,
+  accrued: Money,
+  closing_accrual: Money,
+  invoiced: Money,
+  expense: Money,
+  flagged_lines: Int,
+  unconfirmed: Money,
 }
 
-test "the books agree with a plain model" (rounds: [Round; 4]) {
-  set_time_limit(120s)
-  with_office(team => {
-    order_id = team.enter_order("PO-1", order).int_at("id")
-    var world = World { team, order_id, lines: Kind.all.map(kind => ModelLine { kind }) }
-    var closed = List<Text>()
-    for round in rounds {
-      for action in round { world.act(action) }
-      closed.push(world.close())
-    }
+pub fn totals(month: Int, figures: [Figure]) -> Totals {
+  Totals {
+    month: month_text(month),
+    lines: figures.size,
+    opening_accrual: figures.sum(figure => figure.opening_accrual),
+    cleared: figures.sum(figure => figure.cleared),
+    accrued: figures.sum(figure => figure.accrued),
+    closing_accrual: figures.sum(figure => figure.closing.accrual),
+    invoiced: figures.sum(figure => figure.invoiced),
+    expense: figures.sum(figure => figure.expense),
+    flagged_lines: figures.count(figure => figure.is_flagged),
+    unconfirmed: figures.sum(figure => figure.unconfirmed),
+  }
+}
 
-    // Whatever happened, billing the rest of each line brings its expense to its invoices.
-    for kind in Kind.all { world.act(:bill(kind, 0, 4, 777)) }
-    _ = world.close()
-    for line in world.lines { expect world.booked_cents(line.kind) == line.invoiced(4) }
+pub data LineView is Json {
+  id: Int,
+  ordered: Quantity,
+  amount: Money,
+  confirmed: Quantity?,
+  billed: Quantity,
+  invoiced: Money,
+  open_accrual: Money,
+  expense: Money,
+  is_fully_invoiced: Bool,
+  final_month: Text?,
+}
 
-    for month, first_shown in closed {
-      expect team.accountant.get("/months/{months[month]}/figures").body == first_shown
-    }
-  })
+fn Line.open_accrual(self) -> Int { @price(@uncleared_units(@last_closing(), ever).size) }
+
+pub fn Line.view(self) -> LineView {
+  LineView {
+    id: @id,
+    ordered: @unit * @units,
+    amount: Money.units(@cents),
+    confirmed: if @kind is :service(_) { none } else { @unit * @received(ever) },
+    billed: @unit * @billed(ever),
+    invoiced: Money.units(@invoiced(ever)),
+    open_accrual: Money.units(@open_accrual()),
+    expense: Money.units(@invoiced(ever) + @open_accrual()),
+    is_fully_invoiced: @is_done(ever),
+    final_month: @final_from.map(month => month_text(month)),
+  }
 }
