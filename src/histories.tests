@@ -1,6 +1,7 @@
 // Runs generated orders, documents and closings through the server and through model.tests.
 import json { Json }
 import keys
+import random
 import server/scenarios { Reply }
 import ./model {
   Bill, Confirmation, Day, Figure, Line, LineView, Money, Quantity, Totals, month_text,
@@ -252,6 +253,14 @@ fn World.compare_lines(self) {
   }
 }
 
+fn World.compare_stale_accruals(self) {
+  for months in [0, 1, 3] {
+    shown = @team.accountant.get("/reports/stale-accruals?months={months}")
+    expect field<List<model.StaleAccrual>>(shown, "items")
+      == @lines.filter_map(line => line.stale(months))
+  }
+}
+
 // Each closed month still has the figures that it was closed with, and only a line's present owner
 // can read that line's.
 fn World.compare_closed_months(self, first: Int) {
@@ -307,6 +316,7 @@ fn play(start: Start, anns: [Terms], bos: [Terms], rounds: [Round]) {
     for round in rounds {
       for action in round { world.act(action) }
       world.compare_lines()
+      world.compare_stale_accruals()
       world.close()
     }
 
@@ -323,4 +333,48 @@ test "the books agree with a plain model" (
 ) {
   set_time_limit(120s)
   play(start, anns, bos, rounds)
+}
+
+fn one_of<T: Copy>(edit rng: random.Rng, choices: [T]) -> T { choices[rng.below(choices.size)] }
+
+// Mostly small deliveries, bills and credit notes, which keep a line open for many months.
+fn busy_action(edit rng: random.Rng) -> Action {
+  line = rng.below(3)
+  when = When {
+    timing: one_of(edit rng, [
+      Timing.last_month,
+      :last_month,
+      :this_month,
+      :this_month,
+      :two_months,
+    ]),
+    part: one_of(edit rng, PartOfMonth.all),
+  }
+
+  item = Item {
+    line,
+    when,
+    sixths: one_of(edit rng, [1, 1, 1, 2, 0, -1, -1]),
+    markup: one_of(edit rng, Markup.all),
+    ending: :more,
+  }
+
+  match rng.below(20) {
+    0 => :hand_over(line, one_of(edit rng, Owner.all))
+    1..=7 => :confirm(line, when, one_of(edit rng, [2, 3, 4, 5, 6, 6]))
+    else => :bill(item)
+  }
+}
+
+// The histories above seldom pile many documents on one line, which the reports need.
+test "the books agree with a plain model when a few lines are busy" (seed: Int, start: Start) {
+  set_time_limit(120s)
+  var rng = random.new(seed)
+  when = When { timing: :this_month, part: :middle }
+  play(
+    start,
+    [:goods(one_of(edit rng, Price.all), 6, :crate), :milestone(:large, when)],
+    [one_of(edit rng, [Terms.goods(:large, 7, :one), :service(:thirds, when, 100)])],
+    List.filled_by(7, _ => List.filled_by(6, _ => busy_action(edit rng))),
+  )
 }

@@ -229,3 +229,32 @@ pub fn Line.view(self) -> LineView {
     final_month: @final_from.map(month => month_text(month)),
   }
 }
+
+pub data StaleAccrual is Json {
+  line_id: Int,
+  order_id: Int,
+  owner_id: Int,
+  since: Text,
+  open_accrual: Money,
+  stale: Money,
+}
+
+// Returns how many of the latest closings in a row have accrued this unit.
+fn Line.age_of(self, unit: Int) -> Int {
+  @closings.reversed().find_where(each => not each.accrued_units().has(unit) or @accrual(each) == 0)
+    else @closings.size
+}
+
+// A unit is stale once it has stood through `months` more closings than the one that booked it.
+pub fn Line.stale(self, months: Int) -> StaleAccrual? {
+  ages = @uncleared_units(@last_closing(), ever).map(unit => @age_of(unit))
+  oldest = try ages.filter(age => age > months).max()
+  StaleAccrual {
+    line_id: @id,
+    order_id: @order_id,
+    owner_id: @owner_id,
+    since: month_text(@closings[@closings.size - oldest].month),
+    open_accrual: Money.units(@open_accrual()),
+    stale: Money.units(@price(ages.count(age => age > months))),
+  }
+}

@@ -8,8 +8,7 @@ import server/http
 import server/owned
 import server/verbs { Verbs }
 import ./access { Accountant, Viewer }
-import ./accrual { Amount, Count }
-import ./figures { Standing }
+import ./accrual { Amount, Billing, Count }
 import ./lines { Position }
 
 pub fn add_routes(edit router: http.Router<Text>) {
@@ -38,27 +37,32 @@ data WaitingLine is Row {
   reference: Text,
   vendor: Text,
   since: YearMonth,
-  received_by_cutoff: Count,
+  stale_quantity: Count,
 }
 
 // Returns the lines with some quantity that every closing from `cutoff` on has accrued, and that no
 // invoice covers yet, even in an open month.
+//
+// A closing accrues the part of a line from what's billed up to what's received. So the quantity
+// that has waited since some closing is where its part and all the later ones overlap.
 fn waiting_since(viewer: Viewer, cutoff: YearMonth) -> sql.Rows<WaitingLine> {
-  figure = access.figures(viewer)
   """
-    select line.*, reference, vendor, waiting.since, waiting.received_by_cutoff
+    select line.*, reference, vendor, waiting.since, waiting.stale_quantity
     from {lines.positions(viewer)} line
     join {access.orders(viewer)} on purchase_order.id = line.order_id
     cross join lateral (
-      select min(figure.month) as since,
-        min(figure.received) filter (where figure.month >= {cutoff}) as received_by_cutoff
-      from {figure}
-      where figure.line_id = line.id and figure.month > (
-        select coalesce(max(figure.month), '') from {figure}
-        where figure.line_id = line.id and (figure.accrual = 0 or figure.received <= line.billed))
-    ) waiting
-    where line.accrual > 0 and not line.is_final and waiting.since <= {cutoff}
-      and waiting.received_by_cutoff is not null
+      select min(overlap.month) as since,
+        min(overlap.quantity) filter (where overlap.month = {cutoff}) as stale_quantity
+      from (
+        select figure.month, min(figure.accrual) over later as least_accrual,
+          min(figure.received) over later
+            - greatest(line.billed, max(figure.received - figure.unbilled) over later) as quantity
+        from {access.figures(viewer)}
+        where figure.line_id = line.id
+        window later as (order by figure.month desc)) overlap
+      where overlap.least_accrual > 0 and overlap.quantity > 0) waiting
+    where line.accrual > 0 and not line.is_final
+      and waiting.since is not null and waiting.stale_quantity is not null
     """
 }
 
@@ -76,7 +80,6 @@ fn report(
 }
 
 fn WaitingLine.view(self) -> StaleAccrual {
-  old_part = Standing { ..@line.last_closing, received: @received_by_cutoff }
   StaleAccrual {
     line_id: @line.id,
     order_id: @line.order_id,
@@ -86,6 +89,6 @@ fn WaitingLine.view(self) -> StaleAccrual {
     owner_id: @line.owner_id,
     since: @since,
     open_accrual: @line.open_accrual(),
-    stale: figures.uncleared(@line.terms.line(), old_part, @line.billing()),
+    stale: @line.terms.line().estimate(@stale_quantity, Billing {}),
   }
 }

@@ -44,3 +44,18 @@ test "an accrual that was taken back and booked again starts a new age" {
     expect team.accountant.get("{path}?months=1").text_at("items.0.since") == "2026-09"
   })
 }
+
+test "what a credit note brings back isn't as old as the part that was never billed" {
+  with_office(team => {
+    line = team.add_line(chairs)
+    _ = team.confirm(line, "2026-07-20", `"quantity":10`)
+    _ = team.bill(line, "A-1", "2026-07-20", `"quantity":6,"amount":600`)
+    for month in ["2026-07", "2026-08", "2026-09"] { _ = team.close(month) }
+    _ = team.bill(line, "C-1", "2026-07-20", `"quantity":-6,"amount":-600`)
+    _ = team.close("2026-10")
+
+    report = team.accountant.get(path)
+    expect report.json_at("items.0.open_accrual") == "1000.00"
+    expect report.json_at("items.0.stale") == "400.00"
+  })
+}
