@@ -45,5 +45,8 @@
 - A line is left out of closings once it's fully invoiced and its accrual is gone, until another
   invoice or credit note comes.
 - The report on owners leaves out services, bills that cover no quantity, and lines that a month's
-  closing didn't have. It holds a month against whoever owned the order at that closing.
+  closing didn't have. A credit note that only lowers the price counts in the owner's favor. The
+  report holds a month against whoever owned the order at that closing.
+- A quantity's age in the stale report starts again if a closing didn't accrue it, as when it was
+  billed and later credited.
 - Writes wait while a month is closing.

@@ -27,7 +27,8 @@ fn is_regularly_low(months_too_low: Size, months_judged: Size) -> Bool {
 // Each invoice counts for the month of its delivery alone, so one miss isn't counted again at each
 // closing that it waits through. It's compared with the accrual for the quantity that it bills,
 // less any that belongs to still earlier deliveries. The owner is whoever had the order at that
-// closing, and a line that the closing didn't have isn't judged.
+// closing, and a line that the closing didn't have isn't judged. Nor is a charge that covers no
+// quantity, such as freight, but a credit note that only lowers the price does count.
 fn guesses_since(edit tx: Tx, accountant: Accountant, first_month: YearMonth) -> List<Guess> {
   viewer = access.as_viewer(accountant)
   items = access.invoice_items(viewer)
@@ -43,6 +44,7 @@ fn guesses_since(edit tx: Tx, accountant: Accountant, first_month: YearMonth) ->
         sum(billed) as billed, sum(amount) as amount
       from {items}
       where delivered_on >= {first_month.first_day()} and month > to_char(delivered_on, 'YYYY-MM')
+        and (billed <> 0 or amount < 0)
       group by 1, 2) late
     join {access.figures(viewer)} on figure.line_id = late.line_id and figure.month = late.delivered_in
     join {access.lines(viewer)} on line.id = late.line_id

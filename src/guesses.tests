@@ -74,3 +74,16 @@ test "an owner isn't blamed for bills out of order, a later delivery, a service 
     expect report.int_at("owners.0.months_too_low") == 0
   })
 }
+
+test "an owner isn't blamed for freight, or for a price that a credit note took back" {
+  with_office(team => {
+    line = team.add_line(chairs)
+    _ = team.confirm(line, "2026-07-20", `"quantity":3`)
+    _ = team.close("2026-07")
+    _ = team.bill(line, "A-1", "2026-07-20", `"quantity":3,"amount":400`)
+    _ = team.bill(line, "A-2", "2026-07-20", `"quantity":0,"amount":25`)
+    _ = team.bill(line, "C-1", "2026-07-20", `"quantity":0,"amount":-100`)
+    expect team.accountant.get(path).json_at("owners.0.months.0")
+      == `{"month":"2026-07","estimated":300.00,"invoiced":300.00,"is_too_low":false}`
+  })
+}

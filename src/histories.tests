@@ -261,6 +261,16 @@ fn World.compare_stale_accruals(self) {
   }
 }
 
+fn World.compare_owner_estimates(self) {
+  for months in [2, 12] {
+    shown = @team.accountant.get("/reports/owner-estimates?months={months}")
+    worst_first = @owners
+      .filter_map(owner => model.guesses(@lines, owner.id, @open - months, @open))
+      .sorted_by(owner => (not owner.is_regularly_low, -owner.months_too_low))
+    expect field<List<model.OwnerGuesses>>(shown, "owners") == worst_first
+  }
+}
+
 // Each closed month still has the figures that it was closed with, and only a line's present owner
 // can read that line's.
 fn World.compare_closed_months(self, first: Int) {
@@ -320,7 +330,9 @@ fn play(start: Start, anns: [Terms], bos: [Terms], rounds: [Round]) {
       world.close()
     }
 
+    world.compare_owner_estimates()
     world.settle()
+    world.compare_owner_estimates()
     world.compare_closed_months(start.month)
   })
 }

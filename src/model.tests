@@ -258,3 +258,58 @@ pub fn Line.stale(self, months: Int) -> StaleAccrual? {
     stale: Money.units(@price(ages.count(age => age > months))),
   }
 }
+
+pub data Guess { month: Text, estimated: Money, invoiced: Money, is_too_low: Bool }
+
+pub data OwnerGuesses is Json {
+  owner_id: Int,
+  is_regularly_low: Bool,
+  months_too_low: Int,
+  months: List<Guess>,
+}
+
+// Returns what a closing accrued for its month's deliveries that were billed late, and those bills.
+fn Line.judge(self, closing: Closing) -> (Int, Int)? {
+  if @kind is :service(_) or not closing.is_listed { return none }
+  late =
+    @bills.filter(bill => bill.landed > closing.month and not (bill.units == 0 and bill.cents > 0))
+  own = late.filter(bill => bill.delivered == closing.month)
+  units = own.sum(bill => bill.units)
+  if units <= 0 { return none }
+
+  // Earlier deliveries take the first of the accrued units.
+  earlier = max(late.filter(bill => bill.delivered < closing.month).sum(bill => bill.units), 0)
+  covered = List.filled_by(units, i => earlier + i).count(nth => nth < closing.accrued_units().size)
+  (@price(covered), own.sum(bill => bill.cents))
+}
+
+// Judges an owner by the closings from `first` up to `first_open`. Returns none if it can't.
+pub fn guesses(lines: [Line], owner_id: Int, first: Int, first_open: Int) -> OwnerGuesses? {
+  var months = List<Guess>()
+  for month in first..first_open {
+    judged = lines.filter_map(line => {
+      line.judge(
+        try line.closings.first_where(each => each.month == month and each.owner_id == owner_id)
+      )
+    })
+
+    if judged.is_empty() { continue }
+
+    (estimated, invoiced) = (judged.sum(each => each.0), judged.sum(each => each.1))
+    months.push(Guess {
+      month: month_text(month),
+      estimated: Money.units(estimated),
+      invoiced: Money.units(invoiced),
+      is_too_low: 20 * (invoiced - estimated) > estimated,
+    })
+  }
+
+  if months.is_empty() { return none }
+  low = months.count(month => month.is_too_low)
+  OwnerGuesses {
+    owner_id,
+    is_regularly_low: low >= 3 and low >= months.size - low,
+    months_too_low: low,
+    months,
+  }
+}
