@@ -3,9 +3,10 @@ import keys
 import tasks
 import server/access_test { Customer }
 import server/request_search
-import server/scenarios { kill, start }
+import server/scenarios { Reply, TestClient, anonymous, kill, start }
 import server/test_db
-import ./office { Team, add_person, admin, chairs, cleaning, design, with_office }
+import server/two_worlds
+import ./office { Team, TestLine, add_person, admin, chairs, cleaning, design, item, with_office }
 
 with scenarios, keys.Keys, keys.KeyChecks = office.test_keys()
 
@@ -73,29 +74,41 @@ test "a closing is saved whole or not at all, whatever fails" {
 
 fn with_open_books(scene: fn()) { with_office(_ => scene()) }
 
+// How far an owner's orders have come. A closing rightly changes any line that isn't finished, so
+// only the first and last of these leave the other owner's lines alone.
+type Stage = never_closed | closed_once | settled
+
+fn Team.close_next(self) {
+  _ = @close(@accountant.get("/books").text_at("first_open_month"))
+}
+
 // Gives an owner three orders, some confirmations and an invoice.
-fn set_up_owner(name: Str, closes_a_month: Bool) -> Customer {
+fn set_up_owner(name: Str, stage: Stage) -> Customer {
   team = Team {
     accountant: add_person("clerk of {name}", :accountant).client,
     owner: add_person(name, :owner),
   }
 
-  line = team.add_line(chairs.replace("Chairs", name), "{name} 1")
-  _ = team.add_line(cleaning.replace("Cleaning", name), "{name} 2")
-  _ = team.confirm(
-    team.add_line(design.replace("Design", name), "{name} 3"),
-    "2026-07-10",
-    `"percent":40`,
-  )
+  goods = team.add_line(chairs.replace("Chairs", name), "{name} 1")
+  service = team.add_line(cleaning.replace("Cleaning", name), "{name} 2")
+  milestone = team.add_line(design.replace("Design", name), "{name} 3")
+  _ = team.confirm(milestone, "2026-07-10", `"percent":40`)
   for quantity in [2, 6] {
-    _ = team.confirm(line, "2026-07-10", "\"quantity\":{quantity}")
+    _ = team.confirm(goods, "2026-07-10", "\"quantity\":{quantity}")
   }
 
-  if closes_a_month {
-    _ = team.close(team.accountant.get("/books").text_at("first_open_month"))
+  if stage != :never_closed { team.close_next() }
+  _ = team.bill(goods, name, "2026-07-10", `"quantity":2,"amount":230`)
+  if stage == :settled {
+    _ = team.invoice("{name} last", [
+      item(goods, "2026-07-10", `"quantity":4,"amount":410,"is_final":true`),
+      item(service, "2026-07-10", `"days":92,"amount":900`),
+      item(milestone, "2026-07-10", `"percent":100,"amount":5000`),
+    ])
+    team.close_next()
   }
 
-  _ = team.bill(line, name, "2026-07-10", `"quantity":2,"amount":230`)
+  everyone: List<TestClient> = [team.owner.client, team.accountant, admin()]
   Customer {
     people: [team.owner.client],
     staff: [admin(), team.accountant],
@@ -103,24 +116,85 @@ fn set_up_owner(name: Str, closes_a_month: Bool) -> Customer {
       "/accounts/*", "POST /books", "POST /orders", "/orders/:id/owner", "/invoices/*",
       "/lines/:id/invoices", "/lines/:id/final", "/months/*", "/draft/*", "/reports/*",
     ],
+    refused: [(team.accountant, "POST /accounts/*")],
+    never_changes: if stage != :settled {
+      []
+    } else {
+      [
+        (everyone, "select * from closed_month where month <= '2026-08' order by month"),
+        (everyone, "select * from figure where month <= '2026-08' order by month, line_id"),
+      ]
+    },
   }
 }
 
-// This finds each route by itself, including any that's added later. The set-up closes no month,
-// since that rightly changes the other owner's lines too. orders.tests covers an owner's figures.
+// These find each route by themselves, including any that's added later.
 test "each route keeps owners apart, and keeps them out of the accountants' work" {
   set_time_limit(5m)
-  access_test.run(with_open_books, name => set_up_owner(name, closes_a_month: false), [
+  access_test.run(with_open_books, name => set_up_owner(name, :never_closed), [
     :shared_reply("GET /books"),
   ])
 }
 
+test "each route keeps owners' closed figures apart, and nobody's request changes them" {
+  set_time_limit(5m)
+  access_test.run(
+    with_open_books,
+    name => set_up_owner(name, :settled),
+    [:shared_reply("GET /books"), :untested("POST /books")],  // It only works before any closing.
+    read_rows: test_db.rows,
+  )
+}
+
 test "no request panics or breaks a rule of the database" (seed: request_search.Seed) {
   set_time_limit(5m)
-  request_search.run(
-    with_open_books,
-    seed,
-    name => set_up_owner(name, closes_a_month: true),
-    except: ["POST /books"],
-  )
+  request_search.run(with_open_books, seed, name => set_up_owner(name, :closed_once), except: [
+    "POST /books",
+  ])
+}
+
+// The access test knows a leak by a name or a changed row, and figures have neither. These two play
+// a scene twice, and compare everything that Bo is sent.
+test "an owner can't tell what another's lines accrued or were billed" {
+  set_time_limit(5m)
+  two_worlds.run(office.with_server, worlds => {
+    (ann, bo) = two_owners()
+    line = ann.add_line(chairs, "PO-2")
+    _ = worlds.secretly_either(
+      owner: ann.owner.client,
+      outsiders: [bo.owner.client, anonymous()],
+      () => accrue_and_bill(ann, line, 6, `"quantity":2,"amount":230`),
+      () => accrue_and_bill(ann, line, 1, `"quantity":1,"amount":90,"is_final":true`),
+    )
+    _ = bo.owner.client.get("/lines/{line.id}/figures")
+  })
+}
+
+test "an owner can't tell another's closed order from one that isn't there" {
+  set_time_limit(5m)
+  two_worlds.run(office.with_server, worlds => {
+    (ann, bo) = two_owners()
+    _ = worlds.secretly(
+      owner: ann.owner.client,
+      outsiders: [bo.owner.client, anonymous()],
+      () => ann.enter_order("PO-2", [cleaning, design]),
+    )
+    for _ in 0..2 { ann.close_next() }
+  })
+}
+
+// Opens the books, and gives the second owner some chairs.
+fn two_owners() -> (Team, Team) {
+  ann = Team { accountant: admin(), owner: add_person("ann", :owner) }
+  bo = Team { accountant: admin(), owner: add_person("bo", :owner) }
+  _ = admin().post("/books", `{"first_open_month":"2026-07"}`)
+  _ = bo.confirm(bo.add_line(chairs), "2026-07-10", `"quantity":3`)
+  (ann, bo)
+}
+
+fn accrue_and_bill(team: Team, line: TestLine, confirmed: Int, fields: Str) -> Reply {
+  _ = team.confirm(line, "2026-07-10", "\"quantity\":{confirmed}")
+  _ = team.close("2026-07")
+  _ = team.bill(line, "A-1", "2026-07-10", fields)
+  team.close("2026-08")
 }
