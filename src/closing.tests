@@ -1,6 +1,7 @@
 import keys
-import server/scenarios
-import ./office { chairs, cleaning, design, with_office }
+import time
+import server/scenarios { move_clock }
+import ./office { Team, add_person, admin, chairs, cleaning, design, with_office, with_server }
 
 with scenarios, keys.Keys, keys.KeyChecks = office.test_keys()
 
@@ -81,5 +82,22 @@ test "months close once, in order, and only after they've ended" {
     }
 
     expect team.close("2027-03").text_at("code") == "month_not_ended"
+  })
+}
+
+test "a month ends, and the next one's dates are accepted, at midnight in UTC+14" {
+  with_server(() => {
+    team = Team { accountant: admin(), owner: add_person("ann", :owner) }
+    _ = admin().post("/books", `{"first_open_month":"2027-03"}`)
+    line = team.add_line(chairs)
+    midnight = time.parse("2027-03-31T10:00:00Z") else panic("that's a time")
+
+    move_clock(midnight - 1m - Clock.now())
+    expect team.close("2027-03").text_at("code") == "month_not_ended"
+    expect team.confirm(line, "2027-04-01", `"quantity":1`).status() == 400
+
+    move_clock(1m)
+    expect team.confirm(line, "2027-04-01", `"quantity":1`).text_at("month") == "2027-04"
+    expect team.close("2027-03").json_at("expense") == "0.00"
   })
 }

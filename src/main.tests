@@ -39,6 +39,41 @@ test "documents that race a closing land on one side of it, and none is lost or 
   })
 }
 
+test "an order, a final mark and two credit notes that race a closing each count once" {
+  set_time_limit(120s)
+  with_office(team => {
+    line = team.add_line(chairs)
+    _ = team.confirm(line, "2026-07-10", `"quantity":6`)
+    _ = team.bill(line, "A-1", "2026-07-10", `"quantity":2,"amount":230`)
+    replies = simulate(only: [], () => tasks.map_index(5, i => match i {
+      0 => team.close("2026-07")
+      1 => team.enter_order("PO-2", [cleaning])
+      2 => team.accountant.put("/lines/{line.id}/final", "")
+      else => team.bill(line, "C-{i}", "2026-07-10", `"quantity":-2,"amount":-230`)
+    }))
+
+    statuses = replies.map(reply => reply.status())
+    expect statuses[..3] == [201, 201, 200] and statuses[3..].sorted() == [201, 409]
+
+    is_final = replies[2].text_at("final_month") == "2026-07"
+    is_credited =
+      replies[if statuses[3] == 201 { 3 } else { 4 }].text_at("items.0.month") == "2026-07"
+    expect test_db.rows("select expense from figure where line_id = 1")
+        .map(row => row[0] else "null")
+        .join("")
+      == match (is_final, is_credited) {
+        (true, true) => ""  // It was finished at no cost, and so left out.
+        (true, false) => "230.00"
+        (false, true) => "600.00"
+        (false, false) => "630.00"
+      }
+
+    // All that's left is 62 days of cleaning.
+    expect team.close("2026-08").json_at("closing_accrual") == "620.00"
+    expect test_db.rows("select sum(expense) from figure") == [[some("620.00")]]
+  })
+}
+
 test "a retry gets the first answer, and books nothing twice" {
   set_time_limit(120s)
   with_office(team => {
