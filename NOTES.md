@@ -21,6 +21,8 @@
 6. No invoice is counted twice.
 7. Only an order's owner confirms its progress, only accountants keep the books, and an owner sees
    nobody else's orders.
+8. Months close one at a time, and none is skipped. A closing has every line that isn't finished,
+   and its totals are the sums of its figures.
 
 ## Other rules
 - There's one company and one currency. Amounts have two decimal places, unit prices four, and
@@ -42,8 +44,8 @@
 - A final mark counts from the first open month, or from the month of the line's latest invoice if
   that's later. Invoices are still accepted after it.
 - A milestone isn't flagged before the month when it's due, or once it's fully invoiced.
-- A line is left out of closings once it's fully invoiced and its accrual is gone, until another
-  invoice or credit note comes.
+- A line is finished, and left out of closings, while it's fully invoiced, its accrual is gone, and
+  the month's invoices and credit notes for it come to nothing.
 - The report on owners leaves out services, bills that cover no quantity, and lines that a month's
   closing didn't have. A credit note that only lowers the price counts in the owner's favor. The
   report holds a month against whoever owned the order at that closing.
