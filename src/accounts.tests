@@ -25,3 +25,11 @@ test "a new token ends the last one" {
     expect cy.client.get("/accounts").status() == 401
   })
 }
+
+test "the first admin's token is the setting, and no other is handed out for it" {
+  with_server(() => {
+    refused = admin().post("/accounts/1/token", "")
+    expect refused.status() == 409 and refused.text_at("code") == "token_is_a_setting"
+    expect admin().get("/accounts").status() == 200
+  })
+}
