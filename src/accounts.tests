@@ -1,6 +1,6 @@
 import keys
 import server/scenarios { anonymous }
-import ./office { add_person, admin, with_server }
+import ./office { Person, add_person, admin, with_server, with_token }
 
 with scenarios, Keys, keys.KeyChecks = office.test_keys()
 
@@ -31,5 +31,28 @@ test "the first admin's token is the setting, and no other is handed out for it"
     refused = admin().post("/accounts/1/token", "")
     expect refused.status() == 409 and refused.text_at("code") == "token_is_a_setting"
     expect admin().get("/accounts").status() == 200
+  })
+}
+
+type Pick = Int where 0 <= it <= 3
+
+test "each account has one token that works, whichever are replaced" (picks: [Pick; 4]) {
+  with_server(() => {
+    var people: List<Person> = [Person { id: 1, client: admin() }]
+    for role in Role.all { people.push(add_person(role.name, role)) }
+    for pick in picks {
+      reply = admin().post("/accounts/{people[pick].id}/token", "")
+      if reply.status() == 201 {
+        people.push(Person {
+          id: people[pick].id,
+          client: with_token("new", reply.text_at("token")),
+        })
+      }
+    }
+
+    for _, tokens in people.group_by(person => person.id) {
+      working = tokens.map(token => token.client.get("/orders").status() == 200)
+      expect working == List.filled_by(tokens.size, i => i == tokens.size - 1)
+    }
   })
 }
