@@ -41,7 +41,7 @@ The roles are `owner`, `accountant` and `admin`, and each may call the routes of
 
 | Route | Role | What it does |
 |-|-|-|
-| `POST /accounts`, `POST /accounts/:id/token` | admin | Adds an account, or replaces its token |
+| `POST /accounts`, `POST /accounts/:id/token` | admin | Adds an account, or replaces its token. Account 1's is `ADMIN_TOKEN`, so change that instead |
 | `GET /accounts` | accountant | Lists the accounts |
 | `POST /books` | accountant | Opens the books, once |
 | `GET /books` | owner | Shows the first open month |

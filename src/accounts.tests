@@ -1,5 +1,9 @@
 import keys
+import server/db { Schema }
 import server/scenarios { anonymous }
+import server/test_db
+import ./database
+import ./main as server
 import ./office { Person, add_person, admin, with_server, with_token }
 
 with scenarios, Keys, keys.KeyChecks = office.test_keys()
@@ -32,6 +36,21 @@ test "the first admin's token is the setting, and no other is handed out for it"
     expect refused.status() == 409 and refused.text_at("code") == "token_is_a_setting"
     expect admin().get("/accounts").status() == 200
   })
+}
+
+test "a token that an earlier build stored for the first admin stops working" {
+  test_db.run(
+    server.main,
+    database.Migrations.steps[..41],  // These are the ones that it had.
+    inserts: [
+      "update account set token_hash = sha256('leaked')",
+      "insert into account values (default, 'cy', 'admin', sha256('kept'))",
+    ],
+    () => {
+      expect with_token("eve", "leaked").get("/accounts").status() == 401
+      expect with_token("cy", "kept").get("/accounts").status() == 200
+    },
+  )
 }
 
 type Pick = Int where 0 <= it <= 3

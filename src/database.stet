@@ -351,5 +351,11 @@ pub Migrations is db.Schema {
           old.starts_on, old.ends_on, old.due_on)
         """,
     ).ignorable(),
+
+    // The first admin signs in by ADMIN_TOKEN. A stored token would outlast a change to that.
+    db.step("end_first_admins_token", "update account set token_hash = null where id = 1")
+      .ignorable(),
+    db_rules.always("first_admin_has_no_token", "account", "id <> 1 or token_hash is null")
+      .ignorable(),
   ]
 }
