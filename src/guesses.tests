@@ -87,3 +87,28 @@ test "an owner isn't blamed for freight, or for a price that a credit note took 
       == `{"month":"2026-07","estimated":300.00,"invoiced":300.00,"is_too_low":false}`
   })
 }
+
+test "an owner isn't blamed for an accrual that an accountant's final mark released" {
+  with_office(team => {
+    line = team.add_line(chairs)
+    _ = team.confirm(line, "2026-07-20", `"quantity":6`)
+    _ = team.bill(line, "A-1", "2026-07-20", `"quantity":4,"amount":400,"is_final":true`)
+    _ = team.close("2026-07")
+    _ = team.bill(line, "A-2", "2026-07-20", `"quantity":2,"amount":200`)
+    expect team.accountant.get(path).json_at("owners.0.months.0")
+      == `{"month":"2026-07","estimated":200.00,"invoiced":200.00,"is_too_low":false}`
+  })
+}
+
+test "an owner isn't blamed for an accrual that an earlier, mistaken bill hid" {
+  with_office(team => {
+    line = team.add_line(chairs)
+    _ = team.bill(line, "A-1", "2026-07-20", `"quantity":4,"amount":400`)
+    _ = team.confirm(line, "2026-08-20", `"quantity":4`)
+    for month in ["2026-07", "2026-08"] { _ = team.close(month) }
+    _ = team.bill(line, "C-1", "2026-07-20", `"quantity":-4,"amount":-400`)
+    _ = team.bill(line, "A-2", "2026-08-20", `"quantity":4,"amount":400`)
+    expect team.accountant.get(path).json_at("owners.0.months.0")
+      == `{"month":"2026-08","estimated":400.00,"invoiced":400.00,"is_too_low":false}`
+  })
+}
