@@ -1,6 +1,6 @@
 import keys
-import server/scenarios
-import ./office { Team, add_person, chairs, cleaning, design, with_office }
+import server/scenarios { Reply }
+import ./office { Team, TestLine, add_person, chairs, cleaning, design, with_office }
 
 with scenarios, keys.Keys, keys.KeyChecks = office.test_keys()
 
@@ -111,4 +111,64 @@ test "an owner isn't blamed for an accrual that an earlier, mistaken bill hid" {
     expect team.accountant.get(path).json_at("owners.0.months.0")
       == `{"month":"2026-08","estimated":400.00,"invoiced":400.00,"is_too_low":false}`
   })
+}
+
+type Chairs = Int where 0 <= it <= 3
+type Closings = Int where 1 <= it <= 3
+type Mishap = nothing | early_final_mark | mistaken_bill(credited_after: Closings)
+
+// What really came in a month, how many chairs its owner's total missed, and when its bill came.
+data Truth { delivered: Chairs, missed: Chairs, billed_after: Closings, mishap: Mishap }
+
+// This starts from what happened, and knows nothing of how the report works it out.
+test "an owner is low in just the months when they confirmed too few" (truths: [Truth; 3]) {
+  set_time_limit(120s)
+  months: List<Text> = ["2026-07", "2026-08", "2026-09", "2026-10", "2026-11"]
+  with_office(team => {
+    line = team.add_line(chairs.replace(`"quantity":10`, `"quantity":50`))
+    _ = team.bill(line, "A-0", "2026-06-20", `"quantity":3,"amount":300`)
+    var total = 3
+    for now, month in months {
+      if truths.get(now) is some(truth) {
+        total += truth.delivered
+        _ = team.confirm(line, "{month}-20", "\"quantity\":{total - truth.missed}")
+        _ = match truth.mishap {
+          :nothing => team.accountant.delete("/lines/{line.id}/final")
+          :early_final_mark => team.accountant.put("/lines/{line.id}/final", "")
+          :mistaken_bill(_) => team.bill_chairs(line, "M", month, 2)
+        }
+      }
+
+      expect team.close(month).status() == 201
+      for then, truth in truths {
+        if then + truth.billed_after == now + 1 {
+          _ = team.bill_chairs(line, "A", months[then], truth.delivered)
+        }
+
+        if truth.mishap is :mistaken_bill(after) and then + after == now + 1 {
+          _ = team.bill_chairs(line, "C", months[then], -2)
+        }
+      }
+    }
+
+    report = json.parse(team.accountant.get(path).body)
+    var judged = Map<Text, Bool>()
+    for owner in report.at("owners").items() {
+      for each in owner.at("months").items() {
+        judged[each.at("month").text()] = each.at("is_too_low").bool()
+      }
+    }
+
+    for i, truth in truths {
+      if judged.get(months[i]) is some(is_too_low) {
+        expect is_too_low == (truth.missed > 0)
+      } else {
+        expect truth.delivered == 0 or truth.mishap != :nothing
+      }
+    }
+  })
+}
+
+fn Team.bill_chairs(self, line: TestLine, series: Str, month: Str, count: Int) -> Reply {
+  @bill(line, "{series}-{month}", "{month}-20", "\"quantity\":{count},\"amount\":{100 * count}")
 }
