@@ -48,7 +48,8 @@
   the month's invoices and credit notes for it come to nothing.
 - The report on owners leaves out services, bills that cover no quantity, and lines that a month's
   closing didn't have. A credit note that only lowers the price counts in the owner's favor. The
-  report holds a month against whoever owned the order at that closing.
+  report holds a month against whoever owned the order at that closing. It goes by what was
+  confirmed, even if a final mark or a bill that's since been credited kept that from being accrued.
 - A quantity's age in the stale report starts again if a closing didn't accrue it, as when it was
   billed and later credited.
 - Writes wait while a month is closing.

@@ -56,7 +56,7 @@ The roles are `owner`, `accountant` and `admin`, and each may call the routes of
 | `POST /months/:month/close` | accountant | Closes the first open month for good, once it has ended |
 | `GET /months`, `/months/:month`, `/months/:month/figures` | accountant | Shows closed months' totals, or one's lines |
 | `GET /reports/stale-accruals?months=3` | accountant | Lists the accruals that have stood through that many more closings |
-| `GET /reports/owner-estimates?months=12` | accountant | Compares owners' accruals with the invoices that came later, and marks who `is_regularly_low` |
+| `GET /reports/owner-estimates?months=12` | accountant | Compares what owners confirmed, at the order's price, with the invoices that came later, and marks who `is_regularly_low` |
 
 In a month's figures, the closing accrual is `opening_accrual - cleared + accrued`, and `expense` is `invoiced - cleared + accrued`. Add `?is_flagged=true` to a month's or the draft's figures for the unconfirmed milestones. A list has up to 200 `items`, and a `next` to pass as `?after=`. A write that's repeated with the same `Idempotency-Key` header gets the first reply, except for a new token.
 

@@ -14,7 +14,7 @@ pub fn add_routes(edit router: http.Router<Text>) {
   router.query("GET /reports/owner-estimates", report)
 }
 
-// What an owner's late invoices for one month came to, and what its closing had accrued for them.
+// What an owner's late invoices for one month came to, and what the owner had confirmed of them.
 data Guess is Row { owner_id: Int, name: Text, month: YearMonth, estimated: Money, invoiced: Money }
 
 // Invoices have to be more than 5% over, so that rounding and small charges don't count.
@@ -25,17 +25,20 @@ fn is_regularly_low(months_too_low: Size, months_judged: Size) -> Bool {
 }
 
 // Each invoice counts for the month of its delivery alone, so one miss isn't counted again at each
-// closing that it waits through. It's compared with the accrual for the quantity that it bills,
-// less any that belongs to still earlier deliveries. The owner is whoever had the order at that
-// closing, and a line that the closing didn't have isn't judged. Nor is a charge that covers no
-// quantity, such as freight, but a credit note that only lowers the price does count.
+// closing that it waits through. It's compared with what the owner had confirmed by that closing,
+// less what's billed in time or for still earlier deliveries. That's usually what was accrued for
+// it, but a final mark or a mistaken bill can lower an accrual, and neither is the owner's guess.
+//
+// The owner is whoever had the order at that closing, and a line that the closing didn't have isn't
+// judged. Nor is a charge that covers no quantity, such as freight, but a credit note that only
+// lowers the price does count.
 fn guesses_since(edit tx: Tx, accountant: Accountant, first_month: YearMonth) -> List<Guess> {
   viewer = access.as_viewer(accountant)
   items = access.invoice_items(viewer)
   tx.all<Guess>("""
     select figure.owner_id, account.name, figure.month,
       sum(round(
-        line.amount * greatest(0, least(late.billed, figure.unbilled - earlier.billed))
+        line.amount * greatest(0, least(late.billed, figure.received - earlier.billed))
           / line.ordered,
         2)) as estimated,
       sum(late.amount) as invoiced
@@ -51,8 +54,9 @@ fn guesses_since(edit tx: Tx, accountant: Accountant, first_month: YearMonth) ->
     join {access.accounts(accountant)} on account.id = figure.owner_id
     cross join lateral (
       select greatest(0, sum(invoice_item.billed)) as billed from {items}
-      where invoice_item.line_id = line.id and invoice_item.month > figure.month
-        and to_char(invoice_item.delivered_on, 'YYYY-MM') < figure.month) earlier
+      where invoice_item.line_id = line.id
+        and (invoice_item.month <= figure.month
+          or to_char(invoice_item.delivered_on, 'YYYY-MM') < figure.month)) earlier
     where line.method <> 'service' and late.billed > 0
     group by figure.owner_id, account.name, figure.month
     order by figure.owner_id, figure.month

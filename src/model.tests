@@ -268,7 +268,7 @@ pub data OwnerGuesses is Json {
   months: List<Guess>,
 }
 
-// Returns what a closing accrued for its month's deliveries that were billed late, and those bills.
+// Returns what was confirmed of a month's deliveries that were billed late, and those bills.
 fn Line.judge(self, closing: Closing) -> (Int, Int)? {
   if @kind is :service(_) or not closing.is_listed { return none }
   late =
@@ -277,9 +277,10 @@ fn Line.judge(self, closing: Closing) -> (Int, Int)? {
   units = own.sum(bill => bill.units)
   if units <= 0 { return none }
 
-  // Earlier deliveries take the first of the accrued units.
-  earlier = max(late.filter(bill => bill.delivered < closing.month).sum(bill => bill.units), 0)
-  covered = List.filled_by(units, i => earlier + i).count(nth => nth < closing.accrued_units().size)
+  // The bills that came in time, and those for earlier deliveries, take the first confirmed units.
+  earlier = late.filter(bill => bill.delivered < closing.month).sum(bill => bill.units)
+  first = max(closing.billed + earlier, 0)
+  covered = List.filled_by(units, i => first + i).count(unit => unit < closing.received)
   (@price(covered), own.sum(bill => bill.cents))
 }
 
