@@ -172,3 +172,22 @@ test "an owner is low in just the months when they confirmed too few" (truths: [
 fn Team.bill_chairs(self, line: TestLine, series: Str, month: Str, count: Int) -> Reply {
   @bill(line, "{series}-{month}", "{month}-20", "\"quantity\":{count},\"amount\":{100 * count}")
 }
+
+// Has the owner confirm a part of a line, and bills it late. Returns what July accrued for it, and
+// what the report says of that.
+fn Team.accrued_and_reported(self, quantity: Str, unit_price: Str, part: Str) -> (Text, Text) {
+  line = @add_line("""
+    \{"method":"goods","description":"a","quantity":{quantity},"unit_price":{unit_price}}
+    """)
+  _ = @confirm(line, "2026-07-20", "\"quantity\":{part}")
+  accrued = @close("2026-07").json_at("accrued")
+  _ = @bill(line, "A-1", "2026-07-20", "\"quantity\":{part},\"amount\":1")
+  (accrued, @accountant.get(path).json_at("owners.0.months.0.estimated"))
+}
+
+test "an estimate that's a hair under half a cent is rounded down, as its accrual was" {
+  with_office(team => {
+    expect team.accrued_and_reported("999999999.999", "98.7654", "290296452.296")
+      == ("28671245229.59", "28671245229.59")
+  })
+}
