@@ -1,5 +1,6 @@
 import keys
 import server/scenarios { Reply }
+import ./accrual { Quantity }
 import ./office { Team, TestLine, add_person, chairs, cleaning, design, with_office }
 
 with scenarios, keys.Keys, keys.KeyChecks = office.test_keys()
@@ -189,5 +190,40 @@ test "an estimate that's a hair under half a cent is rounded down, as its accrua
   with_office(team => {
     expect team.accrued_and_reported("999999999.999", "98.7654", "290296452.296")
       == ("28671245229.59", "28671245229.59")
+  })
+}
+
+type Thousandths = Int where 1_000 <= it <= 999_999
+type TenThousandths = Int where 100_000 <= it <= 999_999
+type UnitPrice = Decimal(4)
+
+// Returns the part of `whole` whose share of `cents` is as close under a half as any can be. This
+// is Euclid's algorithm, in which `cents * part` always leaves `rest` when it's divided by `whole`.
+fn part_just_under_a_half(whole: Int, cents: Int) -> Int {
+  var (rest, part) = (whole, 0), (next_rest, next_part) = (cents % whole, 1)
+  while next_rest > 0 {
+    times = rest / next_rest
+    (rest, part, next_rest, next_part) =
+      (next_rest, next_part, rest - times * next_rest, part - times * next_part)
+  }
+
+  steps = whole / rest
+  steps - Int(i128(part.floor_mod(steps)) * i128(steps / 2 + 1) % i128(steps))
+}
+
+test "a right estimate is reported as it was accrued, however close its rounding" (
+  short: Thousandths,
+  price: TenThousandths,
+) {
+  set_time_limit(120s)
+  whole = 1_000_000_000_000 - short
+  part = part_just_under_a_half(whole, (whole * price + 50_000) / 100_000)
+  with_office(team => {
+    (accrued, reported) = team.accrued_and_reported(
+      "{Quantity.units(whole)}",
+      "{UnitPrice.units(price)}",
+      "{Quantity.units(part)}",
+    )
+    expect reported == accrued
   })
 }
