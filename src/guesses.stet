@@ -35,12 +35,14 @@ fn is_regularly_low(months_too_low: Size, months_judged: Size) -> Bool {
 fn guesses_since(edit tx: Tx, accountant: Accountant, first_month: YearMonth) -> List<Guess> {
   viewer = access.as_viewer(accountant)
   items = access.invoice_items(viewer)
+
+  // A price is rounded with `div`, which is exact. Postgres's `/` would round before `round` did.
   tx.all<Guess>("""
     select figure.owner_id, account.name, figure.month,
-      sum(round(
-        line.amount * greatest(0, least(late.billed, figure.received - earlier.billed))
-          / line.ordered,
-        2)) as estimated,
+      0.01 * sum(div(
+        200 * line.amount * greatest(0, least(late.billed, figure.received - earlier.billed))
+          + line.ordered,
+        2 * line.ordered)) as estimated,
       sum(late.amount) as invoiced
     from (
       select line_id, to_char(delivered_on, 'YYYY-MM') as delivered_in,
