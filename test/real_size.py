@@ -73,9 +73,7 @@ def sample_tables():
         subprocess.run(["psql", os.environ["DATABASE_URL"], "-qc", statement], check=True)
 
 
-def run():
-    owner_id = call("POST", "/accounts", {"name": "ann", "role": "owner"})["id"]
-    owner = call("POST", f"/accounts/{owner_id}/token")["token"]
+def run_many_lines(owner_id, owner):
     call("POST", "/books", {"first_open_month": MONTHS[0]})
     orders = [enter_order(0, owner_id)]
     sample_tables()
@@ -116,11 +114,31 @@ def run():
     assert call("GET", "/months", copy=1)["items"] == closed
 
 
+def run_busy_line(owner_id):
+    """Bills one line 50,000 times. The server gives up on a write after 30 s."""
+    line = {"method": "goods", "description": "Parcels", "quantity": 10**9, "unit_price": 1}
+    order = {"reference": "busy", "vendor": "Post", "owner_id": owner_id, "lines": [line]}
+    line_id = call("POST", "/orders", order)["lines"][0]["id"]
+
+    def enter(number, fields):
+        item = {"line_id": line_id, "delivered_on": "2024-06-15"}
+        items = [{**item, **fields(n)} for n in range(1, 1001)]
+        call("POST", "/invoices", {"number": number, "items": items})
+
+    for number in range(50):
+        enter(f"bill-{number}", lambda n: {"quantity": 1000, "amount": 1000})
+    enter("credit", lambda n: {"quantity": 0, "amount": -n})
+    assert call("GET", f"/lines/{line_id}")["invoiced"] == 50_000_000 - 500_500
+
+
 servers = [start(port) for port in PORTS]
 try:
     for port in PORTS:
         wait_until_up(port)
-    run()
+    owner_id = call("POST", "/accounts", {"name": "ann", "role": "owner"})["id"]
+    owner = call("POST", f"/accounts/{owner_id}/token")["token"]
+    run_many_lines(owner_id, owner)
+    run_busy_line(owner_id)
 finally:
     for server in servers:
         server.terminate()
