@@ -4,6 +4,7 @@ that they accept, races invoices against closings, and checks that the books add
 
 ORDERS is the number of 1,000-line orders. With STALE_STATISTICS set, it has Postgres sample the
 tables just before they grow, which needs psql."""
+import itertools
 import json
 import os
 import subprocess
@@ -115,7 +116,8 @@ def run_many_lines(owner_id, owner):
 
 
 def run_busy_line(owner_id):
-    """Bills one line 50,000 times. The server gives up on a write after 30 s."""
+    """Bills one line 50,000 times, and then sends it the largest invoice of each kind. One that
+    went through the line's bills for each of its items would pass the server's limit of 30 s."""
     line = {"method": "goods", "description": "Parcels", "quantity": 10**9, "unit_price": 1}
     order = {"reference": "busy", "vendor": "Post", "owner_id": owner_id, "lines": [line]}
     line_id = call("POST", "/orders", order)["lines"][0]["id"]
@@ -127,8 +129,19 @@ def run_busy_line(owner_id):
 
     for number in range(50):
         enter(f"bill-{number}", lambda n: {"quantity": 1000, "amount": 1000})
-    enter("credit", lambda n: {"quantity": 0, "amount": -n})
-    assert call("GET", f"/lines/{line_id}")["invoiced"] == 50_000_000 - 500_500
+
+    # No two items are alike, or the database could check them as one. The last kind is final.
+    for units, price in itertools.product([-1, 0, 1], repeat=2):
+        enter(f"{units} at {price}", lambda n: {
+            "quantity": units * n,
+            "amount": price * n,
+            "delivered_on": f"2024-{6 + n % 7:02}-{1 + n % 28:02}",
+            "is_final": units == price == 1,
+        })
+
+    shown = call("GET", f"/lines/{line_id}")
+    assert shown["billed"] == shown["invoiced"] == 50_000_000, shown
+    assert call("POST", "/months/2024-06/close")["expense"] == 50_000_000
 
 
 servers = [start(port) for port in PORTS]
