@@ -357,5 +357,21 @@ pub Migrations is db.Schema {
       .ignorable(),
     db_rules.always("first_admin_has_no_token", "account", "id <> 1 or token_hash is null")
       .ignorable(),
+
+    // This asks what `credit_within_invoices` did, but once for a line and not for each new item.
+    db_rules.always(
+      "line_is_never_overcredited",
+      "line",
+      """
+        not exists (
+          select 1 from (
+            select sum(sum(billed)) over (order by month) as billed,
+              sum(sum(amount)) over (order by month) as amount
+            from invoice_item where line_id = line.id group by month) to_date
+          where to_date.billed < 0 or to_date.amount < 0)
+        """,
+      message: "A credit note can't take back more than has been billed by its month or a later one.",
+    ).ignorable(),
+    db_rules.drop("credit_within_invoices").ignorable(),
   ]
 }
