@@ -1,6 +1,8 @@
 import keys
+import server/db
 import server/scenarios
-import ./office { chairs, cleaning, design, item, with_office }
+import server/test_db
+import ./office { TestLine, chairs, cleaning, design, item, with_office }
 
 with scenarios, keys.Keys, keys.KeyChecks = office.test_keys()
 
@@ -35,7 +37,7 @@ test "a vendor's invoice is entered once, whichever order it's put on" {
         \{"reference":"PO-3","vendor":"Bolt","owner_id":{team.owner.id},"lines":[{chairs}]}
         """,
     )
-    bolts = office.TestLine { id: other.int_at("lines.0.id"), order_id: other.int_at("id") }
+    bolts = TestLine { id: other.int_at("lines.0.id"), order_id: other.int_at("id") }
     items = [goods, bolts].map(line => item(line, "2026-07-10", `"quantity":1,"amount":100`))
     expect team.invoice("A-2", items).status() == 400
     expect team.invoice("A-1", items[1..]).status() == 201
@@ -47,7 +49,7 @@ test "an invoice with one bad item isn't saved" {
     line = team.add_line(chairs)
     good = item(line, "2026-07-10", `"quantity":1,"amount":100`)
     for bad in [
-      item(office.TestLine { ..line, id: 99 }, "2026-07-10", `"quantity":1,"amount":100`),
+      item(TestLine { ..line, id: 99 }, "2026-07-10", `"quantity":1,"amount":100`),
       item(line, "2062-07-10", `"quantity":1,"amount":100`),
       item(line, "2026-07-10", `"days":1,"amount":100`),
       item(line, "2026-07-10", `"amount":100`),
@@ -72,5 +74,25 @@ test "a credit note takes back no more than had been billed by its month" {
     expect team.bill(line, "C-2", "2026-08-10", `"quantity":-6,"amount":-600`).status() == 409
     expect team.show(line).json_at("billed") == "4.000"
     expect team.show(line).json_at("is_fully_invoiced") == "false"
+  })
+}
+
+// Stores one July item in place of the 100,000 largest ones that it would take to bill this much.
+fn store_bill(line: TestLine, billed: Quantity, amount: Money) {
+  with db.Pool = db.new_pool(), db.Db = test_db.of_scene() {
+    db.transaction(tx => tx.execute("""
+      with added as (insert into invoice values (default, '', '', '', '', 1) returning id)
+      insert into invoice_item (invoice_id, line_id, delivered_on, month, amount, billed)
+      select id, {line.id}, '2026-07-10', '2026-07', {amount}, {billed} from added
+      """))
+  }
+}
+
+test "an invoice is refused if it would make its line too large to show or close" {
+  with_office(team => {
+    line = team.add_line(chairs)
+    store_bill(line, 0, 10_000_000_000_000_000)
+    expect team.bill(line, "A-1", "2026-07-10", `"quantity":0,"amount":0.01`).status() == 409
+    expect team.show(line).status() == 200 and team.close("2026-07").status() == 201
   })
 }
