@@ -96,3 +96,33 @@ test "an invoice is refused if it would make its line too large to show or close
     expect team.show(line).status() == 200 and team.close("2026-07").status() == 201
   })
 }
+
+type Step = Int where -2 <= it <= 3
+type MonthNumber = Int where 7 <= it <= 9
+data NearLimit { month: MonthNumber, units: Step, cents: Step }
+
+test "near a line's limits, just the invoices that fit are accepted, and every month closes" (
+  bills: [NearLimit; 4],
+) {
+  set_time_limit(120s)
+  with_office(team => {
+    line = team.add_line(chairs)
+    store_bill(line, 99_999_999_999_998, 9_999_999_999_999_999.98)
+    var accepted = List<NearLimit>()
+    for i, bill in bills {
+      tried = accepted + [bill]
+      fits = [7, 8, 9].all(month => {
+        to_date = tried.filter(each => each.month <= month)
+        to_date.sum(each => each.units) <= 2 and to_date.sum(each => each.cents) <= 2
+      })
+
+      fields = "\"quantity\":{bill.units},\"amount\":{Money.units(bill.cents)}"
+      expect team.bill(line, "A-{i}", "2026-0{bill.month}-10", fields).status()
+        == if fits { 201 } else { 409 }
+      if fits { accepted = tried }
+    }
+
+    expect team.show(line).status() == 200
+    for month in 7..=9 { expect team.close("2026-0{month}").status() == 201 }
+  })
+}
