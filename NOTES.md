@@ -28,7 +28,8 @@
 - There's one company and one currency. Amounts have two decimal places, unit prices four, and
   quantities three. Rounding is to the nearest cent, with halves going up.
 - A line or an invoice's item is for at most 100,000,000,000 and a quantity of 1,000,000,000. An
-  order or an invoice has at most 1,000 lines, and a request at most 1 MiB.
+  order or an invoice has at most 1,000 lines, and a request at most 1 MiB. An invoice is refused if
+  it would take a line's total, in any month, past 10^16 or a quantity of 10^14.
 - "Today" is the date at UTC+14, so that nobody's own date is in the future. A document can't be
   dated after it, and a month can be closed once it's past.
 - An order's reference is unique. Its lines can't be edited: mark a wrong one as final, and enter

@@ -373,5 +373,20 @@ pub Migrations is db.Schema {
       message: "A credit note can't take back more than has been billed by its month or a later one.",
     ).ignorable(),
     db_rules.drop("credit_within_invoices").ignorable(),
+
+    // A closing reads these sums as an `accrual.Billing`, and would fail on one that didn't fit.
+    db_rules.always(
+      "line_totals_fit",
+      "line",
+      """
+        not exists (
+          select 1 from (
+            select sum(sum(billed)) over (order by month) as billed,
+              sum(sum(amount)) over (order by month) as amount
+            from invoice_item where line_id = line.id group by month) to_date
+          where to_date.billed > 1e14 or to_date.amount > 1e16)
+        """,
+      message: "That would bring a line's invoices to more than the books can hold.",
+    ).ignorable(),
   ]
 }

@@ -55,7 +55,8 @@ data InvoiceView is Json { invoice: format.Flat<Invoice>, items: List<Item> }
 
 data BilledLine is Row { id: Int, method: MethodName, vendor: Text }
 
-// A rule in the database refuses a credit note for more than was billed.
+// Rules in the database refuse a credit note for more than was billed, and a total that's too
+// large.
 fn enter(accountant: Accountant, edit tx: Tx, new: NewInvoice) -> Created<InvoiceView> {
   turn = access.take_turn(edit tx, accountant)
   billed_lines = tx.all<BilledLine>("""
