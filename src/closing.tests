@@ -101,3 +101,18 @@ test "a month ends, and the next one's dates are accepted, at midnight in UTC+14
     expect team.close("2027-03").json_at("expense") == "0.00"
   })
 }
+
+test "a month that's too large to add up says so, and stays open" {
+  with_office(team => {
+    for i in 0..10 {
+      team.add_line(chairs, "PO-{i}").store_bill(0, 10_000_000_000_000_000)
+    }
+
+    for reply in [team.accountant.get("/draft"), team.close("2026-07")] {
+      expect reply.status() == 409 and reply.text_at("code") == "totals_too_large"
+    }
+
+    expect team.accountant.get("/draft/figures").int_at("items.size") == 10
+    expect team.accountant.get("/books").text_at("first_open_month") == "2026-07"
+  })
+}

@@ -1,7 +1,5 @@
 import keys
-import server/db
 import server/scenarios
-import server/test_db
 import ./office { TestLine, chairs, cleaning, design, item, with_office }
 
 with scenarios, keys.Keys, keys.KeyChecks = office.test_keys()
@@ -77,21 +75,10 @@ test "a credit note takes back no more than had been billed by its month" {
   })
 }
 
-// Stores one July item in place of the 100,000 largest ones that it would take to bill this much.
-fn store_bill(line: TestLine, billed: Quantity, amount: Money) {
-  with db.Pool = db.new_pool(), db.Db = test_db.of_scene() {
-    db.transaction(tx => tx.execute("""
-      with added as (insert into invoice values (default, '', '', '', '', 1) returning id)
-      insert into invoice_item (invoice_id, line_id, delivered_on, month, amount, billed)
-      select id, {line.id}, '2026-07-10', '2026-07', {amount}, {billed} from added
-      """))
-  }
-}
-
 test "an invoice is refused if it would make its line too large to show or close" {
   with_office(team => {
     line = team.add_line(chairs)
-    store_bill(line, 0, 10_000_000_000_000_000)
+    line.store_bill(0, 10_000_000_000_000_000)
     expect team.bill(line, "A-1", "2026-07-10", `"quantity":0,"amount":0.01`).status() == 409
     expect team.show(line).status() == 200 and team.close("2026-07").status() == 201
   })
@@ -107,7 +94,7 @@ test "near a line's limits, just the invoices that fit are accepted, and every m
   set_time_limit(120s)
   with_office(team => {
     line = team.add_line(chairs)
-    store_bill(line, 99_999_999_999_998, 9_999_999_999_999_999.98)
+    line.store_bill(99_999_999_999_998, 9_999_999_999_999_999.98)
     var accepted = List<NearLimit>()
     for i, bill in bills {
       tried = accepted + [bill]

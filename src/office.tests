@@ -6,6 +6,7 @@ import server/db { Schema }
 import server/scenarios { Reply, TestClient, as_user }
 import server/test_db
 import ./access { Role }
+import ./accrual { Money, Quantity }
 import ./database
 import ./main as server
 
@@ -95,6 +96,18 @@ pub fn Team.invoice(self, number: Str, items: [Text]) -> Reply {
 // Enters an invoice that has one item.
 pub fn Team.bill(self, line: TestLine, number: Str, delivered_on: Str, fields: Str) -> Reply {
   @invoice(number, [item(line, delivered_on, fields)])
+}
+
+// Stores one July item in place of the 100,000 largest ones that it would take to bill this much.
+pub fn TestLine.store_bill(self, billed: Quantity, amount: Money) {
+  number = "stored {@id}"
+  with db.Pool = db.new_pool(), db.Db = test_db.of_scene() {
+    db.transaction(tx => tx.execute("""
+      with added as (insert into invoice values (default, '', '', '', {number}, 1) returning id)
+      insert into invoice_item (invoice_id, line_id, delivered_on, month, amount, billed)
+      select id, {@id}, '2026-07-10', '2026-07', {amount}, {billed} from added
+      """))
+  }
 }
 
 pub fn Team.close(self, month: Str) -> Reply { @accountant.post("/months/{month}/close", "") }
