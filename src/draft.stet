@@ -1,5 +1,7 @@
 // What closing the first open month would book. A closing can't be undone, so an accountant can
 // look at this first, and chase the owners of flagged work. The closing saves these same figures.
+must only panic explicitly
+
 import format
 import json { Json }
 import sql { Row }
