@@ -2,6 +2,7 @@
 // look at this first, and chase the owners of flagged work. The closing saves these same figures.
 must only panic explicitly
 
+import error
 import format
 import json { Json }
 import sql { Row }
@@ -44,14 +45,25 @@ pub data Totals is Json, Row {
 
 pub fn Totals.add(edit self, figure: Figure) {
   @lines += 1
-  @opening_accrual += figure.opening_accrual
-  @cleared += figure.cleared
-  @accrued += figure.accrued
-  @closing_accrual += figure.closing.accrual
-  @invoiced += figure.invoiced
-  @expense += figure.expense
+  @opening_accrual = total_of(@opening_accrual, figure.opening_accrual)
+  @cleared = total_of(@cleared, figure.cleared)
+  @accrued = total_of(@accrued, figure.accrued)
+  @closing_accrual = total_of(@closing_accrual, figure.closing.accrual)
+  @invoiced = total_of(@invoiced, figure.invoiced)
+  @expense = total_of(@expense, figure.expense)
   if figure.is_flagged { @flagged_lines += 1 }
-  @unconfirmed += figure.unconfirmed
+  @unconfirmed = total_of(@unconfirmed, figure.unconfirmed)
+}
+
+// Each line has a limit, but there can be any number of them.
+fn total_of(so_far: Money, amount: Money) -> Money {
+  claim succeeds == (Int.min_value() <= so_far.units + amount.units <= Int.max_value())
+  claim if succeeds { result == so_far + amount }
+
+  so_far.checked_add(amount) else fail error.conflict(
+    "The month's totals are too large. Credit its largest lines, or mark them as final.",
+    code: "totals_too_large",
+  )
 }
 
 // Goes through the lines in order, a batch at a time. `month` has to be the first open one.
