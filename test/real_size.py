@@ -1,12 +1,13 @@
 #!/usr/bin/env python3
 """Runs two copies of the built server on one database. It sends the largest orders and invoices
-that they accept, races invoices against closings, and checks that the books add up.
+that they accept, races writes against closings, and checks that the books add up.
 
 ORDERS is the number of 1,000-line orders. With STALE_STATISTICS set, it has Postgres sample the
 tables just before they grow, which needs psql."""
 import itertools
 import json
 import os
+import random
 import subprocess
 import time
 import urllib.error
@@ -144,6 +145,47 @@ def run_busy_line(owner_id):
     assert call("POST", "/months/2024-06/close")["expense"] == 50_000_000
 
 
+def run_races(owner_id, owner):
+    """Closes a year while both copies take confirmations, bills and final marks for the same lines.
+    Each month's figures have to count just the documents whose replies named it or an earlier one."""
+    line = {"method": "goods", "description": "Chairs", "quantity": 1000, "unit_price": 100}
+    order = {"reference": "raced", "vendor": "Acme", "owner_id": owner_id, "lines": [line] * 3}
+    line_ids = [each["id"] for each in call("POST", "/orders", order)["lines"]]
+    confirmations, items = [], []
+
+    def write(n):
+        rng = random.Random(n)
+        line_id, copy, kind = rng.choice(line_ids), n % 2, rng.randrange(5)
+        if kind < 2:
+            progress = {"as_of": "2024-01-15", "quantity": rng.randrange(1000)}
+            path = f"/lines/{line_id}/confirmations"
+            confirmations.append(call("POST", path, progress, token=owner, copy=copy))
+        elif kind < 4:
+            items.extend(bill(f"raced-{n}", [line_id], 1, 110, copy)["items"])
+        else:
+            call(rng.choice(["PUT", "DELETE"]), f"/lines/{line_id}/final", copy=copy)
+
+    with ThreadPoolExecutor(8) as pool:
+        for turn in range(12):
+            writes = [pool.submit(write, 40 * turn + n) for n in range(40)]
+            writes[turn].result()
+            call("POST", f"/months/{call('GET', '/books')['first_open_month']}/close", copy=turn % 2)
+            for each in writes:
+                each.result()
+
+    confirmations.sort(key=lambda each: each["id"])
+    for line_id in line_ids:
+        expense = 0
+        for figure in call("GET", f"/lines/{line_id}/figures")["items"]:
+            def counts(each):
+                return each["line_id"] == line_id and each["month"] <= figure["month"]
+
+            confirmed = [0] + [each["confirmed"] for each in confirmations if counts(each)]
+            expense += figure["expense"]
+            assert figure["closing"]["received"] == confirmed[-1], figure
+            assert expense - figure["closing"]["accrual"] == 110 * sum(map(counts, items)), figure
+
+
 servers = [start(port) for port in PORTS]
 try:
     for port in PORTS:
@@ -152,6 +194,7 @@ try:
     owner = call("POST", f"/accounts/{owner_id}/token")["token"]
     run_many_lines(owner_id, owner)
     run_busy_line(owner_id)
+    run_races(owner_id, owner)
 finally:
     for server in servers:
         server.terminate()
