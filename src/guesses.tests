@@ -1,5 +1,5 @@
 import keys
-import server/scenarios { Reply }
+import server/scenarios { Reply, set_peer }
 import ./accrual { Quantity }
 import ./office { Team, TestLine, add_person, chairs, cleaning, design, with_office }
 
@@ -225,5 +225,12 @@ test "a right estimate is reported as it was accrued, however close its rounding
       "{Quantity.units(part)}",
     )
     expect reported == accrued
+  })
+}
+
+test "the report is given the time that a year of many lines takes" {
+  with_office(team => {
+    set_peer("sql", :slow(12s))
+    expect team.accountant.with_timeout(10m).get(path).status() == 200
   })
 }
