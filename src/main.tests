@@ -3,7 +3,7 @@ import keys
 import tasks
 import server/access_test { Customer }
 import server/request_search
-import server/scenarios { Reply, TestClient, anonymous, kill, start }
+import server/scenarios { Reply, TestClient, anonymous, kill, set_peer, start }
 import server/test_db
 import server/two_worlds
 import ./office { Team, TestLine, add_person, admin, chairs, cleaning, design, item, with_office }
@@ -104,6 +104,23 @@ test "a closing is saved whole or not at all, whatever fails" {
       .map(cell => cell else "null")
       .join(" ")
     expect saved == "2026-08 1 2" or (saved == "2026-07 0 0" and reply.end is not :status(201))
+  })
+}
+
+// Each has a scene of its own, since the server can't open a new connection to so slow a database.
+test "each route that goes through every line may take minutes" {
+  (method, path, status) = each(
+    ("GET", "/draft", 200),
+    ("GET", "/draft/figures", 200),
+    ("POST", "/months/2026-07/close", 201),
+    ("GET", "/reports/stale-accruals", 200),
+    ("GET", "/reports/owner-estimates", 200),
+  )
+
+  with_office(team => {
+    _ = team.add_line(cleaning)
+    set_peer("sql", :slow(12s))
+    expect team.accountant.with_timeout(10m).call(method, path, "").status() == status
   })
 }
 
