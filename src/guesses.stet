@@ -11,7 +11,10 @@ import ./access { Accountant }
 import ./accrual { Money }
 
 pub fn add_routes(edit router: http.Router<Text>) {
-  router.query("GET /reports/owner-estimates", report)
+  // This reads every invoice's items.
+  router.with(http.Options { time_limit: 10m }, group => {
+    group.query("GET /reports/owner-estimates", report)
+  })
 }
 
 // What an owner's late invoices for one month came to, and what the owner had confirmed of them.

@@ -12,7 +12,10 @@ import ./accrual { Amount, Billing, Count }
 import ./lines { Position }
 
 pub fn add_routes(edit router: http.Router<Text>) {
-  router.query("GET /reports/stale-accruals", report)
+  // This may read every line's figures.
+  router.with(http.Options { time_limit: 10m }, group => {
+    group.query("GET /reports/stale-accruals", report)
+  })
 }
 
 type Months = Int where 0 <= it <= 1_200
