@@ -9,7 +9,20 @@
 - **What are "stale" and "regularly too low"?** The spec gives no numbers. Here an accrual is stale
   after three more closings, and an owner is regularly low if invoices beat their estimates by over
   5% in at least three months, and in at least half of those that can be judged.
+- **Should a bill clear the oldest accrual, or that of its own delivery?** Here it's the oldest. So if
+  January's bill for a monthly service never comes, but the later ones do, a month stays accrued and
+  is never reported as stale. Going by `delivered_on` would show it, but would raise false alarms
+  where a bill's date and the owner's fall in different months.
+- **Is a vendor's higher price the owner's low guess?** Here it is, though an owner confirms only the
+  quantity. The report could compare quantities alone.
 - **Must an owner confirm a fixed-term service?** Here it accrues by the calendar alone.
+- **Should a milestone that's fully invoiced, but was never confirmed, stay flagged?** Here it doesn't,
+  since there's nothing left to accrue. A flag would show work that's billed and may not be done.
+- **May an accountant or an admin stand in for an owner?** Not directly, but an accountant can hand an
+  order to themselves, and an admin can take a new token for its owner. Stopping that would take a
+  second person's approval.
+- **Is it a secret how many orders there are?** Here it isn't: ids are counted up for everyone, so an
+  owner can tell. Random ids would hide it.
 
 ## Rules that must always hold
 1. A closed month's figures never change.
@@ -30,10 +43,12 @@
 - A line or an invoice's item is for at most 100,000,000,000 and a quantity of 1,000,000,000. An
   order or an invoice has at most 1,000 lines, and a request at most 1 MiB. An invoice is refused if
   it would take a line's total, in any month, past 10^16 or a quantity of 10^14.
+- A month can't be closed while one of its totals is past about 9 * 10^16, and the report on owners
+  fails if one owner's late invoices for a month are. Nothing limits how many documents there are.
 - "Today" is the date at UTC+14, so that nobody's own date is in the future. A document can't be
   dated after it, and a month can be closed once it's past.
-- An order's reference is unique. Its lines can't be edited: mark a wrong one as final, and enter
-  another order. An order that's entered late catches up in the first open month.
+- An order's reference is unique, just as it's spelled. Its lines can't be edited: mark a wrong one
+  as final, and enter another order. An order that's entered late catches up in the first open month.
 - Any account can own an order, and an accountant can hand one to a new owner. An accountant or an
   admin can't confirm someone else's.
 - An owner can't confirm more than was ordered. An invoice may bill more, and is expensed in full.
@@ -43,7 +58,7 @@
 - A credit note is refused if it would take a line's billed quantity or amount below zero in any
   month. It doesn't undo a line's final mark.
 - A final mark counts from the first open month, or from the month of the line's latest invoice if
-  that's later. Invoices are still accepted after it.
+  that's later. Invoices are still accepted after it, and don't move it.
 - A milestone isn't flagged before the month when it's due, or once it's fully invoiced.
 - A line is finished, and left out of closings, while it's fully invoiced, its accrual is gone, and
   the month's invoices and credit notes for it come to nothing.
@@ -53,4 +68,6 @@
   confirmed, even if a final mark or a bill that's since been credited kept that from being accrued.
 - A quantity's age in the stale report starts again if a closing didn't accrue it, as when it was
   billed and later credited.
-- Writes wait while a month is closing.
+- Writes wait while a month is closing, and get 503 after 30 seconds. If 14 are waiting on one copy
+  of the server, most reads there wait too. A write that's waiting is still made if its token is
+  replaced meanwhile.

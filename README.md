@@ -65,28 +65,29 @@ The numbers in brackets are those of the rules in NOTES.md.
 
 **Proved,** for the arithmetic of one line, given its terms, its confirmed progress, the totals of its invoices and its last closing:
 - Once a line is fully invoiced, its expenses from all of its closings add up to its invoices exactly. [3]
-- `unbilled` is what's received and not billed, or nothing once the line is final. The accrual is the order's price for that, to the nearest cent. It's never negative or more than the line's amount. [5]
+- `unbilled` is what's received and not billed, or nothing once the line is final. The accrual is that share of the line's amount, to the nearest cent. It's never negative or more than the line's amount. [5]
 - A service is ordered for every day from its first to its last, and a day counts as received from the closing of the month that it falls in. Goods cost their quantity times their unit price, to the nearest cent.
 - `cleared` is the opening accrual, less the price of whatever part of it is still unbilled. Nothing is cleared without a new invoice or a final mark, and billing a part of what was accrued clears that part's price, to within a cent. [5]
-- A month in which nothing is received, billed or marked as final costs nothing.
+- A month costs nothing if it leaves what's received, what's billed and the final mark as they were.
 - A milestone is accrued no further than it's confirmed. It's flagged exactly when it's due, not fully confirmed and not fully invoiced, and `unconfirmed` is then the price of the rest. [4]
 - A line is left out of a closing exactly when it's fully invoiced, has no accrual, and its invoices' total hasn't changed. [8]
 - The month that's chosen for a document is its own if that's open, and otherwise the first open one. [2]
 
-The proofs stop at the database. They don't cover reading those inputs, saving the results, adding up a month, the reports or who may do what.
+It's also proved that adding a line to a month's total is exact, and is refused only if the sum is too large to hold. The proofs stop at the database. They don't cover reading those inputs, saving the results, which figures go in which total, the reports or who may do what.
 
 **Checked by the database at every commit,** for any route or other program. These are checks at run time, and not proofs:
 - A closed month's totals and figures can't be changed, deleted or added to, and it can't be reopened. [1]
-- A document is stored in its own month if that's open, and otherwise in the first open one. It can't then be changed or deleted, and a line's terms can't be changed. [1, 2]
+- A document is stored in its own month if that's open, and otherwise in the first open one. It can't then be changed or deleted, and a line's terms can't be changed. Another program could still add an item to an invoice, in an open month. [1, 2]
 - The first open month moves on by one month at a time, and only together with that month's closing. A month's totals are the sums of its figures, and it leaves out only finished lines. [8]
 - Each closing is worked out again in SQL, from the stored terms, confirmations, invoices and final marks. Each line's received and unbilled quantities, accrual, invoiced amounts, flag and `unconfirmed` have to agree, and its stored expenses have to equal its invoices plus its accrual. How the change in the accrual is split into `cleared` and `accrued` isn't checked there. [3, 4, 5]
+- In every month, a line's billed quantity and amount are at least zero, and within the limits that the proofs assume.
 - A vendor's invoice number is used once, as the server has spelled it for comparing. [6]
-- A confirmation is in the name of the order's owner. [7]
+- A confirmation is in the name of the order's owner, and the first admin has no stored token. [7]
 
 Months that were closed before a check was added aren't checked again, except that each figure's columns add up.
 
 **Only tested:**
-- Both reports, a line's figures between closings, and the month from which a final mark counts. Generated histories compare those, and every figure and total, with a separate model of the books. They have two owners, several orders with generated terms, handovers, credit notes and invoices with several items, and they cross a new year and often a leap day.
+- Both reports, a line's figures between closings, and the month from which a final mark counts. Generated histories compare those, and every figure and total, with a separate model of the books. They have two owners, several orders with generated terms, handovers, credit notes and invoices with several items, and they cross a new year and often a leap day. Another test starts from what was really delivered, and checks that an owner whose bills are at the order's price is low only when they confirmed too few.
 - Who may see and do what [7]. Every route is tried as another owner, before and after closings, and two tests check that no reply to one owner depends on another's figures. Ids are counted up for everyone together, so an owner can tell how many orders, lines and confirmations others have entered.
-- Retries, crashes, and writes that race a closing.
-- Size. A script runs two real copies of the server with the largest orders and invoices. slow/hundred_thousand_lines.sh does that with 100,000 lines, where a closing took about 15 seconds on four cores.
+- Retries, crashes, and writes that race a closing, both simulated and on two real copies of the server.
+- Size. A script runs two real copies of the server with the largest orders, invoices and credit notes, and a line with 50,000 bills. slow/hundred_thousand_lines.sh does that with 100,000 lines, where a closing took about 15 seconds on four cores. By hand, after a year in which each was billed late every month, a closing took 25 seconds and the report on owners about 30.

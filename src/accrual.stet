@@ -10,7 +10,8 @@ import time { Date, YearMonth }
 pub type Money = Decimal(2)
 pub type Amount = Money where 0 <= it <= 100_000_000_000
 
-// The sum of a line's invoices and credit notes. The database's `line_totals_fit` keeps it in range.
+// The sum of a line's invoices and credit notes. The database's `line_totals_fit` keeps it in
+// range.
 pub type Total = Money where -10_000_000_000_000_000 <= it <= 10_000_000_000_000_000
 
 pub type Quantity = Decimal(3)

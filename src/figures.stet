@@ -162,7 +162,8 @@ pub proof fn invoice_replaces_its_estimate(
   claim if second.closing.received == first.closing.received { second.accrued == 0 }
 }
 
-// A month in which nothing is received, billed or marked as final costs nothing.
+// A month costs nothing if it leaves what's received, what's billed and the final mark as they
+// were.
 pub proof fn quiet_month_is_free(line: Line, opening: Standing, earlier: Facts, later: Facts) {
   spec first = close(line, opening, earlier)
   spec second = close(line, first.closing, later)
