@@ -1,28 +1,14 @@
 # Notes
 
 ## Open questions about the spec
-- **Should a bill that comes in advance be spread over later months?** The spec speaks only of bills
-  that come late, and says that a fully invoiced line's expense equals its invoices. So an invoice is
-  an expense in the month where it lands, and there are no prepayments.
-- **When is a line "fully invoiced"?** Here, once its invoices cover all that was ordered, at
-  whatever price, or an accountant says that no more will come.
-- **What are "stale" and "regularly too low"?** The spec gives no numbers. Here an accrual is stale
-  after three more closings, and an owner is regularly low if invoices beat their estimates by over
-  5% in at least three months, and in at least half of those that can be judged.
 - **Should a bill clear the oldest accrual, or that of its own delivery?** Here it's the oldest. So if
   January's bill for a monthly service never comes, but the later ones do, a month stays accrued and
   is never reported as stale. Going by `delivered_on` would show it, but would raise false alarms
   where a bill's date and the owner's fall in different months.
 - **Is a vendor's higher price the owner's low guess?** Here it is, though an owner confirms only the
   quantity. The report could compare quantities alone.
-- **Must an owner confirm a fixed-term service?** Here it accrues by the calendar alone.
 - **Should a milestone that's fully invoiced, but was never confirmed, stay flagged?** Here it doesn't,
   since there's nothing left to accrue. A flag would show work that's billed and may not be done.
-- **May an accountant or an admin stand in for an owner?** Not directly, but an accountant can hand an
-  order to themselves, and an admin can take a new token for its owner. Stopping that would take a
-  second person's approval.
-- **Is it a secret how many orders there are?** Here it isn't: ids are counted up for everyone, so an
-  owner can tell. Random ids would hide it.
 
 ## Rules that must always hold
 1. A closed month's figures never change.
@@ -51,10 +37,17 @@
   as final, and enter another order. An order that's entered late catches up in the first open month.
 - Any account can own an order, and an accountant can hand one to a new owner. An accountant or an
   admin can't confirm someone else's.
+- Standing in for an owner needs no second person's approval: an accountant can hand an order to
+  themselves, and an admin can take a new token for its owner.
+- Ids are counted up for everyone together, so it's no secret how many orders there are.
+- A service accrues by the calendar alone, and its owner confirms nothing.
 - An owner can't confirm more than was ordered. An invoice may bill more, and is expensed in full.
 - Of a line's confirmations, the one with the latest date counts, and then the last one entered.
 - An invoice's lines are all on one vendor's orders. Vendors and invoice numbers are compared without
   regard to case or surrounding spaces.
+- There are no prepayments. A bill that comes in advance is an expense in the month where it lands.
+- A line is "fully invoiced" once its invoices cover all that was ordered, at whatever price, or an
+  accountant says that no more will come.
 - A credit note is refused if it would take a line's billed quantity or amount below zero in any
   month. It doesn't undo a line's final mark.
 - A final mark counts from the first open month, or from the month of the line's latest invoice if
@@ -62,12 +55,15 @@
 - A milestone isn't flagged before the month when it's due, or once it's fully invoiced.
 - A line is finished, and left out of closings, while it's fully invoiced, its accrual is gone, and
   the month's invoices and credit notes for it come to nothing.
+- An owner is regularly low if they're over 5% too low in at least three months, and in at least half
+  of those that can be judged.
 - The report on owners leaves out services, bills that cover no quantity, and lines that a month's
   closing didn't have. A credit note that only lowers the price counts in the owner's favor. The
   report holds a month against whoever owned the order at that closing. It goes by what was
   confirmed, even if a final mark or a bill that's since been credited kept that from being accrued.
+- An accrual is stale after three more closings, unless the report is asked for another number.
 - A quantity's age in the stale report starts again if a closing didn't accrue it, as when it was
   billed and later credited.
-- Writes wait while a month is closing, and get 503 after 30 seconds. If 14 are waiting on one copy
-  of the server, most reads there wait too. A write that's waiting is still made if its token is
-  replaced meanwhile.
+- Writes wait while a month is closing, and get 503 after 30 seconds. There's no cap on how many, and
+  if 14 are waiting on one copy of the server, most reads there wait too. A write that's waiting is
+  still made if its token is replaced meanwhile.
