@@ -36,15 +36,15 @@ pub fn add_person(name: Str, role: Role) -> Person {
 
 pub data Team { accountant: TestClient, owner: Person }
 
-// Runs a scene whose books are open from July 2026.
-pub fn with_office(scene: fn(Team)) {
+// Runs a scene whose books are open.
+pub fn with_office(first_open: Str = "2026-07", scene: fn(Team)) {
   with_server(() => {
     team = Team {
       accountant: add_person("cy", :accountant).client,
       owner: add_person("ann", :owner),
     }
 
-    expect team.accountant.post("/books", `{"first_open_month":"2026-07"}`).status() == 201
+    expect team.accountant.post("/books", "\{\"first_open_month\":\"{first_open}\"}").status() == 201
     scene(team)
   })
 }

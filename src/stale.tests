@@ -1,6 +1,7 @@
 import keys
 import server/scenarios
-import ./office { chairs, with_office }
+import ./model
+import ./office { Team, TestLine, chairs, with_office }
 
 with scenarios, keys.Keys, keys.KeyChecks = office.test_keys()
 
@@ -57,5 +58,67 @@ test "what a credit note brings back isn't as old as the part that was never bil
     report = team.accountant.get(path)
     expect report.json_at("items.0.open_accrual") == "1000.00"
     expect report.json_at("items.0.stale") == "400.00"
+  })
+}
+
+// Returns the report with a row for each line, which has its `since`, `open_accrual` and `stale`.
+fn Team.stale_rows(self, months: Int = 3) -> List<Text> {
+  report = @accountant.get("{path}?months={months}")
+  List.filled_by(report.int_at("items.size"), i => {
+    amounts = "{report.json_at("items.{i}.open_accrual")} {report.json_at("items.{i}.stale")}"
+    "{report.text_at("items.{i}.since")} {amounts}"
+  })
+}
+
+const january = 12 * 2026
+const yearly_service: Str = """
+  \{"method":"service","description":"Support","amount":12000,
+    "starts_on":"2026-01-01","ends_on":"2026-12-31"}
+  """
+
+fn Team.bill_whole_month(self, line: TestLine, month: Int) {
+  (name, days) = (model.month_text(month), model.days_in(month))
+  expect @bill(line, name, "{name}-{days}", "\"days\":{days},\"amount\":1000").status() == 201
+}
+
+test "a month's bill that never came goes stale, though the later ones did come" {
+  with_office("2026-01", team => {
+    line = team.add_line(yearly_service)
+    for month in january..january + 6 {
+      if month > january { team.bill_whole_month(line, month) }
+      _ = team.close(model.month_text(month))
+    }
+
+    expect team.stale_rows() == ["2026-01 1019.18 1019.18"]
+    team.bill_whole_month(line, january)
+    expect team.stale_rows().is_empty()
+  })
+}
+
+test "a service that's always billed just after the closing doesn't go stale" {
+  with_office("2026-01", team => {
+    line = team.add_line(yearly_service)
+    for month in january..january + 6 {
+      _ = team.close(model.month_text(month))
+      if month < january + 5 { team.bill_whole_month(line, month) }
+    }
+
+    expect team.stale_rows().is_empty()
+    expect team.stale_rows(months: 0) == ["2026-06 986.30 986.30"]
+  })
+}
+
+test "a bill that's dated just after its delivery's month doesn't age a later delivery" {
+  with_office("2026-01", team => {
+    line = team.add_line(`{"method":"goods","description":"a","quantity":100,"unit_price":10}`)
+    _ = team.confirm(line, "2026-01-31", `"quantity":10`)
+    _ = team.close("2026-01")
+    _ = team.bill(line, "A-1", "2026-02-02", `"quantity":10,"amount":100`)
+    _ = team.close("2026-02")
+    _ = team.confirm(line, "2026-03-31", `"quantity":25`)
+    for month in ["2026-03", "2026-04"] { _ = team.close(month) }
+
+    expect team.stale_rows().is_empty()
+    expect team.stale_rows(months: 1) == ["2026-03 150.00 150.00"]
   })
 }
