@@ -122,3 +122,58 @@ test "a bill that's dated just after its delivery's month doesn't age a later de
     expect team.stale_rows(months: 1) == ["2026-03 150.00 150.00"]
   })
 }
+
+type Crates = Int where 0 <= it <= 3
+type Closings = Int where 0 <= it <= 6  // There are only five, so some bills never come.
+
+// What really came in a month, and how many closings its bill missed.
+data Truth { crates: Crates, billed_after: Closings }
+
+// This starts from what happened, and knows nothing of how the report works it out. A crate and a
+// day of the service each cost 10.
+test "the report has just the deliveries whose own bills are overdue" (truths: [Truth; 5]) {
+  set_time_limit(120s)
+  with_office("2026-01", team => {
+    goods = team.add_line(`{"method":"goods","description":"a","quantity":15,"unit_price":10}`)
+    service = team.add_line(yearly_service.replace("12000", "3650"), "PO-2")
+    crates = truths.map(truth => Int(truth.crates))
+    days = List.filled_by(truths.size, i => model.days_in(january + i))
+    for closed in 0..=truths.size {
+      for i, truth in truths {
+        if i < closed and i + truth.billed_after == closed {
+          team.bill_both(goods, service, january + i, truth.crates)
+        }
+      }
+
+      // The report is read before the open month's own bill comes, since that may hide a gap.
+      missing = List.filled_by(closed, i => i).filter(i => i + truths[i].billed_after > closed)
+      for months in [0, 1, 3] {
+        expect team.stale_rows(months)
+          == [crates, days].filter_map(sizes => overdue_row(sizes, missing, closed - months))
+      }
+
+      truth = truths.get(closed) else break
+      month = model.month_text(january + closed)
+      _ = team.confirm(goods, "{month}-20", "\"quantity\":{crates[..closed + 1].sum()}")
+      if truth.billed_after == 0 {
+        team.bill_both(goods, service, january + closed, truth.crates)
+      }
+
+      expect team.close(month).status() == 201
+    }
+  })
+}
+
+fn Team.bill_both(self, goods: TestLine, service: TestLine, month: Int, crates: Int) {
+  day = "{model.month_text(month)}-20"
+  expect @bill(goods, day, day, "\"quantity\":{crates},\"amount\":7").status() == 201
+  @bill_whole_month(service, month)
+}
+
+// Returns a line's row, given what came in each month, the months whose bills are missing, and the
+// first month that's too recent to be stale.
+fn overdue_row(sizes: [Int], missing: [Int], first_recent: Int) -> Text? {
+  overdue = missing.filter(i => i < first_recent and sizes[i] > 0)
+  since = model.month_text(january + try overdue.first())
+  "{since} {10 * missing.sum(i => sizes[i])}.00 {10 * overdue.sum(i => sizes[i])}.00"
+}
