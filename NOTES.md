@@ -1,10 +1,6 @@
 # Notes
 
 ## Open questions about the spec
-- **Should a bill clear the oldest accrual, or that of its own delivery?** Here it's the oldest. So if
-  January's bill for a monthly service never comes, but the later ones do, a month stays accrued and
-  is never reported as stale. Going by `delivered_on` would show it, but would raise false alarms
-  where a bill's date and the owner's fall in different months.
 - **Is a vendor's higher price the owner's low guess?** Here it is, though an owner confirms only the
   quantity. The report could compare quantities alone.
 - **Should a milestone that's fully invoiced, but was never confirmed, stay flagged?** Here it doesn't,
@@ -62,8 +58,12 @@
   report holds a month against whoever owned the order at that closing. It goes by what was
   confirmed, even if a final mark or a bill that's since been credited kept that from being accrued.
 - An accrual is stale after three more closings, unless the report is asked for another number.
-- A quantity's age in the stale report starts again if a closing didn't accrue it, as when it was
-  billed and later credited.
+- The stale report ages an accrual by the bills' `delivered_on`. A closing's shortfall is what it had
+  received, less all that's been billed so far for its month or an earlier one, and is between zero
+  and its `unbilled`. What has waited since a closing is the least shortfall from then on, and at most
+  what the last closing had received less all that's billed. So an age starts again if a closing
+  had nothing unbilled, as when a bill was later credited.
+- That report leaves out a line that's marked as final, or that the last closing accrued nothing for.
 - Writes wait while a month is closing, and get 503 after 30 seconds. There's no cap on how many, and
   if 14 are waiting on one copy of the server, most reads there wait too. A write that's waiting is
   still made if its token is replaced meanwhile.

@@ -55,10 +55,12 @@ The roles are `owner`, `accountant` and `admin`, and each may call the routes of
 | `GET /draft`, `/draft/figures` | accountant | Shows what closing the first open month would book |
 | `POST /months/:month/close` | accountant | Closes the first open month for good, once it has ended |
 | `GET /months`, `/months/:month`, `/months/:month/figures` | accountant | Shows closed months' totals, or one's lines |
-| `GET /reports/stale-accruals?months=3` | accountant | Lists the accruals that have stood through that many more closings |
+| `GET /reports/stale-accruals?months=3` | accountant | Lists the accruals that have waited for their own bills through that many more closings |
 | `GET /reports/owner-estimates?months=12` | accountant | Compares what owners confirmed, at the order's price, with the invoices that came later, and marks who `is_regularly_low` |
 
 In a month's figures, the closing accrual is `opening_accrual - cleared + accrued`, and `expense` is `invoiced - cleared + accrued`. Add `?is_flagged=true` to a month's or the draft's figures for the unconfirmed milestones. A list has up to 200 `items`, and a `next` to pass as `?after=`. A write that's repeated with the same `Idempotency-Key` header gets the first reply, except for a new token.
+
+The stale report goes by each bill's `delivered_on`, so it shows a month whose bill never came even if later months were billed. A bill that's dated in another month than its delivery can mislead it. And a later bill in an open month can hide the gap until that month closes.
 
 ## What's proved, and what isn't
 The numbers in brackets are those of the rules in NOTES.md.
@@ -87,7 +89,7 @@ It's also proved that adding a line to a month's total is exact, and is refused 
 Months that were closed before a check was added aren't checked again, except that each figure's columns add up.
 
 **Only tested:**
-- Both reports, a line's figures between closings, and the month from which a final mark counts. Generated histories compare those, and every figure and total, with a separate model of the books. They have two owners, several orders with generated terms, handovers, credit notes and invoices with several items, and they cross a new year and often a leap day. Another test starts from what was really delivered, and checks that an owner whose bills are at the order's price is low only when they confirmed too few.
+- Both reports, a line's figures between closings, and the month from which a final mark counts. Generated histories compare those, and every figure and total, with a separate model of the books. They have two owners, several orders with generated terms, handovers, credit notes and invoices with several items, and they cross a new year and often a leap day. Two other tests start from what was really delivered. One checks that the stale report has just the deliveries whose bills are overdue, and one that an owner whose bills are at the order's price is low only when they confirmed too few.
 - Who may see and do what [7]. Every route is tried as another owner, before and after closings, and two tests check that no reply to one owner depends on another's figures. Ids are counted up for everyone together, so an owner can tell how many orders, lines and confirmations others have entered.
 - Retries, crashes, and writes that race a closing, both simulated and on two real copies of the server.
 - Size. A script runs two real copies of the server with the largest orders, invoices and credit notes, and a line with 50,000 bills. slow/hundred_thousand_lines.sh does that with 100,000 lines, where a closing took about 15 seconds on four cores. By hand, after a year in which each was billed late every month, a closing took 25 seconds and the report on owners about 30.

@@ -239,23 +239,30 @@ pub data StaleAccrual is Json {
   stale: Money,
 }
 
-// Returns how many of the latest closings in a row have accrued this unit.
-fn Line.age_of(self, unit: Int) -> Int {
-  @closings.reversed().find_where(each => not each.accrued_units().has(unit) or @accrual(each) == 0)
-    else @closings.size
+fn Line.shortfall(self, closing: Closing) -> Int {
+  billed = @bills.filter(bill => bill.delivered <= closing.month).sum(bill => bill.units)
+  (closing.received - billed).clamp(0, closing.accrued_units().size)
 }
 
-// A unit is stale once it has stood through `months` more closings than the one that booked it.
+fn Line.waited_since(self, month: Int) -> Int {
+  shortfalls = @closings.filter(each => each.month >= month).map(each => @shortfall(each))
+  min(shortfalls.min() else 0, @last_closing().received - @billed(ever))
+}
+
+// What has waited through `months` more closings is stale, unless the line is final or has no
+// accrual.
 pub fn Line.stale(self, months: Int) -> StaleAccrual? {
-  ages = @uncleared_units(@last_closing(), ever).map(unit => @age_of(unit))
-  oldest = try ages.filter(age => age > months).max()
+  if @final_from is not none or @accrual(@last_closing()) == 0 { return none }
+  since = (try @closings.first_where(each => @waited_since(each.month) > 0)).month
+  cutoff = @last_closing().month - months
+  if since > cutoff { return none }
   StaleAccrual {
     line_id: @id,
     order_id: @order_id,
     owner_id: @owner_id,
-    since: month_text(@closings[@closings.size - oldest].month),
+    since: month_text(since),
     open_accrual: Money.units(@open_accrual()),
-    stale: Money.units(@price(ages.count(age => age > months))),
+    stale: Money.units(@price(@waited_since(cutoff))),
   }
 }
 

@@ -44,7 +44,8 @@ pub fn with_office(first_open: Str = "2026-07", scene: fn(Team)) {
       owner: add_person("ann", :owner),
     }
 
-    expect team.accountant.post("/books", "\{\"first_open_month\":\"{first_open}\"}").status() == 201
+    expect team.accountant.post("/books", "\{\"first_open_month\":\"{first_open}\"}").status()
+      == 201
     scene(team)
   })
 }

@@ -1,5 +1,5 @@
-// Reports the accruals that have waited too long for an invoice. Invoices clear a line's oldest
-// quantity first, so a line that keeps being delivered and billed doesn't go stale.
+// Reports the accruals that have waited too long for an invoice. A bill counts for the month of its
+// `delivered_on`, so later months' bills don't make up for one that never came.
 import json { Json }
 import sql { Row }
 import time { YearMonth }
@@ -30,7 +30,7 @@ data StaleAccrual is Json {
   vendor: Text,
   description: Text,
   owner_id: Int,
-  since: YearMonth,  // The closing that booked the oldest part.
+  since: YearMonth,  // The earliest closing since which anything has waited.
   open_accrual: Amount,
   stale: Amount,  // The part of the open accrual that's old enough.
 }
@@ -43,27 +43,41 @@ data WaitingLine is Row {
   stale_quantity: Count,
 }
 
-// Returns the lines with some quantity that every closing from `cutoff` on has accrued, and that no
-// invoice covers yet, even in an open month.
+// Returns the lines with some quantity that has waited since the closing of `cutoff`.
 //
-// A closing accrues the part of a line from what's billed up to what's received. So the quantity
-// that has waited since some closing is where its part and all the later ones overlap.
+// A closing's shortfall is the part of its `unbilled` that no bill for its month or an earlier one
+// covers yet. What has waited since a closing is the least shortfall from then on, as far as it's
+// still unbilled today. Nothing waited through a closing that left the line out.
+//
+// The figures and the bills go in one list, so that a line's bills are read once, and not once for
+// each closing. A month that has bills and no figure has a null `unbilled`.
 fn waiting_since(viewer: Viewer, cutoff: YearMonth) -> sql.Rows<WaitingLine> {
   """
     select line.*, reference, vendor, waiting.since, waiting.stale_quantity
     from {lines.positions(viewer)} line
     join {access.orders(viewer)} on purchase_order.id = line.order_id
     cross join lateral (
-      select min(overlap.month) as since,
-        min(overlap.quantity) filter (where overlap.month = {cutoff}) as stale_quantity
+      select min(waited.month) as since,
+        min(waited.quantity) filter (where waited.month = {cutoff}) as stale_quantity
       from (
-        select figure.month, min(figure.accrual) over later as least_accrual,
-          min(figure.received) over later
-            - greatest(line.billed, max(figure.received - figure.unbilled) over later) as quantity
-        from {access.figures(viewer)}
-        where figure.line_id = line.id
-        window later as (order by figure.month desc)) overlap
-      where overlap.least_accrual > 0 and overlap.quantity > 0) waiting
+        select closing.month,
+          least(min(closing.shortfall) over later, line.received - line.billed) as quantity,
+          to_date(closing.month, 'YYYY-MM') + (count(*) over later - 1) * interval '1 month'
+            = to_date(max(closing.month) over later, 'YYYY-MM') as is_in_every_closing
+        from (
+          select dated.month, sum(dated.unbilled) as unbilled,
+            least(sum(dated.unbilled),
+              sum(dated.received) - sum(sum(dated.billed)) over (order by dated.month)) as shortfall
+          from (
+            select figure.month, figure.received, figure.unbilled, 0 as billed
+            from {access.figures(viewer)} where figure.line_id = line.id
+            union all
+            select to_char(invoice_item.delivered_on, 'YYYY-MM'), null, null, invoice_item.billed
+            from {access.invoice_items(viewer)} where invoice_item.line_id = line.id) dated
+          group by dated.month) closing
+        where closing.unbilled is not null
+        window later as (order by closing.month desc)) waited
+      where waited.is_in_every_closing and waited.quantity > 0) waiting
     where line.accrual > 0 and not line.is_final
       and waiting.since is not null and waiting.stale_quantity is not null
     """

@@ -123,6 +123,34 @@ test "a bill that's dated just after its delivery's month doesn't age a later de
   })
 }
 
+test "a later bill in an open month hides a missing one only until that month closes" {
+  with_office("2026-01", team => {
+    line = team.add_line(yearly_service)
+    for month in ["2026-01", "2026-02"] { _ = team.close(month) }
+    for month in [january + 1, january + 2] { team.bill_whole_month(line, month) }
+    expect team.stale_rows(months: 0).is_empty()
+
+    _ = team.close("2026-03")
+    expect team.stale_rows(months: 2) == ["2026-01 1019.18 1019.18"]
+  })
+}
+
+test "a quantity waits even while it's worth under a cent, but not while its line is left out" {
+  with_office(team => {
+    pins = `{"method":"goods","description":"Pins","quantity":10000,"unit_price":0.001}`
+    (kept, left_out) = (team.add_line(pins), team.add_line(pins, "PO-2"))
+    for line in [kept, left_out] { _ = team.confirm(line, "2026-07-20", `"quantity":4`) }
+    _ = team.close("2026-07")
+    _ = team.accountant.put("/lines/{left_out.id}/final", "")
+    expect team.close("2026-08").int_at("lines") == 1
+
+    _ = team.accountant.delete("/lines/{left_out.id}/final")
+    for line in [kept, left_out] { _ = team.confirm(line, "2026-09-20", `"quantity":10000`) }
+    _ = team.close("2026-09")
+    expect team.stale_rows(months: 0) == ["2026-07 10.00 10.00", "2026-09 10.00 10.00"]
+  })
+}
+
 type Crates = Int where 0 <= it <= 3
 type Closings = Int where 0 <= it <= 6  // There are only five, so some bills never come.
 
