@@ -29,6 +29,56 @@ test "a closing accrues each line by its own method, and flags unconfirmed miles
   })
 }
 
+const due_in_january: Str =
+  `{"method":"milestone","description":"Design","amount":5000,"due_on":"2026-01-31"}`
+
+// Closes the month, and returns a row for each of its lines.
+fn Team.close_and_list(self, month: Str) -> List<Text> {
+  expect @close(month).status() == 201
+  listed = @accountant.get("/months/{month}/figures")
+  List.filled_by(listed.int_at("items.size"), i => {
+    ["line_id", "expense", "closing.accrual", "is_flagged", "unconfirmed"]
+      .map(field => listed.json_at("items.{i}.{field}"))
+      .join(" ")
+  })
+}
+
+test "a milestone that's billed in full is flagged until its owner confirms it" {
+  with_office("2026-01", team => {
+    line = team.add_line(due_in_january)
+    _ = team.bill(line, "A-1", "2026-01-31", `"percent":100,"amount":5000`)
+    expect team.close_and_list("2026-01") == ["1 5000.00 0.00 true 5000.00"]
+
+    _ = team.confirm(line, "2026-02-28", `"percent":60`)
+    expect team.accountant.get("/draft/figures?is_flagged=true").int_at("items.size") == 1
+    expect team.close_and_list("2026-02") == ["1 0.00 0.00 true 2000.00"]
+
+    _ = team.confirm(line, "2026-03-31", `"percent":100`)
+    expect team.close_and_list("2026-03").is_empty()
+  })
+}
+
+test "a final mark excuses only the work that was never billed" {
+  with_office("2026-01", team => {
+    (billed, canceled) = (team.add_line(due_in_january), team.add_line(due_in_january, "PO-2"))
+    _ = team.confirm(billed, "2026-01-31", `"percent":20`)
+    _ = team.bill(billed, "A-1", "2026-01-31", `"percent":40,"amount":2000,"is_final":true`)
+    _ = team.accountant.put("/lines/{canceled.id}/final", "")
+    expect team.close_and_list("2026-01") == ["1 2000.00 0.00 true 1000.00"]
+    expect team.close_and_list("2026-02") == ["1 0.00 0.00 true 1000.00"]
+  })
+}
+
+test "a milestone that's billed before it's due comes back when it is, for its price at most" {
+  with_office("2025-11", team => {
+    line = team.add_line(due_in_january)
+    _ = team.bill(line, "A-1", "2025-11-30", `"percent":120,"amount":6000,"is_final":true`)
+    expect team.close_and_list("2025-11") == ["1 6000.00 0.00 false 0.00"]
+    expect team.close_and_list("2025-12").is_empty()
+    expect team.close_and_list("2026-01") == ["1 0.00 0.00 true 5000.00"]
+  })
+}
+
 test "late documents land in the first open month, and the closed one stays as it was" {
   with_office(team => {
     line = team.add_line(chairs)

@@ -1,13 +1,15 @@
 // Sends plain statements that no route would, as a later bug or another program might.
 import json
 import keys
+import sql
 import time { YearMonth }
 import server/db { Db, Tx }
 import server/scenarios
 import server/test_db
 import ./accrual { Amount, Count }
 import ./draft { LineFigure, Totals }
-import ./figures { Figure }
+import ./figures { Figure, Standing }
+import ./main as server
 import ./office {
   Team, TestLine, add_person, admin, chairs, cleaning, design, item, with_office, with_server,
 }
@@ -359,5 +361,58 @@ test "the database accepts closings at the edges of rounding and of the calendar
 
     expect team.close("0000-12").json_at("closing_accrual") == "0.00"
     expect team.close("0001-01").json_at("closing_accrual") == "28671245229.61"
+  })
+}
+
+// The migrations from before billed work was flagged, and what that build stored for a milestone
+// that was billed in full and never confirmed, once it had closed January and February.
+const older_steps = 46
+
+const older_rows: [Sql] = [
+  """
+    insert into books values (1, '2026-01');
+    insert into purchase_order values (default, 'PO-1', 'Acme', 1);
+    insert into line (order_id, description, method, ordered, amount, due_on)
+    values (1, 'Design', 'milestone', 100, 5000, '2026-01-31');
+    insert into invoice values (default, 'Acme', 'A-1', 'acme', 'a-1', 1);
+    insert into invoice_item values (default, 1, 1, '2026-01-31', '2026-01', 5000, 100)
+    """,
+  """
+    with booked as (
+      insert into figure values ('2026-01', 1, 1, 0, 0, 0, 5000, 5000, 0, 0, false, 0, 0, 5000, 1)),
+    closed as (insert into closed_month values ('2026-01', 1, now(), 1, 0, 0, 0, 0, 5000, 5000, 0, 0))
+    update books set first_open_month = '2026-02'
+    """,
+  """
+    with closed as (insert into closed_month values ('2026-02', 1, now(), 0, 0, 0, 0, 0, 0, 0, 0, 0))
+    update books set first_open_month = '2026-03'
+    """,
+]
+
+test "a milestone that an older build left out comes back, and its closed months stay as they were" {
+  test_db.run(server.main, Migrations.steps[..older_steps], inserts: older_rows, () => {
+    march = admin().post("/months/2026-03/close", "")
+    expect march.json_at("expense") == "0.00" and march.json_at("unconfirmed") == "5000.00"
+    expect admin().get("/months/2026-03/figures?is_flagged=true").int_at("items.0.line_id") == 1
+
+    for (month, lines, cost) in [("2026-01", 1, "5000.00"), ("2026-02", 0, "0.00")] {
+      totals = json.decode<Totals>(admin().get("/months/{month}").body)
+      expect totals.lines == lines and "{totals.expense}" == cost
+      expect totals.flagged_lines == 0 and totals.unconfirmed == 0
+      expect admin().get("/months/{month}/figures").int_at("items.size") == lines
+    }
+
+    expect json.decode<Listed>(admin().get("/months/2026-01/figures").body).items[0].figure.value
+      == Figure {
+        opening_accrual: 0,
+        cleared: 0,
+        accrued: 0,
+        invoiced: 5_000,
+        expense: 5_000,
+        unbilled: 0,
+        unconfirmed: 0,
+        is_flagged: false,
+        closing: Standing { invoiced_to_date: 5_000 },
+      }
   })
 }
