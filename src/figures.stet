@@ -135,6 +135,19 @@ pub fn close_if_active(line: Line, opening: Standing, facts: Facts) -> Figure? {
   if is_finished { none } else { close(line, opening, facts) }
 }
 
+// We never come to pay for work that's due, and that its owner hasn't confirmed, without the
+// closing showing it. `work` is any share of the milestone that has been billed, or still may be.
+pub proof fn no_payment_goes_unflagged(line: Line, opening: Standing, facts: Facts, work: Count) {
+  require line.method is :milestone(due_on)
+    and (due_on.year, due_on.month) <= (facts.month.year, facts.month.month)
+  require facts.confirmed < work <= line.ordered
+  require work <= facts.billing.quantity or not facts.billing.is_final
+
+  claim close_if_active(line, opening, facts) is some(figure)
+    and figure.is_flagged
+    and figure.unconfirmed >= line.price_of(work - facts.confirmed)
+}
+
 // ## What must never happen between one closing and the next
 
 // An estimate doesn't vanish as "cleared" while nothing more has been billed.
