@@ -3,14 +3,14 @@
 ## Open questions about the spec
 - **Is a vendor's higher price the owner's low guess?** Here it is, though an owner confirms only the
   quantity. The report could compare quantities alone.
-- **Should a milestone that's fully invoiced, but was never confirmed, stay flagged?** Here it doesn't,
-  since there's nothing left to accrue. A flag would show work that's billed and may not be done.
 
 ## Rules that must always hold
-1. A closed month's figures never change.
+1. A closed month's figures never change, including its flags.
 2. A late document lands in the first open month, and is never lost.
 3. Once a line is fully invoiced, its expense across all months equals its invoices exactly.
-4. Milestone work that its owner hasn't confirmed is flagged, and never accrued.
+4. Milestone work that its owner hasn't confirmed is never accrued. A milestone that's due is flagged
+   until its owner confirms it, however much is billed. A final mark excuses only work that was never
+   billed.
 5. We accrue what was received and not yet billed: never less than nothing, never more than the
    order is worth, and never something that an invoice already covers.
 6. No invoice is counted twice.
@@ -48,9 +48,12 @@
   month. It doesn't undo a line's final mark.
 - A final mark counts from the first open month, or from the month of the line's latest invoice if
   that's later. Invoices are still accepted after it, and don't move it.
-- A milestone isn't flagged before the month when it's due, or once it's fully invoiced.
-- A line is finished, and left out of closings, while it's fully invoiced, its accrual is gone, and
-  the month's invoices and credit notes for it come to nothing.
+- From the month when it's due, a milestone is flagged while it's confirmed below 100%. If a final
+  mark counts in that month, it's flagged while it's confirmed below the percent billed by then, taken
+  as 100 at most. `unconfirmed` is the price of the difference.
+- A line is finished, and left out of closings, while it's fully invoiced and not flagged, its accrual
+  is gone, and the month's invoices and credit notes for it come to nothing. One that stops being so
+  comes back in the first open month.
 - An owner is regularly low if they're over 5% too low in at least three months, and in at least half
   of those that can be judged.
 - The report on owners leaves out services, bills that cover no quantity, and lines that a month's

@@ -6,7 +6,7 @@ An HTTP service on Postgres that estimates the cost of things received but not y
 |-|-|-|
 | `goods` | `quantity` | as its owner confirms |
 | `service` | `days` | day by day through its term |
-| `milestone` | `percent` | as its owner confirms. Once it's due, the rest is flagged |
+| `milestone` | `percent` | as its owner confirms. Once it's due, the rest is flagged, even if it's billed |
 
 A closing accrues what's received and not yet billed, at the order's price. A month's expense is its invoices plus the change in the accrual. An invoice says how much it covers and when that was delivered. It lands in the month of the delivery, or in the first open month if that one is closed. NOTES.md has the finer rules, and the open questions.
 
@@ -17,7 +17,7 @@ Postgres 14 or later has to be installed. This builds tmp/main, and serves on 12
     stet build
     kit/bin/with-database tmp/main
 
-In production, run the program with `DATABASE_URL` and `ADMIN_TOKEN`, and if you need them `HOST`, `PORT` and `HOSTS` (the names that it answers to). It creates its own tables, and several copies can share them.
+In production, run the program with `DATABASE_URL` and `ADMIN_TOKEN`, and if you need them `HOST`, `PORT` and `HOSTS` (the names that it answers to). It creates its own tables, and several copies can share them. A build from before billed milestones were flagged can't close a month that has one.
 
 From another shell with the same `ADMIN_TOKEN`:
 
@@ -71,8 +71,8 @@ The numbers in brackets are those of the rules in NOTES.md.
 - A service is ordered for every day from its first to its last, and a day counts as received from the closing of the month that it falls in. Goods cost their quantity times their unit price, to the nearest cent.
 - `cleared` is the opening accrual, less the price of whatever part of it is still unbilled. Nothing is cleared without a new invoice or a final mark, and billing a part of what was accrued clears that part's price, to within a cent. [5]
 - A month costs nothing if it leaves what's received, what's billed and the final mark as they were.
-- A milestone is accrued no further than it's confirmed. It's flagged exactly when it's due, not fully confirmed and not fully invoiced, and `unconfirmed` is then the price of the rest. [4]
-- A line is left out of a closing exactly when it's fully invoiced, has no accrual, and its invoices' total hasn't changed. [8]
+- A milestone is accrued no further than it's confirmed. It's flagged exactly when it's due and not fully confirmed, however much is billed, and `unconfirmed` is then the price of the rest. A final mark excuses just the part that was never billed. [4]
+- A line is left out of a closing exactly when it's fully invoiced, isn't flagged, has no accrual, and its invoices' total hasn't changed. [4, 8]
 - The month that's chosen for a document is its own if that's open, and otherwise the first open one. [2]
 
 It's also proved that adding a line to a month's total is exact, and is refused only if the sum is too large to hold. The proofs stop at the database. They don't cover reading those inputs, saving the results, which figures go in which total, the reports or who may do what.

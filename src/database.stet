@@ -197,7 +197,7 @@ pub Migrations is db.Schema {
     ),
     db.step("add_final_month", "alter table line add column final_month text"),
 
-    // Every earlier build keeps the rules from here on, so it's safe to go back to one.
+    // Every earlier build keeps the rules that are `ignorable`, so it's safe to go back past those.
     db.step(
       "add_figure_adds_up",
       """
@@ -388,5 +388,78 @@ pub Migrations is db.Schema {
         """,
       message: "That would bring a line's invoices to more than the books can hold.",
     ).ignorable(),
+
+    // This goes through every line, so a closing can't leave out one that should be flagged. An
+    // older build doesn't flag billed work, and its closing of any would be refused.
+    db_rules.on_insert(
+      "unconfirmed_work_is_flagged",
+      "closed_month",
+      """
+        not exists (
+          select 1 from line
+          cross join lateral (
+            select case when line.method = 'milestone' and to_char(line.due_on, 'YYYY-MM') <= new.month
+              then greatest(0,
+                case when line.final_month <= new.month then least(line.ordered, (
+                  select coalesce(sum(billed), 0) from invoice_item
+                  where line_id = line.id and month <= new.month))
+                else line.ordered end
+                - coalesce((
+                  select confirmed from confirmation where line_id = line.id and month <= new.month
+                  order by as_of desc, id desc limit 1), 0))
+              else 0 end as percent) open_work
+          cross join lateral (
+            select coalesce(bool_or(is_flagged), false) as is_flagged,
+              coalesce(sum(unconfirmed), 0) as unconfirmed
+            from figure where line_id = line.id and month = new.month) booked
+          where booked.is_flagged <> (open_work.percent > 0)
+            or 100 * booked.unconfirmed
+              <> div(200 * line.amount * open_work.percent + line.ordered, 2 * line.ordered))
+        """,
+    ),
+
+    // These two ask what `figures_follow_the_invoices` and `accruals_follow_the_progress` did,
+    // apart from the flags.
+    db_rules.on_insert(
+      "figures_follow_the_bills",
+      "closed_month",
+      """
+        not exists (
+          select 1 from figure booked
+          join line on line.id = booked.line_id
+          cross join lateral (
+            select coalesce(sum(billed), 0) as billed, coalesce(sum(amount), 0) as to_date,
+              coalesce(sum(amount) filter (where month = new.month), 0) as in_month,
+              coalesce(line.final_month <= new.month, false) as is_final
+            from invoice_item where line_id = line.id and month <= new.month) items
+          where booked.month = new.month and not (
+            booked.invoiced = items.in_month
+            and booked.invoiced_to_date = items.to_date
+            and (select sum(expense) from figure where line_id = line.id)
+              = items.to_date + booked.accrual
+            and booked.unbilled
+              = case when items.is_final then 0 else greatest(booked.received - items.billed, 0) end))
+        """,
+    ).ignorable(),
+    db_rules.on_insert(
+      "accruals_follow_the_receipts",
+      "closed_month",
+      """
+        not exists (
+          select 1 from figure booked
+          join line on line.id = booked.line_id
+          where booked.month = new.month and not (
+            booked.received = least(line.ordered, case line.method
+              when 'service' then
+                greatest((to_date(new.month, 'YYYY-MM') + interval '1 month')::date - line.starts_on, 0)
+              else coalesce((
+                select confirmed from confirmation where line_id = line.id and month <= new.month
+                order by as_of desc, id desc limit 1), 0) end)
+            and 100 * booked.accrual
+              = div(200 * line.amount * booked.unbilled + line.ordered, 2 * line.ordered)))
+        """,
+    ).ignorable(),
+    db_rules.drop("figures_follow_the_invoices").ignorable(),
+    db_rules.drop("accruals_follow_the_progress").ignorable(),
   ]
 }

@@ -189,7 +189,7 @@ test "the database itself refuses a closing that doesn't add up" {
         figure.invoiced += 1
         figure.expense += 1
       })
-      .breaks("figures_follow_the_invoices")
+      .breaks("figures_follow_the_bills")
 
     // This forgets July's accrual, and so expenses the same chairs again.
     expect august
@@ -199,7 +199,7 @@ test "the database itself refuses a closing that doesn't add up" {
         figure.accrued = 300
         figure.expense = 410
       })
-      .breaks("figures_follow_the_invoices")
+      .breaks("figures_follow_the_bills")
     expect Closing { ..august, totals: Totals { ..august.totals, lines: 3 } }.breaks(
       "closing_fills_its_month"
     )
@@ -299,25 +299,65 @@ test "the database itself refuses to accrue what's billed, unconfirmed or at ano
         figure.opening_accrual = 300
         figure.cleared = 0
       }),
-      august.changing(2, figure => {
-        figure.is_flagged = false
-        figure.unconfirmed = 0
-      }),
     ] {
-      expect spoiled.breaks("figures_follow_the_invoices")
+      expect spoiled.breaks("figures_follow_the_bills")
     }
 
     for spoiled in [
       august.changing(1, figure => figure.accrue(3, 300.01)),
-      august.changing(2, figure => figure.unconfirmed = 2_999.99),
       august.changing(2, figure => {
         figure.closing.received = 50  // Its owner confirmed 40.
+        figure.accrue(50, 2_500)
+      }),
+    ] {
+      expect spoiled.breaks("accruals_follow_the_receipts")
+    }
+
+    for spoiled in [
+      august.changing(1, figure => figure.is_flagged = true),
+      august.changing(2, figure => figure.unflag()),
+      august.changing(2, figure => figure.unconfirmed = 2_999.99),
+      august.changing(2, figure => {
+        figure.closing.received = 50
         figure.accrue(50, 2_500)
         figure.unconfirmed = 2_500
       }),
     ] {
-      expect spoiled.breaks("accruals_follow_the_progress")
+      expect spoiled.breaks("unconfirmed_work_is_flagged")
     }
+  })
+}
+
+fn Figure.unflag(edit self) {
+  @is_flagged = false
+  @unconfirmed = 0
+}
+
+test "the database itself refuses a closing that hides billed work that nobody confirmed" {
+  with_office(team => {
+    (in_full, in_part) = (team.add_line(design), team.add_line(design, "PO-2"))
+    _ = team.invoice("A-1", [
+      item(in_full, "2026-07-10", `"percent":100,"amount":5000`),
+      item(in_part, "2026-07-10", `"percent":40,"amount":2000,"is_final":true`),
+    ])
+    _ = team.close("2026-07")
+
+    // These aren't August's, so they change neither flag.
+    _ = team.confirm(in_full, "2026-09-10", `"percent":100`)
+    _ = team.bill(in_part, "A-2", "2026-09-10", `"percent":60,"amount":3000`)
+
+    august = draft_closing(team)
+    for spoiled in [
+      august.without(in_full.id),
+      august.without(in_part.id),
+      august.changing(in_full.id, figure => figure.unflag()),
+      august.changing(in_part.id, figure => figure.unflag()),
+      august.changing(in_part.id, figure => figure.unconfirmed = 5_000),
+    ] {
+      expect spoiled.breaks("unconfirmed_work_is_flagged")
+    }
+
+    august.commit()
   })
 }
 
@@ -329,13 +369,13 @@ test "the database itself refuses to accrue a day too many, or for a line that's
     july = draft_closing(team)
     expect july
       .changing(goods.id, figure => figure.accrue(1, 100))
-      .breaks("figures_follow_the_invoices")
+      .breaks("figures_follow_the_bills")
     expect july
       .changing(service.id, figure => {
         figure.closing.received = 32
         figure.accrue(32, 320)
       })
-      .breaks("accruals_follow_the_progress")
+      .breaks("accruals_follow_the_receipts")
     july.commit()
   })
 }

@@ -40,11 +40,17 @@ pub fn uncleared(line: Line, closed: Standing, billing: Billing) -> Amount {
   min(closed.accrual, line.estimate(closed.received, billing))
 }
 
-fn is_flagged(line: Line, facts: Facts) -> Bool {
-  :milestone(due_on) = line.method else return false
-  due_on.year_month() <= facts.month
-    and facts.confirmed < line.ordered
-    and not line.is_fully_invoiced(facts.billing)
+// Returns how much of a milestone is flagged. A final mark excuses the part that was never billed.
+fn flagged_part(line: Line, facts: Facts) -> Count {
+  :milestone(due_on) = line.method else return 0
+  if facts.month < due_on.year_month() { return 0 }
+  expected = if facts.billing.is_final {
+    min(facts.billing.quantity, line.ordered)
+  } else {
+    line.ordered
+  }
+
+  max(expected - facts.confirmed, 0)
 }
 
 pub fn close(line: Line, opening: Standing, facts: Facts) -> Figure {
@@ -85,19 +91,20 @@ pub fn close(line: Line, opening: Standing, facts: Facts) -> Figure {
     == (line.method is :milestone(due_on)
       and (due_on.year, due_on.month) <= (facts.month.year, facts.month.month)
       and facts.confirmed < line.ordered
-      and facts.billing.quantity < line.ordered
-      and not facts.billing.is_final)
-  claim if result.is_flagged {
-    result.unconfirmed == line.price_of(line.ordered - facts.confirmed)
-  } else {
+      and (not facts.billing.is_final or facts.confirmed < facts.billing.quantity))
+  claim if not result.is_flagged {
     result.unconfirmed == 0
+  } else if facts.billing.is_final and facts.billing.quantity < line.ordered {
+    result.unconfirmed == line.price_of(facts.billing.quantity - facts.confirmed)
+  } else {
+    result.unconfirmed == line.price_of(line.ordered - facts.confirmed)
   }
 
   received = line.received_by(facts.month, facts.confirmed)
   accrual = line.estimate(received, facts.billing)
   carried = uncleared(line, opening, facts.billing)
   invoiced = facts.billing.amount - opening.invoiced_to_date
-  has_flag = is_flagged(line, facts)
+  flagged = flagged_part(line, facts)
 
   Figure {
     opening_accrual: opening.accrual,
@@ -106,8 +113,8 @@ pub fn close(line: Line, opening: Standing, facts: Facts) -> Figure {
     invoiced,
     expense: invoiced + accrual - opening.accrual,
     unbilled: line.unbilled(received, facts.billing),
-    unconfirmed: if has_flag { line.price_of(line.ordered - received) } else { 0 },
-    is_flagged: has_flag,
+    unconfirmed: line.price_of(flagged),
+    is_flagged: flagged > 0,
     closing: Standing { received, accrual, invoiced_to_date: facts.billing.amount },
   }
 }
@@ -117,7 +124,8 @@ pub fn close_if_active(line: Line, opening: Standing, facts: Facts) -> Figure? {
   claim (result is none)
     == ((facts.billing.is_final or facts.billing.quantity >= line.ordered)
       and opening.accrual == 0
-      and opening.invoiced_to_date == facts.billing.amount)
+      and opening.invoiced_to_date == facts.billing.amount
+      and not close(line, opening, facts).is_flagged)
   claim match result {
     some(figure) => figure == close(line, opening, facts)
     none => {
@@ -132,6 +140,7 @@ pub fn close_if_active(line: Line, opening: Standing, facts: Facts) -> Figure? {
   is_finished = line.is_fully_invoiced(facts.billing)
     and opening.accrual == 0
     and opening.invoiced_to_date == facts.billing.amount
+    and flagged_part(line, facts) == 0
   if is_finished { none } else { close(line, opening, facts) }
 }
 

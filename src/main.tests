@@ -152,10 +152,11 @@ fn set_up_owner(name: Str, stage: Stage) -> Customer {
   if stage != :never_closed { team.close_next() }
   _ = team.bill(goods, name, "2026-07-10", `"quantity":2,"amount":230`)
   if stage == :settled {
+    // If any of the milestone's work were billed, a lower confirmation would bring it back.
     _ = team.invoice("{name} last", [
       item(goods, "2026-07-10", `"quantity":4,"amount":410,"is_final":true`),
       item(service, "2026-07-10", `"days":92,"amount":900`),
-      item(milestone, "2026-07-10", `"percent":100,"amount":5000`),
+      item(milestone, "2026-07-10", `"percent":0,"amount":5000,"is_final":true`),
     ])
     team.close_next()
   }

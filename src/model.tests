@@ -76,8 +76,16 @@ fn Line.received(self, month: Int) -> Int {
   known.last()?.units else 0
 }
 
-fn Line.is_done(self, month: Int) -> Bool {
-  @billed(month) >= @units or (@final_from is some(from) and from <= month)
+fn Line.is_final(self, month: Int) -> Bool { @final_from is some(from) and from <= month }
+
+fn Line.is_done(self, month: Int) -> Bool { @billed(month) >= @units or @is_final(month) }
+
+// Counts the units of a due milestone that aren't confirmed, and are billed or still may be.
+fn Line.flagged_units(self, month: Int) -> Int {
+  if not (@kind is :milestone(due_on) and due_on.month <= month) { return 0 }
+  List
+    .filled_by(@units, unit => unit)
+    .count(unit => unit >= @received(month) and (unit < @billed(month) or not @is_final(month)))
 }
 
 pub fn Line.is_credited_too_much(self) -> Bool {
@@ -135,6 +143,7 @@ pub fn Line.close(edit self, month: Int) -> Figure? {
   before = @last_closing()
   opening = @accrual(before)
   is_done = @is_done(month)
+  is_flagged = @flagged_units(month) > 0
   now = Closing {
     month,
     owner_id: @owner_id,
@@ -142,7 +151,7 @@ pub fn Line.close(edit self, month: Int) -> Figure? {
     billed: @billed(month),
     invoiced: @invoiced(month),
     is_done,
-    is_listed: not is_done or opening > 0 or @invoiced(month) != before.invoiced,
+    is_listed: not is_done or is_flagged or opening > 0 or @invoiced(month) != before.invoiced,
   }
 
   @closings.push(now)
@@ -150,8 +159,6 @@ pub fn Line.close(edit self, month: Int) -> Figure? {
 
   accrual = @accrual(now)
   carried = @price(@uncleared_units(before, month).size)
-  is_flagged =
-    @kind is :milestone(due_on) and due_on.month <= month and now.received < @units and not is_done
   Figure {
     month: month_text(month),
     line_id: @id,
@@ -162,7 +169,7 @@ pub fn Line.close(edit self, month: Int) -> Figure? {
     invoiced: Money.units(now.invoiced - before.invoiced),
     expense: Money.units(now.invoiced + accrual - (before.invoiced + opening)),
     unbilled: @unit * now.accrued_units().size,
-    unconfirmed: Money.units(if is_flagged { @price(@units - now.received) } else { 0 }),
+    unconfirmed: Money.units(@price(@flagged_units(month))),
     is_flagged,
     closing: Standing {
       received: @unit * now.received,
