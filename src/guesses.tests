@@ -114,6 +114,52 @@ test "an owner isn't blamed for an accrual that an earlier, mistaken bill hid" {
   })
 }
 
+// Returns each of an owner's months, as its `estimated`, `invoiced`, `billed_at_order_price` and
+// `is_too_low`.
+fn month_rows(report: Reply, place: Int) -> List<Text> {
+  List.filled_by(report.int_at("owners.{place}.months.size"), i => {
+    ["estimated", "invoiced", "billed_at_order_price", "is_too_low"]
+      .map(field => report.json_at("owners.{place}.months.{i}.{field}"))
+      .join(" ")
+  })
+}
+
+test "a higher price doesn't make an owner low, and a discount doesn't hide one who is" {
+  with_office("2026-01", team => {
+    goods = `{"method":"goods","description":"a","quantity":600,"unit_price":10}`
+    bob = Team { ..team, owner: add_person("Bob", :owner) }
+    cy = Team { ..team, owner: add_person("Cy", :owner) }
+    (bobs, cys) = (bob.add_line(goods), cy.add_line(goods, "PO-2"))
+    for i, day in ["2026-01-31", "2026-02-28", "2026-03-31"] {
+      _ = bob.confirm(bobs, day, "\"quantity\":{100 * i + 100}")
+      _ = cy.confirm(cys, day, "\"quantity\":{100 * i + 70}")
+      _ = team.close(day[..7])
+      _ = team.bill(bobs, "A-{i}", day, `"quantity":100,"amount":1100`)
+      _ = team.bill(cys, "B-{i}", day, `"quantity":100,"amount":700`)
+    }
+
+    report = team.accountant.get(path)
+    expect report.text_at("owners.0.name") == "Cy" and report.text_at("owners.1.name") == "Bob"
+    expect report.json_at("owners.0.is_regularly_low") == "true"
+    expect report.json_at("owners.1.is_regularly_low") == "false"
+    expect month_rows(report, 0) == List.filled(3, "700.00 700.00 1000.00 true")
+    expect month_rows(report, 1) == List.filled(3, "1000.00 1100.00 1000.00 false")
+  })
+}
+
+test "an owner isn't blamed for more than was ordered, which they can't confirm" {
+  with_office("2026-01", team => {
+    line = team.add_line(chairs)
+    _ = team.confirm(line, "2026-01-31", `"quantity":10`)
+    _ = team.close("2026-01")
+    _ = team.bill(line, "A-1", "2026-01-31", `"quantity":12,"amount":1200`)
+
+    report = team.accountant.get(path)
+    expect report.int_at("owners.0.months_too_low") == 0
+    expect month_rows(report, 0) == ["1000.00 1200.00 1000.00 false"]
+  })
+}
+
 type Chairs = Int where 0 <= it <= 3
 type Closings = Int where 1 <= it <= 3
 type Mishap = nothing | early_final_mark | mistaken_bill(credited_after: Closings)
