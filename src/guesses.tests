@@ -164,8 +164,22 @@ type Chairs = Int where 0 <= it <= 3
 type Closings = Int where 1 <= it <= 3
 type Mishap = nothing | early_final_mark | mistaken_bill(credited_after: Closings)
 
-// What really came in a month, how many chairs its owner's total missed, and when its bill came.
-data Truth { delivered: Chairs, missed: Chairs, billed_after: Closings, mishap: Mishap }
+// What the vendor charges for a chair that was ordered at 100.
+table Price | each: Int {
+  dear      | 110
+  cheap     | 30
+  free      | 0
+  agreed    | 100
+}
+
+// What really came in a month, how many chairs its owner's total missed, and how it was billed.
+data Truth {
+  delivered: Chairs,
+  missed: Chairs,
+  billed_after: Closings,
+  price: Price,
+  mishap: Mishap,
+}
 
 // This starts from what happened, and knows nothing of how the report works it out.
 test "an owner is low in just the months when they confirmed too few" (truths: [Truth; 3]) {
@@ -189,7 +203,7 @@ test "an owner is low in just the months when they confirmed too few" (truths: [
       expect team.close(month).status() == 201
       for then, truth in truths {
         if then + truth.billed_after == now + 1 {
-          _ = team.bill_chairs(line, "A", months[then], truth.delivered)
+          _ = team.bill_chairs(line, "A", months[then], truth.delivered, truth.price)
         }
 
         if truth.mishap is :mistaken_bill(after) and then + after == now + 1 {
@@ -198,14 +212,7 @@ test "an owner is low in just the months when they confirmed too few" (truths: [
       }
     }
 
-    report = json.parse(team.accountant.get(path).body)
-    var judged = Map<Text, Bool>()
-    for owner in report.at("owners").items() {
-      for each in owner.at("months").items() {
-        judged[each.at("month").text()] = each.at("is_too_low").bool()
-      }
-    }
-
+    judged = team.verdicts()
     for i, truth in truths {
       if judged.get(months[i]) is some(is_too_low) {
         expect is_too_low == (truth.missed > 0)
@@ -216,8 +223,56 @@ test "an owner is low in just the months when they confirmed too few" (truths: [
   })
 }
 
-fn Team.bill_chairs(self, line: TestLine, series: Str, month: Str, count: Int) -> Reply {
-  @bill(line, "{series}-{month}", "{month}-20", "\"quantity\":{count},\"amount\":{100 * count}")
+type OrderedChairs = Int where 1 <= it <= 9
+data Delivery { chairs: Chairs, missed: Chairs, price: Price }
+
+test "an owner is low only for chairs that they could have confirmed, whatever those cost" (
+  ordered: OrderedChairs,
+  deliveries: [Delivery; 3],
+) {
+  set_time_limit(120s)
+  with_office(team => {
+    line = team.add_line(chairs.replace(`"quantity":10`, "\"quantity\":{ordered}"))
+    var came = 0, low_months = List<Text>()
+    for i, delivery in deliveries {
+      month = "2026-0{7 + i}"
+      wanted = min(delivery.chairs, max(ordered - came, 0))
+      came += delivery.chairs
+      confirmed = max(min(came, ordered) - delivery.missed, 0)
+      expect team.confirm(line, "{month}-20", "\"quantity\":{confirmed}").status() == 201
+      _ = team.close(month)
+      _ = team.bill_chairs(line, "A", month, delivery.chairs, delivery.price)
+      if wanted > 0 and delivery.missed > 0 { low_months.push(month) }
+    }
+
+    judged = team.verdicts()
+    expect judged.keys().filter(month => judged[month]) == low_months
+  })
+}
+
+fn Team.bill_chairs(
+  self,
+  line: TestLine,
+  series: Str,
+  month: Str,
+  count: Int,
+  price: Price = :agreed,
+) -> Reply {
+  fields = "\"quantity\":{count},\"amount\":{price.each * count}"
+  @bill(line, "{series}-{month}", "{month}-20", fields)
+}
+
+// Returns each month that the report judges, and whether it's too low.
+fn Team.verdicts(self) -> Map<Text, Bool> {
+  report = json.parse(@accountant.get(path).body)
+  var judged = Map<Text, Bool>()
+  for owner in report.at("owners").items() {
+    for each in owner.at("months").items() {
+      judged[each.at("month").text()] = each.at("is_too_low").bool()
+    }
+  }
+
+  judged
 }
 
 // Has the owner confirm a part of a line, and bills it late. Returns what July accrued for it, and
