@@ -1,8 +1,12 @@
 # Notes
 
 ## Open questions about the spec
-- **Is a vendor's higher price the owner's low guess?** Here it is, though an owner confirms only the
-  quantity. The report could compare quantities alone.
+- **Should the report on owners judge a line that a month's closing left out?** Here it doesn't, since
+  which months are judged was to stay as it is. That leaves one gap in rule 9. Once a line is fully
+  invoiced, whether a closing has it can turn on amounts alone, as when a rebate lands in that month,
+  or its bills were free. If yet another bill then comes late for that month, it's judged in one case
+  and not in the other, which can tip "regularly low". Judging every line would end that, but it
+  would add months to the report, and each closing would have to record its finished lines' owners.
 
 ## Rules that must always hold
 1. A closed month's figures never change, including its flags.
@@ -18,6 +22,7 @@
    nobody else's orders.
 8. Months close one at a time, and none is skipped. A closing has every line that isn't finished,
    and its totals are the sums of its figures.
+9. A vendor's price never changes the verdict on an owner.
 
 ## Other rules
 - There's one company and one currency. Amounts have two decimal places, unit prices four, and
@@ -54,10 +59,13 @@
 - A line is finished, and left out of closings, while it's fully invoiced and not flagged, its accrual
   is gone, and the month's invoices and credit notes for it come to nothing. One that stops being so
   comes back in the first open month.
-- An owner is regularly low if they're over 5% too low in at least three months, and in at least half
-  of those that can be judged.
+- An owner's month is too low if `billed_at_order_price` is more than 5% over `estimated`. That's the
+  quantity of the month's late bills at the order's price, rounded for each line. It counts only what
+  lies within the order, after the bills that came in time or were for earlier deliveries.
+- An owner is regularly low if at least three months are too low, and at least half of those that can
+  be judged.
 - The report on owners leaves out services, bills that cover no quantity, and lines that a month's
-  closing didn't have. A credit note that only lowers the price counts in the owner's favor. The
+  closing didn't have. A credit note that only lowers the price counts in `invoiced` alone. The
   report holds a month against whoever owned the order at that closing. It goes by what was
   confirmed, even if a final mark or a bill that's since been credited kept that from being accrued.
 - An accrual is stale after three more closings, unless the report is asked for another number.

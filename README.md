@@ -56,7 +56,7 @@ The roles are `owner`, `accountant` and `admin`, and each may call the routes of
 | `POST /months/:month/close` | accountant | Closes the first open month for good, once it has ended |
 | `GET /months`, `/months/:month`, `/months/:month/figures` | accountant | Shows closed months' totals, or one's lines |
 | `GET /reports/stale-accruals?months=3` | accountant | Lists the accruals that have waited for their own bills through that many more closings |
-| `GET /reports/owner-estimates?months=12` | accountant | Compares what owners confirmed, at the order's price, with the invoices that came later, and marks who `is_regularly_low` |
+| `GET /reports/owner-estimates?months=12` | accountant | Compares what owners confirmed (`estimated`) with the quantities that were billed later (`billed_at_order_price`), both at the order's price, and marks who `is_regularly_low`. `invoiced` is what those bills came to |
 
 In a month's figures, the closing accrual is `opening_accrual - cleared + accrued`, and `expense` is `invoiced - cleared + accrued`. Add `?is_flagged=true` to a month's or the draft's figures for the unconfirmed milestones. A list has up to 200 `items`, and a `next` to pass as `?after=`. A write that's repeated with the same `Idempotency-Key` header gets the first reply, except for a new token.
 
@@ -89,7 +89,7 @@ It's also proved that adding a line to a month's total is exact, and is refused 
 Months that were closed before a check was added aren't checked again, except that each figure's columns add up.
 
 **Only tested:**
-- Both reports, a line's figures between closings, and the month from which a final mark counts. Generated histories compare those, and every figure and total, with a separate model of the books. They have two owners, several orders with generated terms, handovers, credit notes and invoices with several items, and they cross a new year and often a leap day. Two other tests start from what was really delivered. One checks that the stale report has just the deliveries whose bills are overdue, and one that an owner whose bills are at the order's price is low only when they confirmed too few.
+- Both reports, a line's figures between closings, and the month from which a final mark counts. Generated histories compare those, and every figure and total, with a separate model of the books. They have two owners, several orders with generated terms, handovers, credit notes and invoices with several items, and they cross a new year and often a leap day. Other tests start from what was really delivered. They check that the stale report has just the deliveries whose bills are overdue, and that an owner's month is low just when they confirmed too few, whatever the vendor charged or delivered past the order [9]. A price can still decide whether a month is judged at all, in the one case that's first in NOTES.md.
 - Who may see and do what [7]. Every route is tried as another owner, before and after closings, and two tests check that no reply to one owner depends on another's figures. Ids are counted up for everyone together, so an owner can tell how many orders, lines and confirmations others have entered.
 - Retries, crashes, and writes that race a closing, both simulated and on two real copies of the server.
 - Size. A script runs two real copies of the server with the largest orders, invoices and credit notes, and a line with 50,000 bills. slow/hundred_thousand_lines.sh does that with 100,000 lines, where a closing took about 15 seconds on four cores. By hand, after a year in which each was billed late every month, a closing took 25 seconds and the report on owners about 30.

@@ -1,6 +1,7 @@
 // Reports which owners regularly guess too low, by looking back at closed months. When goods or
-// work from such a month are billed after its closing, the bill shows what the accrual should have
-// been. Services are left out, since they accrue by the calendar and not on an owner's word.
+// work from such a month are billed after its closing, the bill's quantity shows what the owner
+// should have confirmed. Services are left out, since they accrue by the calendar and not on an
+// owner's word.
 import json { Json }
 import sql { Row }
 import time { YearMonth }
@@ -18,10 +19,20 @@ pub fn add_routes(edit router: http.Router<Text>) {
 }
 
 // What an owner's late invoices for one month came to, and what the owner had confirmed of them.
-data Guess is Row { owner_id: Int, name: Text, month: YearMonth, estimated: Money, invoiced: Money }
+data Guess is Row {
+  owner_id: Int,
+  name: Text,
+  month: YearMonth,
+  estimated: Money,
+  invoiced: Money,
+  billed_at_order_price: Money,  // What `estimated` would be if the owner had missed nothing.
+}
 
-// Invoices have to be more than 5% over, so that rounding and small charges don't count.
-fn Guess.is_too_low(self) -> Bool { i128(@invoiced.units) * 100 > i128(@estimated.units) * 105 }
+// An owner confirms only a quantity, so the vendor's price doesn't count. Nor does a miss of 5% or
+// less.
+fn Guess.is_too_low(self) -> Bool {
+  i128(@billed_at_order_price.units) * 100 > i128(@estimated.units) * 105
+}
 
 fn is_regularly_low(months_too_low: Size, months_judged: Size) -> Bool {
   months_too_low >= 3 and months_too_low * 2 >= months_judged
@@ -33,8 +44,9 @@ fn is_regularly_low(months_too_low: Size, months_judged: Size) -> Bool {
 // it, but a final mark or a mistaken bill can lower an accrual, and neither is the owner's guess.
 //
 // The owner is whoever had the order at that closing, and a line that the closing didn't have isn't
-// judged. Nor is a charge that covers no quantity, such as freight, but a credit note that only
-// lowers the price does count.
+// judged. Nor is any quantity past what was ordered, which an owner can't confirm. `invoiced`
+// leaves out a charge that covers no quantity, such as freight, but has a credit note that lowers a
+// price.
 fn guesses_since(edit tx: Tx, accountant: Accountant, first_month: YearMonth) -> List<Guess> {
   viewer = access.as_viewer(accountant)
   items = access.invoice_items(viewer)
@@ -46,7 +58,11 @@ fn guesses_since(edit tx: Tx, accountant: Accountant, first_month: YearMonth) ->
         200 * line.amount * greatest(0, least(late.billed, figure.received - earlier.billed))
           + line.ordered,
         2 * line.ordered)) as estimated,
-      sum(late.amount) as invoiced
+      sum(late.amount) as invoiced,
+      0.01 * sum(div(
+        200 * line.amount * greatest(0, least(late.billed, line.ordered - earlier.billed))
+          + line.ordered,
+        2 * line.ordered)) as billed_at_order_price
     from (
       select line_id, to_char(delivered_on, 'YYYY-MM') as delivered_in,
         sum(billed) as billed, sum(amount) as amount
@@ -73,7 +89,13 @@ type Months = Int where 1 <= it <= 120
 // How many of the latest closed months to look at.
 data Window is http.Query { months: Months = 12 }
 
-data MonthView is Json { month: YearMonth, estimated: Money, invoiced: Money, is_too_low: Bool }
+data MonthView is Json {
+  month: YearMonth,
+  estimated: Money,
+  invoiced: Money,
+  billed_at_order_price: Money,
+  is_too_low: Bool,
+}
 
 data OwnerView is Json {
   owner_id: Int,
@@ -108,6 +130,7 @@ fn owner_view(guesses: [Guess]) -> OwnerView {
       month: guess.month,
       estimated: guess.estimated,
       invoiced: guess.invoiced,
+      billed_at_order_price: guess.billed_at_order_price,
       is_too_low: guess.is_too_low(),
     }),
   }

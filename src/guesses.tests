@@ -7,8 +7,9 @@ with scenarios, keys.Keys, keys.KeyChecks = office.test_keys()
 
 const path: Str = "/reports/owner-estimates"
 
-fn guess(estimated: Money, invoiced: Money) -> Guess {
-  Guess { owner_id: 1, name: "ann", month: YearMonth { year: 2026, month: 7 }, estimated, invoiced }
+fn guess(estimated: Money, billed_at_order_price: Money) -> Guess {
+  month = YearMonth { year: 2026, month: 7 }
+  Guess { owner_id: 1, name: "ann", month, estimated, invoiced: 50, billed_at_order_price }
 }
 
 expect not guess(100, 105).is_too_low() and guess(100, 105.01).is_too_low()
@@ -32,7 +33,8 @@ test "an owner who's low month after month is named, and one who's right isn't" 
     expect report.text_at("owners.0.name") == "bo"
     expect report.json_at("owners.0.is_regularly_low") == "true"
     expect report.json_at("owners.0.months.2")
-      == `{"month":"2026-09","estimated":500.00,"invoiced":1000.00,"is_too_low":true}`
+      == `{"month":"2026-09","estimated":500.00,"invoiced":1000.00,`
+        + `"billed_at_order_price":1000.00,"is_too_low":true}`
     expect report.int_at("owners.1.months.size") == 3
     expect report.int_at("owners.1.months_too_low") == 0
     expect team.accountant.get("{path}?months=2").json_at("owners.0.is_regularly_low") == "false"
@@ -85,7 +87,8 @@ test "an owner isn't blamed for freight, or for a price that a credit note took 
     _ = team.bill(line, "A-2", "2026-07-20", `"quantity":0,"amount":25`)
     _ = team.bill(line, "C-1", "2026-07-20", `"quantity":0,"amount":-100`)
     expect team.accountant.get(path).json_at("owners.0.months.0")
-      == `{"month":"2026-07","estimated":300.00,"invoiced":300.00,"is_too_low":false}`
+      == `{"month":"2026-07","estimated":300.00,"invoiced":300.00,`
+        + `"billed_at_order_price":300.00,"is_too_low":false}`
   })
 }
 
@@ -97,7 +100,8 @@ test "an owner isn't blamed for an accrual that an accountant's final mark relea
     _ = team.close("2026-07")
     _ = team.bill(line, "A-2", "2026-07-20", `"quantity":2,"amount":200`)
     expect team.accountant.get(path).json_at("owners.0.months.0")
-      == `{"month":"2026-07","estimated":200.00,"invoiced":200.00,"is_too_low":false}`
+      == `{"month":"2026-07","estimated":200.00,"invoiced":200.00,`
+        + `"billed_at_order_price":200.00,"is_too_low":false}`
   })
 }
 
@@ -110,7 +114,8 @@ test "an owner isn't blamed for an accrual that an earlier, mistaken bill hid" {
     _ = team.bill(line, "C-1", "2026-07-20", `"quantity":-4,"amount":-400`)
     _ = team.bill(line, "A-2", "2026-08-20", `"quantity":4,"amount":400`)
     expect team.accountant.get(path).json_at("owners.0.months.0")
-      == `{"month":"2026-08","estimated":400.00,"invoiced":400.00,"is_too_low":false}`
+      == `{"month":"2026-08","estimated":400.00,"invoiced":400.00,`
+        + `"billed_at_order_price":400.00,"is_too_low":false}`
   })
 }
 
@@ -157,6 +162,23 @@ test "an owner isn't blamed for more than was ordered, which they can't confirm"
     report = team.accountant.get(path)
     expect report.int_at("owners.0.months_too_low") == 0
     expect month_rows(report, 0) == ["1000.00 1200.00 1000.00 false"]
+  })
+}
+
+// NOTES.md has this as an open question.
+test "a rebate that keeps a final line in a closing has that month's late bills judged" {
+  has_rebate = each(false, true)
+  with_office(team => {
+    line = team.add_line(chairs)
+    _ = team.bill(line, "A-1", "2026-07-20", `"quantity":4,"amount":400,"is_final":true`)
+    _ = team.close("2026-07")
+    if has_rebate {
+      _ = team.bill(line, "C-1", "2026-07-20", `"quantity":0,"amount":-10`)
+    }
+
+    _ = team.close("2026-08")
+    _ = team.bill(line, "A-2", "2026-08-20", `"quantity":2,"amount":200`)
+    expect team.verdicts().get("2026-08") == if has_rebate { some(true) } else { none }
   })
 }
 
@@ -284,7 +306,10 @@ fn Team.accrued_and_reported(self, quantity: Str, unit_price: Str, part: Str) ->
   _ = @confirm(line, "2026-07-20", "\"quantity\":{part}")
   accrued = @close("2026-07").json_at("accrued")
   _ = @bill(line, "A-1", "2026-07-20", "\"quantity\":{part},\"amount\":1")
-  (accrued, @accountant.get(path).json_at("owners.0.months.0.estimated"))
+  report = @accountant.get(path)
+  estimated = report.json_at("owners.0.months.0.estimated")
+  expect report.json_at("owners.0.months.0.billed_at_order_price") == estimated
+  (accrued, estimated)
 }
 
 test "an estimate that's a hair under half a cent is rounded down, as its accrual was" {

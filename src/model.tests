@@ -273,7 +273,13 @@ pub fn Line.stale(self, months: Int) -> StaleAccrual? {
   }
 }
 
-pub data Guess { month: Text, estimated: Money, invoiced: Money, is_too_low: Bool }
+pub data Guess {
+  month: Text,
+  estimated: Money,
+  invoiced: Money,
+  billed_at_order_price: Money,
+  is_too_low: Bool,
+}
 
 pub data OwnerGuesses is Json {
   owner_id: Int,
@@ -282,8 +288,9 @@ pub data OwnerGuesses is Json {
   months: List<Guess>,
 }
 
-// Returns what was confirmed of a month's deliveries that were billed late, and those bills.
-fn Line.judge(self, closing: Closing) -> (Int, Int)? {
+// Returns what was confirmed of a month's deliveries that were billed late, those bills, and the
+// order's price for as much of them as was ordered.
+fn Line.judge(self, closing: Closing) -> (Int, Int, Int)? {
   if @kind is :service(_) or not closing.is_listed { return none }
   late =
     @bills.filter(bill => bill.landed > closing.month and not (bill.units == 0 and bill.cents > 0))
@@ -294,8 +301,12 @@ fn Line.judge(self, closing: Closing) -> (Int, Int)? {
   // The bills that came in time, and those for earlier deliveries, take the first confirmed units.
   earlier = late.filter(bill => bill.delivered < closing.month).sum(bill => bill.units)
   first = max(closing.billed + earlier, 0)
-  covered = List.filled_by(units, i => first + i).count(unit => unit < closing.received)
-  (@price(covered), own.sum(bill => bill.cents))
+  billed = List.filled_by(units, i => first + i)
+  (
+    @price(billed.count(unit => unit < closing.received)),
+    own.sum(bill => bill.cents),
+    @price(billed.count(unit => unit < @units)),
+  )
 }
 
 // Judges an owner by the closings from `first` up to `first_open`. Returns none if it can't.
@@ -311,11 +322,13 @@ pub fn guesses(lines: [Line], owner_id: Int, first: Int, first_open: Int) -> Own
     if judged.is_empty() { continue }
 
     (estimated, invoiced) = (judged.sum(each => each.0), judged.sum(each => each.1))
+    at_order_price = judged.sum(each => each.2)
     months.push(Guess {
       month: month_text(month),
       estimated: Money.units(estimated),
       invoiced: Money.units(invoiced),
-      is_too_low: 20 * (invoiced - estimated) > estimated,
+      billed_at_order_price: Money.units(at_order_price),
+      is_too_low: 20 * (at_order_price - estimated) > estimated,
     })
   }
 
