@@ -108,6 +108,7 @@ def run_many_lines(owner_id, owner):
     assert call("GET", "/reports/stale-accruals")["items"] == []
     [guess] = call("GET", "/reports/owner-estimates")["owners"][0]["months"]
     assert guess["estimated"] == 200 * LARGEST and guess["is_too_low"], guess
+    assert guess["billed_at_order_price"] == ORDERS * 1000 * LARGEST, guess
 
     draft = call("GET", "/draft")
     closed.append(call("POST", f"/months/{MONTHS[4]}/close"))
@@ -143,6 +144,7 @@ def run_busy_line(owner_id):
     shown = call("GET", f"/lines/{line_id}")
     assert shown["billed"] == shown["invoiced"] == 50_000_000, shown
     assert call("POST", "/months/2024-06/close")["expense"] == 50_000_000
+    return line_id
 
 
 def run_races(owner_id, owner):
@@ -186,6 +188,38 @@ def run_races(owner_id, owner):
             assert expense - figure["closing"]["accrual"] == 110 * sum(map(counts, items)), figure
 
 
+def close_next():
+    return call("POST", f"/months/{call('GET', '/books')['first_open_month']}/close")
+
+
+def run_busy_line_stale(line_id, owner):
+    """Leaves the busy line 1,000 parcels short, so that the stale report goes through its bills."""
+    call("DELETE", f"/lines/{line_id}/final")
+    progress = {"as_of": "2024-06-15", "quantity": 50_001_000}
+    call("POST", f"/lines/{line_id}/confirmations", progress, token=owner)
+    since = close_next()["month"]
+    listed = call("GET", "/reports/stale-accruals?months=0")["items"]
+    [row] = [each for each in listed if each["line_id"] == line_id]
+    assert row["since"] == since and row["stale"] == 1000, row
+
+
+def run_many_milestones(owner_id):
+    """Bills milestones in full that nobody confirms, and marks half as final. All stay flagged."""
+    line = {"method": "milestone", "description": "Design", "amount": LARGEST, "due_on": "2024-01-31"}
+    item = {"delivered_on": "2024-01-15", "percent": 100, "amount": LARGEST}
+    for number in range(ORDERS):
+        order = {"reference": f"M-{number}", "vendor": "Studio", "owner_id": owner_id}
+        lines = call("POST", "/orders", {**order, "lines": [line] * 1000})["lines"]
+        items = [{**item, "line_id": each["id"], "is_final": each["id"] % 2 == 0} for each in lines]
+        call("POST", "/invoices", {"number": f"M-{number}", "items": items})
+
+    for _ in range(2):
+        closed = close_next()
+        assert closed["flagged_lines"] == ORDERS * 1000, closed
+        assert closed["unconfirmed"] == ORDERS * 1000 * LARGEST, closed
+    assert len(call("GET", "/draft/figures?is_flagged=true")["items"]) == 200
+
+
 servers = [start(port) for port in PORTS]
 try:
     for port in PORTS:
@@ -193,8 +227,10 @@ try:
     owner_id = call("POST", "/accounts", {"name": "ann", "role": "owner"})["id"]
     owner = call("POST", f"/accounts/{owner_id}/token")["token"]
     run_many_lines(owner_id, owner)
-    run_busy_line(owner_id)
+    busy_line_id = run_busy_line(owner_id)
     run_races(owner_id, owner)
+    run_busy_line_stale(busy_line_id, owner)
+    run_many_milestones(owner_id)
 finally:
     for server in servers:
         server.terminate()
