@@ -73,7 +73,7 @@
   received, less all that's been billed so far for its month or an earlier one, and is between zero
   and its `unbilled`. What has waited since a closing is the least shortfall from then on, and at most
   what the last closing had received less all that's billed. So an age starts again if a closing
-  had nothing unbilled, as when a bill was later credited.
+  had nothing unbilled, even if a bill that it counted is later credited.
 - That report leaves out a line that's marked as final, or that the last closing accrued nothing for.
 - Writes wait while a month is closing, and get 503 after 30 seconds. There's no cap on how many, and
   if 14 are waiting on one copy of the server, most reads there wait too. A write that's waiting is

@@ -80,16 +80,16 @@ It's also proved that adding a line to a month's total is exact, and is refused 
 **Checked by the database at every commit,** for any route or other program. These are checks at run time, and not proofs:
 - A closed month's totals and figures can't be changed, deleted or added to, and it can't be reopened. [1]
 - A document is stored in its own month if that's open, and otherwise in the first open one. It can't then be changed or deleted, and a line's terms can't be changed. Another program could still add an item to an invoice, in an open month. [1, 2]
-- The first open month moves on by one month at a time, and only together with that month's closing. A month's totals are the sums of its figures, and it leaves out only finished lines. [8]
+- The first open month moves on by one month at a time, and only together with that month's closing. A month's totals are the sums of its figures, and it leaves out only finished lines, so never one that should be flagged. [4, 8]
 - Each closing is worked out again in SQL, from the stored terms, confirmations, invoices and final marks. Each line's received and unbilled quantities, accrual, invoiced amounts, flag and `unconfirmed` have to agree, and its stored expenses have to equal its invoices plus its accrual. How the change in the accrual is split into `cleared` and `accrued` isn't checked there. [3, 4, 5]
 - In every month, a line's billed quantity and amount are at least zero, and within the limits that the proofs assume.
 - A vendor's invoice number is used once, as the server has spelled it for comparing. [6]
 - A confirmation is in the name of the order's owner, and the first admin has no stored token. [7]
 
-Months that were closed before a check was added aren't checked again, except that each figure's columns add up.
+Months that were closed before a check was added aren't checked again, except that each figure's columns add up. They keep the flags that they were closed with.
 
 **Only tested:**
 - Both reports, a line's figures between closings, and the month from which a final mark counts. Generated histories compare those, and every figure and total, with a separate model of the books. They have two owners, several orders with generated terms, handovers, credit notes and invoices with several items, and they cross a new year and often a leap day. Other tests start from what was really delivered. They check that the stale report has just the deliveries whose bills are overdue, and that an owner's month is low just when they confirmed too few, whatever the vendor charged or delivered past the order [9]. A price can still decide whether a month is judged at all, in the one case that's first in NOTES.md.
 - Who may see and do what [7]. Every route is tried as another owner, before and after closings, and two tests check that no reply to one owner depends on another's figures. Ids are counted up for everyone together, so an owner can tell how many orders, lines and confirmations others have entered.
 - Retries, crashes, and writes that race a closing, both simulated and on two real copies of the server.
-- Size. A script runs two real copies of the server with the largest orders, invoices and credit notes, and a line with 50,000 bills. slow/hundred_thousand_lines.sh does that with 100,000 lines, where a closing took about 15 seconds on four cores. By hand, after a year in which each was billed late every month, a closing took 25 seconds and the report on owners about 30.
+- Size. A script runs two real copies of the server with the largest orders, invoices and credit notes, a line with 50,000 bills, and thousands of flagged milestones. slow/hundred_thousand_lines.sh does that with 100,000 lines of goods and as many milestones, where the slowest closing took about 22 seconds on four cores. By hand, after a year in which each of 30,000 lines was billed late every month, a closing took 6 to 8 seconds and each report about 3.
