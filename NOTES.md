@@ -1,12 +1,7 @@
 # Notes
 
 ## Open questions about the spec
-- **Should the report on owners judge a line that a month's closing left out?** Here it doesn't, since
-  which months are judged was to stay as it is. That leaves one gap in rule 9. Once a line is fully
-  invoiced, whether a closing has it can turn on amounts alone, as when a rebate lands in that month,
-  or its bills were free. If yet another bill then comes late for that month, it's judged in one case
-  and not in the other, which can tip "regularly low". Judging every line would end that, but it
-  would add months to the report, and each closing would have to record its finished lines' owners.
+None.
 
 ## Rules that must always hold
 1. A closed month's figures never change, including its flags.
@@ -22,7 +17,13 @@
    nobody else's orders.
 8. Months close one at a time, and none is skipped. A closing has every line that isn't finished,
    and its totals are the sums of its figures.
-9. A vendor's price never changes the verdict on an owner.
+9. A vendor's price never changes the verdict on an owner. The one exception is that the report skips
+   a line that the month's closing left out, and once a line is fully invoiced, that can turn on
+   amounts alone, as when a rebate lands in that month or its bills were free.
+10. Every journal balances to the cent, and its rows with a cost centre net to the month's `expense`.
+11. A closed month's journal and postings never change.
+12. Once a line's accrual is gone, no cent of it is left on any account or cost centre, however it was
+    split or recoded.
 
 ## Other rules
 - There's one company and one currency. Amounts have two decimal places, unit prices four, and
@@ -75,6 +76,15 @@
   what the last closing had received less all that's billed. So an age starts again if a closing
   had nothing unbilled, even if a bill that it counted is later credited.
 - That report leaves out a line that's marked as final, or that the last closing accrued nothing for.
+- A coding and the control accounts count from the first open month, and the last one before a closing
+  counts, along with its `is_correction`. A line's coding can be replaced, but not removed. In a new
+  order, a null `coding` is the same as none.
+- A closing reverses the last accruals by the coding and the accrual account that the last closing
+  used. A correction is made once, by the next closing, and moves nothing between control accounts.
+- No code is reserved. A share may name `UNCODED` or a control account, whose own row has no cost
+  centre and so stays apart.
+- A filter on postings that isn't a valid code gets 400, and an empty one narrows nothing.
+  `/books/ledger` gets 409 until the books are open.
 - Writes wait while a month is closing, and get 503 after 30 seconds. There's no cap on how many, and
   if 14 are waiting on one copy of the server, most reads there wait too. A write that's waiting is
   still made if its token is replaced meanwhile.

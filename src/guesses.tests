@@ -165,7 +165,7 @@ test "an owner isn't blamed for more than was ordered, which they can't confirm"
   })
 }
 
-// NOTES.md has this as an open question.
+// This is the one exception to rule 9 in NOTES.md.
 test "a rebate that keeps a final line in a closing has that month's late bills judged" {
   has_rebate = each(false, true)
   with_office(team => {
