@@ -162,6 +162,17 @@ pub fn lines(viewer: Viewer) -> sql.Rows<Lines> {
 
 pub fn Turn.lines(self) -> sql.Writable<Lines, sql.Everyone> { Lines.rows() }
 
+pub type Codings {}
+Codings is tables.Shared { name = "coding" }
+
+pub fn codings(viewer: Viewer) -> sql.Rows<Codings> {
+  all = Codings.rows().read_only()
+  if viewer.sees_all { return all }
+  all.where("line_id in (select line.id from {lines(viewer)})")
+}
+
+pub fn Turn.codings(self) -> sql.Writable<Codings, sql.Everyone> { Codings.rows() }
+
 // ## Confirmations
 
 pub type Confirmations {}

@@ -461,5 +461,16 @@ pub Migrations is db.Schema {
     ).ignorable(),
     db_rules.drop("figures_follow_the_invoices").ignorable(),
     db_rules.drop("accruals_follow_the_progress").ignorable(),
+    db.step(
+      "create_codings",
+      """
+        create table coding (
+          line_id bigint not null references line,
+          month text not null,
+          shares jsonb not null,
+          is_correction boolean not null,
+          primary key (line_id, month))
+        """,
+    ),
   ]
 }

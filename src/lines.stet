@@ -10,7 +10,9 @@ import server/row_ids { Id }
 import server/verbs { Verbs }
 import ./access { Accountant, Lines, Turn, Viewer }
 import ./accrual { Amount, Billing, Count, Money, Total }
+import ./codings
 import ./figures { Standing }
+import ./shares { Share }
 import ./terms { Terms }
 
 pub fn add_routes(edit router: http.Router<Text>) {
@@ -67,10 +69,10 @@ fn positions_in(viewer: Viewer, month: YearMonth) -> sql.Rows<Position> {
     """
 }
 
+const end_of_time = YearMonth { year: 9999, month: 12 }
+
 // Returns the lines as they are now, counting every document.
-pub fn positions(viewer: Viewer) -> sql.Rows<Position> {
-  positions_in(viewer, YearMonth { year: 9999, month: 12 })
-}
+pub fn positions(viewer: Viewer) -> sql.Rows<Position> { positions_in(viewer, end_of_time) }
 
 pub fn find(edit tx: Tx, viewer: Viewer, id: Int) -> Position {
   error.found(tx.find<Position>(positions(viewer), id))
@@ -98,9 +100,13 @@ pub data LineView is Json {
   expense: Money,  // Across all months, including the open ones.
   is_fully_invoiced: Bool,
   final_month: YearMonth?,
+  coding: List<Share>,
 }
 
-pub fn Position.view(self) -> LineView {
+// A coding's text is part of its line.
+pub LineView is row_ids.Searchable { skip coding }
+
+fn Position.view(self, take coding: List<Share>) -> LineView {
   LineView {
     id: Id<Lines>(@id),
     order_id: @order_id,
@@ -112,10 +118,21 @@ pub fn Position.view(self) -> LineView {
     expense: @invoiced + @open_accrual(),
     is_fully_invoiced: @terms.line().is_fully_invoiced(@billing()),
     final_month: @final_month,
+    coding,
   }
 }
 
-fn show(viewer: Viewer, edit tx: Tx, id: Int) -> LineView { find(edit tx, viewer, id).view() }
+pub fn views(edit tx: Tx, viewer: Viewer, lines: [Position]) -> List<LineView> {
+  present = codings.as_of(edit tx, viewer, end_of_time, lines.map(line => line.id))
+  lines.map(
+    line => line.view(if present.get(line.id) is some(coding) { coding.shares.value } else { [] })
+  )
+}
+
+fn show(viewer: Viewer, edit tx: Tx, id: Int) -> LineView {
+  line = find(edit tx, viewer, id)
+  views(edit tx, viewer, [line])[0]
+}
 
 // Records that these lines expect no more invoices. That counts from the month of a line's last
 // invoice if it's still open, so that the months before it still get their accruals.

@@ -60,6 +60,21 @@ pub const cleaning: Str = """
 pub const design: Str =
   `{"method":"milestone","description":"Design","amount":5000,"due_on":"2026-08-15"}`
 
+// Returns the JSON for shares that are written like "6100/OPS 60, 6300/LAB 40".
+pub fn coding_json(shares: Str) -> Text {
+  objects = shares.split(',').filter_map(share => {
+    (pair, percent) = share.trim().cut(' ')
+    (account, centre) = pair.cut('/')
+    "\{\"ledger_account\":\"{account}\",\"cost_centre\":\"{try centre}\",\"percent\":{try percent}}"
+  })
+
+  "[{objects.join(",")}]"
+}
+
+pub fn coded(line: Str, shares: Str) -> Text {
+  "{line.trim_suffix("}")},\"coding\":{coding_json(shares)}}"
+}
+
 pub fn Team.enter_order(self, reference: Str, lines: [Str], owner_id: Int? = none) -> Reply {
   @accountant.post(
     "/orders",

@@ -8,7 +8,8 @@ import server/http { Created }
 import server/owned
 import server/row_ids { Id }
 import server/verbs { Verbs }
-import ./access { Accountant, Orders, Viewer }
+import ./access { Accountant, Orders, Turn, Viewer }
+import ./codings { LineCoding }
 import ./lines { LineView }
 import ./terms { NewLine, Terms }
 
@@ -42,7 +43,20 @@ fn enter(accountant: Accountant, edit tx: Tx, new: NewOrder) -> Created<OrderVie
     turn.lines(),
     new.lines.map(line => LineToAdd { order_id: id, terms: line.terms() }),
   )
+  save_codings(edit tx, turn, id, new.lines)
   Created(show(turn.viewer, edit tx, id))
+}
+
+// An order's lines get their ids in the order that they were given.
+fn save_codings(edit tx: Tx, turn: Turn, order_id: Int, new_lines: [NewLine]) {
+  ids = tx.all<Int>("select id from {turn.lines()} where order_id = {order_id} order by id")
+  var given = List<LineCoding>()
+  for i, line in new_lines {
+    coding = line.coding() else continue
+    given.push(LineCoding { line_id: ids[i], month: turn.first_open, shares: json.AsText(coding) })
+  }
+
+  codings.save(edit tx, turn, given)
 }
 
 fn check_owner(edit tx: Tx, accountant: Accountant, id: Int) {
@@ -59,10 +73,9 @@ pub fn find(edit tx: Tx, viewer: Viewer, id: Int) -> Order {
 }
 
 fn show(viewer: Viewer, edit tx: Tx, id: Int) -> OrderView {
-  OrderView {
-    order: format.Flat(find(edit tx, viewer, id)),
-    lines: lines.of_order(edit tx, viewer, id).map(line => line.view()),
-  }
+  order = find(edit tx, viewer, id)
+  positions = lines.of_order(edit tx, viewer, id)
+  OrderView { order: format.Flat(order), lines: lines.views(edit tx, viewer, positions) }
 }
 
 data NewOwner is Json { owner_id: Int }

@@ -5,17 +5,39 @@ import sql { Row }
 import time { Date }
 import ./accrual { Amount, Line, Money, OrderedCount, Quantity }
 import ./calendar { Day }
+import ./shares { Coding }
 
 type Description = Text where 1 <= it.char_count() <= 200
 pub type Price = Decimal(4)
 pub type UnitPrice = Price where 0 <= it <= 100_000_000_000
 
-data Goods { description: Description, quantity: OrderedCount, unit_price: UnitPrice }
-data Service { description: Description, amount: Amount, starts_on: Day, ends_on: Day }
-data Milestone { description: Description, amount: Amount, due_on: Day }
+data Goods {
+  description: Description,
+  quantity: OrderedCount,
+  unit_price: UnitPrice,
+  coding: Coding? = none,
+}
+
+data Service {
+  description: Description,
+  amount: Amount,
+  starts_on: Day,
+  ends_on: Day,
+  coding: Coding? = none,
+}
+
+data Milestone { description: Description, amount: Amount, due_on: Day, coding: Coding? = none }
 
 pub type NewLine = goods(Goods) | service(Service) | milestone(Milestone)
 pub NewLine is Json { tag = :member("method") }
+
+pub fn NewLine.coding(self) -> Coding? {
+  match self {
+    :goods(goods) => goods.coding
+    :service(service) => service.coding
+    :milestone(milestone) => milestone.coding
+  }
+}
 
 pub type MethodName = goods | service | milestone
 pub MethodName is Json

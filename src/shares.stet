@@ -1,0 +1,29 @@
+// A line's coding: the shares in which its cost goes to the ledger's accounts and cost centres.
+must only panic explicitly
+
+import json { Json }
+
+pub type Code = Text where is_code(it), "must be 1 to 20 of A-Z, 0-9 and -"
+
+fn is_code(text: Str) -> Bool {
+  1 <= text.size <= 20 and text.bytes.all(byte => byte is 'A'..='Z' | '0'..='9' | '-')
+}
+
+pub type Percentage = Decimal(3)
+pub type Percent = Percentage where 0 < it <= 100
+
+pub data Share is Json { ledger_account: Code, cost_centre: Code, percent: Percent }
+
+pub type Coding = List<Share>
+  where is_coding(it),
+    "must be 1 to 20 shares that sum to 100, with no pair of account and cost centre twice"
+
+fn is_coding(shares: [Share]) -> Bool {
+  1 <= shares.size <= 20
+    and shares.sum(share => share.percent.units) == 100_000
+    and shares.all(share => shares.count(other => other.has_pair_of(share)) == 1)
+}
+
+fn Share.has_pair_of(self, other: Share) -> Bool {
+  @ledger_account == other.ledger_account and @cost_centre == other.cost_centre
+}
