@@ -13,8 +13,12 @@ pub data LineCoding is Row {
   is_correction: Bool = false,
 }
 
+// Each of these replaces any other that its line has been given since the last closing.
 pub fn save(edit tx: Tx, turn: Turn, codings: [LineCoding]) {
-  _ = tx.insert_all(turn.codings(), codings)
+  replacing: sql.Conflict<access.Codings, sql.Everyone> = """
+    (line_id, month) do update set shares = excluded.shares, is_correction = excluded.is_correction
+    """
+  _ = tx.insert_all(turn.codings(), codings, replacing)
 }
 
 // Returns the coding that counts in `month`, for each of these lines that has one.

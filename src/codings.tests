@@ -1,6 +1,6 @@
 import keys
 import server/scenarios
-import ./office { chairs, cleaning, coded, design, with_office }
+import ./office { Team, TestLine, chairs, cleaning, coded, design, with_office }
 
 with scenarios, keys.Keys, keys.KeyChecks = office.test_keys()
 
@@ -53,5 +53,38 @@ test "an order with a bad coding isn't saved" {
     }
 
     expect team.accountant.get("/orders").int_at("items.size") == 0
+  })
+}
+
+test "an accountant recodes a line, which then shows its last coding" {
+  with_office(team => {
+    (line, other) = (team.add_line(chairs), team.add_line(coded(chairs, "6400/HQ 100"), "PO-2"))
+    for month in ["2026-07", "2026-08"] {
+      for centre in ["OPS", month] {
+        reply = team.recode(line, "6100/{centre} 100")
+        expect reply.status() == 200 and reply.text_at("coding.0.cost_centre") == centre
+        expect team.show(line).body == reply.body
+      }
+
+      _ = team.close(month)
+    }
+
+    expect Team { ..team, accountant: team.owner.client }.recode(line, "1/A 100").status() == 403
+    expect team.recode(TestLine { id: 99, order_id: 1 }, "1/A 100").status() == 404
+    expect team.show(line).text_at("coding.0.cost_centre") == "2026-08"
+    expect team.show(other).text_at("coding.0.cost_centre") == "HQ"
+  })
+}
+
+test "a bad recoding changes nothing" {
+  with_office(team => {
+    line = team.add_line(coded(chairs, "6400/HQ 100"))
+    before = team.show(line).body
+    for shares in bad_codings() { expect team.recode(line, shares).status() == 400 }
+    for body in [`{"is_correction":true}`, `{"coding":null}`] {
+      expect team.accountant.put("/lines/{line.id}/coding", body).status() == 400
+    }
+
+    expect team.show(line).body == before
   })
 }

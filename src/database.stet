@@ -472,5 +472,18 @@ pub Migrations is db.Schema {
           primary key (line_id, month))
         """,
     ),
+
+    // The next closing reverses an accrual by the coding that it was posted with.
+    db_rules.on_insert(
+      "coding_is_for_the_open_month",
+      "coding",
+      "new.month = (select first_open_month from books)",
+    ),
+    db_rules.on_update(
+      "closed_coding_is_final",
+      "coding",
+      "old.month = (select first_open_month from books) and new.month = old.month",
+    ),
+    db_rules.on_delete("coding_is_kept", "coding", "false"),
   ]
 }

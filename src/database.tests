@@ -11,7 +11,8 @@ import ./draft { LineFigure, Totals }
 import ./figures { Figure, Standing }
 import ./main as server
 import ./office {
-  Team, TestLine, add_person, admin, chairs, cleaning, design, item, with_office, with_server,
+  Team, TestLine, add_person, admin, chairs, cleaning, coded, design, item, with_office,
+  with_server,
 }
 
 with scenarios, keys.Keys, keys.KeyChecks = office.test_keys()
@@ -25,7 +26,7 @@ fn breaks(rule: Str, change: fn(edit Tx)) -> Bool {
 // Runs a scene in which July is closed, with a figure for line 1 and none for line 2.
 fn with_july_closed(scene: fn(Team)) {
   with_office(team => {
-    line = team.add_line(chairs)
+    line = team.add_line(coded(chairs, "6100/OPS 100"))
     _ = team.confirm(line, "2026-07-10", `"quantity":6`)
     _ = team.bill(line, "A-1", "2026-07-10", `"quantity":2,"amount":230`)
     _ = team.close("2026-07")
@@ -105,6 +106,25 @@ test "the database itself refuses to repeat or renumber an invoice, or to change
     expect breaks("line_keeps_its_terms", tx => tx.execute("update line set ordered = 1"))
     expect breaks("line_keeps_its_terms", tx => tx.execute("update line set order_id = 1"))
     expect breaks("line_keeps_its_terms", tx => tx.execute("update line set due_on = due_on + 31"))
+  })
+}
+
+test "the database itself refuses to change the coding that a closed month had" {
+  with_july_closed(team => with db.Pool = db.new_pool(), Db = test_db.of_scene() {
+    _ = team.recode(TestLine { id: 2, order_id: 2 }, "6100/LAB 100")
+    expect breaks(
+      "coding_is_for_the_open_month",
+      tx => tx.execute("insert into coding values (2, '2026-07', '[]', false)"),
+    )
+    expect breaks(
+      "closed_coding_is_final",
+      tx => tx.execute("update coding set shares = '[]' where line_id = 1"),
+    )
+    expect breaks(
+      "closed_coding_is_final",
+      tx => tx.execute("update coding set month = '2026-07' where line_id = 2"),
+    )
+    expect breaks("coding_is_kept", tx => tx.execute("delete from coding"))
   })
 }
 

@@ -10,15 +10,16 @@ import server/row_ids { Id }
 import server/verbs { Verbs }
 import ./access { Accountant, Lines, Turn, Viewer }
 import ./accrual { Amount, Billing, Count, Money, Total }
-import ./codings
+import ./codings { LineCoding }
 import ./figures { Standing }
-import ./shares { Share }
+import ./shares { Coding, Share }
 import ./terms { Terms }
 
 pub fn add_routes(edit router: http.Router<Text>) {
   router.query("GET /lines/:id", show)
   router.change("PUT /lines/:id/final", finish)
   router.change("DELETE /lines/:id/final", reopen)
+  router.change("PUT /lines/:id/coding", recode)
 }
 
 pub data Position is Row {
@@ -156,5 +157,21 @@ fn reopen(accountant: Accountant, edit tx: Tx, id: Int) -> LineView {
   turn = access.take_turn(edit tx, accountant)
   tx.must_change("update {turn.lines()} set final_month = null where id = {id}")
   tx.log_after_commit("account {turn.viewer.id} reopened line {id}")
+  show(turn.viewer, edit tx, id)
+}
+
+data Recoding is Json { coding: Coding, is_correction: Bool = false }
+
+fn recode(accountant: Accountant, edit tx: Tx, id: Int, new: Recoding) -> LineView {
+  turn = access.take_turn(edit tx, accountant)
+  coding = LineCoding {
+    line_id: find(edit tx, turn.viewer, id).id,
+    month: turn.first_open,
+    shares: json.AsText(new.coding),
+    is_correction: new.is_correction,
+  }
+
+  codings.save(edit tx, turn, [coding])
+  tx.log_after_commit("account {turn.viewer.id} recoded line {id}")
   show(turn.viewer, edit tx, id)
 }

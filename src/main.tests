@@ -6,7 +6,9 @@ import server/request_search
 import server/scenarios { Reply, TestClient, anonymous, kill, set_peer, start }
 import server/test_db
 import server/two_worlds
-import ./office { Team, TestLine, add_person, admin, chairs, cleaning, design, item, with_office }
+import ./office {
+  Team, TestLine, add_person, admin, chairs, cleaning, coded, design, item, with_office,
+}
 
 with scenarios, keys.Keys, keys.KeyChecks = office.test_keys()
 
@@ -141,7 +143,7 @@ fn set_up_owner(name: Str, stage: Stage) -> Customer {
     owner: add_person(name, :owner),
   }
 
-  goods = team.add_line(chairs.replace("Chairs", name), "{name} 1")
+  goods = team.add_line(coded(chairs.replace("Chairs", name), "6100/OPS 100"), "{name} 1")
   service = team.add_line(cleaning.replace("Cleaning", name), "{name} 2")
   milestone = team.add_line(design.replace("Design", name), "{name} 3")
   _ = team.confirm(milestone, "2026-07-10", `"percent":40`)
@@ -151,6 +153,7 @@ fn set_up_owner(name: Str, stage: Stage) -> Customer {
 
   if stage != :never_closed { team.close_next() }
   _ = team.bill(goods, name, "2026-07-10", `"quantity":2,"amount":230`)
+  _ = team.recode(goods, "6100/OPS 60, 6300/LAB 40", is_correction: true)
   if stage == :settled {
     // If any of the milestone's work were billed, a lower confirmation would bring it back.
     _ = team.invoice("{name} last", [
@@ -167,7 +170,8 @@ fn set_up_owner(name: Str, stage: Stage) -> Customer {
     staff: [admin(), team.accountant],
     staff_only: [
       "/accounts/*", "POST /books", "POST /orders", "/orders/:id/owner", "/invoices/*",
-      "/lines/:id/invoices", "/lines/:id/final", "/months/*", "/draft/*", "/reports/*",
+      "/lines/:id/invoices", "/lines/:id/final", "/lines/:id/coding", "/months/*", "/draft/*",
+      "/reports/*",
     ],
     refused: [(team.accountant, "POST /accounts/*")],
     never_changes: if stage != :settled {

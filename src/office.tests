@@ -95,6 +95,11 @@ pub fn Team.add_line(self, line: Str, reference: Str = "PO-1", owner_id: Int? = 
 
 pub fn Team.show(self, line: TestLine) -> Reply { @accountant.get("/lines/{line.id}") }
 
+pub fn Team.recode(self, line: TestLine, shares: Str, is_correction: Bool = false) -> Reply {
+  more = if is_correction { `,"is_correction":true` } else { "" }
+  @accountant.put("/lines/{line.id}/coding", "\{\"coding\":{coding_json(shares)}{more}}")
+}
+
 // `measure` is a field of the body, such as `"percent":40`.
 pub fn Team.confirm(self, line: TestLine, as_of: Str, measure: Str) -> Reply {
   @owner.client.post("/lines/{line.id}/confirmations", "\{\"as_of\":\"{as_of}\",{measure}}")
