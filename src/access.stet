@@ -123,6 +123,14 @@ fn books_not_open() -> error.Error {
   error.conflict("An accountant has to open the books first.", code: "books_not_open")
 }
 
+// This table's one row has the control accounts that the next closing will use.
+pub type Ledger {}
+Ledger is tables.Shared { name = "ledger" }
+
+pub fn ledger(_: Accountant) -> sql.Rows<Ledger> { Ledger.rows().read_only() }
+
+pub fn Turn.ledger(self) -> sql.Writable<Ledger, sql.Everyone> { Ledger.rows() }
+
 // ## Orders
 
 pub type Orders {}

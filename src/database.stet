@@ -485,5 +485,15 @@ pub Migrations is db.Schema {
       "old.month = (select first_open_month from books) and new.month = old.month",
     ),
     db_rules.on_delete("coding_is_kept", "coding", "false"),
+    db.step(
+      "create_ledger",
+      """
+        create table ledger (
+          id integer primary key default 1 check (id = 1),
+          accrual_account text not null,
+          invoice_account text not null check (invoice_account <> accrual_account));
+        insert into ledger values (1, 'ACCRUALS', 'INVOICES')
+        """,
+    ),
   ]
 }

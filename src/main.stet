@@ -18,6 +18,7 @@ import ./database
 import ./draft
 import ./guesses
 import ./invoices
+import ./ledger
 import ./lines
 import ./orders
 import ./stale
@@ -25,6 +26,7 @@ import ./stale
 fn add_routes(edit router: http.Router<Text>) {
   accounts.add_routes(edit router)
   books.add_routes(edit router)
+  ledger.add_routes(edit router)
   orders.add_routes(edit router)
   lines.add_routes(edit router)
   confirmations.add_routes(edit router)

@@ -169,9 +169,9 @@ fn set_up_owner(name: Str, stage: Stage) -> Customer {
     people: [team.owner.client],
     staff: [admin(), team.accountant],
     staff_only: [
-      "/accounts/*", "POST /books", "POST /orders", "/orders/:id/owner", "/invoices/*",
-      "/lines/:id/invoices", "/lines/:id/final", "/lines/:id/coding", "/months/*", "/draft/*",
-      "/reports/*",
+      "/accounts/*", "POST /books", "/books/ledger", "POST /orders", "/orders/:id/owner",
+      "/invoices/*", "/lines/:id/invoices", "/lines/:id/final", "/lines/:id/coding", "/months/*",
+      "/draft/*", "/reports/*",
     ],
     refused: [(team.accountant, "POST /accounts/*")],
     never_changes: if stage != :settled {

@@ -100,6 +100,11 @@ pub fn Team.recode(self, line: TestLine, shares: Str, is_correction: Bool = fals
   @accountant.put("/lines/{line.id}/coding", "\{\"coding\":{coding_json(shares)}{more}}")
 }
 
+pub fn Team.set_control_accounts(self, accruals: Str, invoices: Str) -> Reply {
+  body = json.object().text("accrual_account", accruals).text("invoice_account", invoices).finish()
+  @accountant.put("/books/ledger", body)
+}
+
 // `measure` is a field of the body, such as `"percent":40`.
 pub fn Team.confirm(self, line: TestLine, as_of: Str, measure: Str) -> Reply {
   @owner.client.post("/lines/{line.id}/confirmations", "\{\"as_of\":\"{as_of}\",{measure}}")
