@@ -2,6 +2,8 @@
 must only panic explicitly
 
 import json { Json }
+import sql { Row }
+import ./accrual { Money }
 
 pub type Code = Text where is_code(it), "must be 1 to 20 of A-Z, 0-9 and -"
 
@@ -26,4 +28,27 @@ fn is_coding(shares: [Share]) -> Bool {
 
 fn Share.has_pair_of(self, other: Share) -> Bool {
   @ledger_account == other.ledger_account and @cost_centre == other.cost_centre
+}
+
+// This stands in for the coding of a line that has none.
+pub fn uncoded() -> Coding {
+  [Share { ledger_account: "UNCODED", cost_centre: "UNCODED", percent: 100 }]
+}
+
+// A place in the ledger. A control account's has an empty cost centre.
+pub data Pair is Json, Row { ledger_account: Text, cost_centre: Text }
+pub Pair is Ordered
+
+// A debit, or if it's negative a credit.
+pub data Entry is Row { pair: Pair, amount: Money }
+
+// Each share gets its exact part, rounded toward zero. The leftover cents go to the largest
+// remainders, and on a tie to the share that's listed first.
+pub fn split(amount: Money, coding: Coding) -> List<Entry> {
+  parts = amount.split_by_weights(coding.map(share => share.percent.units))
+    else panic("a coding's percents are above zero")
+  List.filled_by(coding.size, i => Entry {
+    pair: Pair { ledger_account: coding[i].ledger_account, cost_centre: coding[i].cost_centre },
+    amount: parts[i],
+  })
 }
