@@ -266,3 +266,10 @@ pub fn figures(viewer: Viewer) -> sql.Rows<Figures> {
 }
 
 pub fn Turn.figures(self) -> sql.Writable<Figures, sql.Everyone> { Figures.rows() }
+
+pub type Postings {}
+Postings is tables.Shared { name = "posting" }
+
+pub fn postings(_: Accountant) -> sql.Rows<Postings> { Postings.rows().read_only() }
+
+pub fn Turn.postings(self) -> sql.Writable<Postings, sql.Everyone> { Postings.rows() }

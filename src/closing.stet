@@ -12,6 +12,7 @@ import ./access { Accountant, Viewer }
 import ./calendar
 import ./draft { Filter, LineFigure, Totals }
 import ./lines
+import ./postings
 
 pub fn add_routes(edit router: http.Router<Text>) {
   // A closing reads every line.
@@ -30,6 +31,9 @@ data ClosedMonth is Json, Row { totals: format.Flat<Totals>, closed_by: Int, clo
 // A month's figures are numbered from 1, which is how the database refuses a later addition.
 data PlacedFigure is Row { place: Int, figure: LineFigure }
 
+// Its postings are counted for the same reason.
+data MonthToAdd is Row { closed: ClosedMonth, postings: Int }
+
 fn close(accountant: Accountant, edit tx: Tx, month: YearMonth) -> Created<ClosedMonth> {
   turn = access.take_turn(edit tx, accountant)
   if month < turn.first_open {
@@ -44,15 +48,17 @@ fn close(accountant: Accountant, edit tx: Tx, month: YearMonth) -> Created<Close
     fail error.conflict("That month hasn't ended.", code: "month_not_ended")
   }
 
-  var totals = Totals { month }, cursor = draft.Cursor { month }
+  var totals = Totals { month }, cursor = draft.Cursor { month }, posted = 0
   while cursor.next_batch(edit tx, turn.viewer) is some(batch) {
     var booked = List<PlacedFigure>()
-    for figure in batch {
+    for figure in batch.figures() {
       totals.add(figure.figure.value)
       booked.push(PlacedFigure { place: totals.lines, figure })
     }
 
     _ = tx.insert_all(turn.figures(), booked)
+    to_post = postings.of_batch(edit tx, accountant, batch)
+    posted += tx.insert_all(turn.postings(), to_post)
   }
 
   closed = ClosedMonth {
@@ -61,7 +67,7 @@ fn close(accountant: Accountant, edit tx: Tx, month: YearMonth) -> Created<Close
     closed_at: Clock.now(),
   }
 
-  tx.insert(turn.closed_months(), closed)
+  tx.insert(turn.closed_months(), MonthToAdd { closed, postings: posted })
   next = month.plus_months(1) else panic("a month that has ended has a next one")
   tx.must_change("update {turn.books()} set first_open_month = {next} where id = 1")
   Created(closed)
@@ -79,6 +85,11 @@ fn show_month(accountant: Accountant, edit tx: Tx, month: YearMonth) -> ClosedMo
   )
 }
 
+// Fails with 404 unless the month is closed.
+pub fn check_closed(accountant: Accountant, edit tx: Tx, month: YearMonth) {
+  _ = show_month(accountant, edit tx, month)
+}
+
 fn list_for_month(
   accountant: Accountant,
   edit tx: Tx,
@@ -86,7 +97,7 @@ fn list_for_month(
   filter: Filter,
   paging: Paging,
 ) -> Page<LineFigure> {
-  _ = show_month(accountant, edit tx, month)
+  check_closed(accountant, edit tx, month)
   var rows = access.figures(access.as_viewer(accountant)).where("month = {month}")
   if filter.is_flagged is some(is_flagged) { rows = rows.where("is_flagged = {is_flagged}") }
   tx.page<LineFigure>(rows, "line_id", paging.page())

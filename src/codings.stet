@@ -13,6 +13,8 @@ pub data LineCoding is Row {
   is_correction: Bool = false,
 }
 
+pub fn LineCoding.corrects(self, month: YearMonth) -> Bool { @is_correction and @month == month }
+
 // Each of these replaces any other that its line has been given since the last closing.
 pub fn save(edit tx: Tx, turn: Turn, codings: [LineCoding]) {
   replacing: sql.Conflict<access.Codings, sql.Everyone> = """
@@ -36,4 +38,14 @@ pub fn as_of(
       order by coding.month desc limit 1) latest
     """)
   Map.of(found, coding => (coding.line_id, coding))
+}
+
+// Like `as_of`, for the month before this one.
+pub fn before(
+  edit tx: Tx,
+  viewer: Viewer,
+  month: YearMonth,
+  line_ids: [Int],
+) -> Map<Int, LineCoding> {
+  as_of(edit tx, viewer, month.plus_months(-1) else return Map(), line_ids)
 }

@@ -495,5 +495,44 @@ pub Migrations is db.Schema {
         insert into ledger values (1, 'ACCRUALS', 'INVOICES')
         """,
     ),
+
+    // This is null for the months that are already closed. An older build doesn't count its
+    // postings, so from here on it can't close a month and leave it without any.
+    db.step(
+      "count_postings",
+      """
+        alter table closed_month add column postings bigint,
+          add constraint postings_are_counted check (postings is not null) not valid
+        """,
+    ),
+
+    // Codes sort in ASCII order, whatever the database's own order is. The months that are already
+    // closed get the postings of lines that have no coding.
+    db.step(
+      "create_postings",
+      """
+        create table posting (
+          month text not null,
+          line_id bigint not null,
+          ledger_account text collate "C" not null,
+          cost_centre text collate "C" not null check (cost_centre <> ''),
+          amount numeric(19, 2) not null check (amount <> 0),
+          primary key (month, line_id, ledger_account, cost_centre));
+        insert into posting select month, line_id, 'UNCODED', 'UNCODED', expense
+        from figure where expense <> 0
+        """,
+    ),
+    db_rules.on_update("posting_is_final", "posting", "false"),
+    db_rules.on_delete("posting_is_kept", "posting", "false"),
+
+    // This reads only a posting's month, so it runs once for a closing.
+    db_rules.on_insert(
+      "posting_comes_with_its_closing",
+      "posting",
+      """
+        (select count(*) from posting where month = new.month)
+          = (select postings from closed_month where month = new.month)
+        """,
+    ),
   ]
 }

@@ -11,8 +11,8 @@ import ./draft { LineFigure, Totals }
 import ./figures { Figure, Standing }
 import ./main as server
 import ./office {
-  Team, TestLine, add_person, admin, chairs, cleaning, coded, design, item, with_office,
-  with_server,
+  Team, TestLine, add_person, admin, chairs, cleaning, coded, design, item, postings_in,
+  with_office, with_server,
 }
 
 with scenarios, keys.Keys, keys.KeyChecks = office.test_keys()
@@ -128,6 +128,18 @@ test "the database itself refuses to change the coding that a closed month had" 
   })
 }
 
+test "the database itself refuses to change what a closed month posted" {
+  with_july_closed(_ => with db.Pool = db.new_pool(), Db = test_db.of_scene() {
+    expect breaks("posting_is_final", tx => tx.execute("update posting set cost_centre = 'LAB'"))
+    expect breaks("posting_is_kept", tx => tx.execute("delete from posting"))
+    for month in ["2026-07", "2026-08"] {
+      expect breaks("posting_comes_with_its_closing", tx => tx.execute("""
+        insert into posting values ({month}, 1, '1', 'A', 5), ({month}, 1, '1', 'B', -5)
+        """))
+    }
+  })
+}
+
 // A closing to be saved by hand. It starts as the server's draft, and a test then spoils it.
 data Closing { figures: List<LineFigure>, totals: Totals, next_month: Text }
 
@@ -171,8 +183,13 @@ fn Closing.save_figures(self, edit tx: Tx) {
 
   t = @totals
   tx.execute("""
+    insert into posting select month, line_id, '6100', 'OPS', expense
+    from figure where month = {t.month} and expense <> 0
+    """)
+  tx.execute("""
     insert into closed_month values ({t.month}, 1, now(), {t.lines}, {t.opening_accrual}, {t.cleared},
-      {t.accrued}, {t.closing_accrual}, {t.invoiced}, {t.expense}, {t.flagged_lines}, {t.unconfirmed})
+      {t.accrued}, {t.closing_accrual}, {t.invoiced}, {t.expense}, {t.flagged_lines}, {t.unconfirmed},
+      (select count(*) from posting where month = {t.month}))
     """)
 }
 
@@ -474,5 +491,41 @@ test "a milestone that an older build left out comes back, and its closed months
         is_flagged: false,
         closing: Standing { invoiced_to_date: 5_000 },
       }
+  })
+}
+
+// The migrations from before lines were coded, and what that build stored once it had closed
+// January with 6 of 10 chairs confirmed.
+const uncoded_steps = 51
+
+const uncoded_rows: [Sql] = [
+  """
+    insert into books values (1, '2026-01');
+    insert into purchase_order values (default, 'PO-1', 'Acme', 1);
+    insert into line (order_id, description, method, ordered, amount, unit_price)
+    values (1, 'Chairs', 'goods', 10, 1000, 100);
+    insert into confirmation values (default, 1, 1, '2026-01-31', '2026-01', 6)
+    """,
+  """
+    with booked as (
+      insert into figure values ('2026-01', 1, 1, 0, 0, 600, 0, 600, 6, 0, false, 6, 600, 0, 1)),
+    closed as (insert into closed_month values ('2026-01', 1, now(), 1, 0, 0, 600, 600, 0, 600, 0, 0))
+    update books set first_open_month = '2026-02'
+    """,
+]
+
+test "a month that an older build closed reads as uncoded, and its accrual is reversed from there" {
+  test_db.run(server.main, Migrations.steps[..uncoded_steps], inserts: uncoded_rows, () => {
+    team = Team { accountant: admin(), owner: add_person("ann", :owner) }
+    line = TestLine { id: 1, order_id: 1 }
+    expect team.show(line).json_at("coding") == "[]"
+    _ = team.recode(line, "6100/OPS 100", is_correction: each(false, true))
+    _ = team.bill(line, "A-1", "2026-02-28", `"quantity":6,"amount":600`)
+    _ = team.close("2026-02")
+
+    expect admin().get("/months/2026-01/figures").json_at("items.0.closing.accrual") == "600.00"
+    expect postings_in(admin().get("/months/2026-01/postings")) == "1 UNCODED/UNCODED 600.00"
+    expect postings_in(admin().get("/months/2026-02/postings"))
+      == "1 6100/OPS 600.00, 1 UNCODED/UNCODED -600.00"
   })
 }

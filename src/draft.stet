@@ -12,7 +12,7 @@ import server/http
 import server/verbs { Verbs }
 import ./access { Accountant, Viewer }
 import ./accrual { Money }
-import ./figures { Facts, Figure }
+import ./figures { Figure }
 import ./lines { Position }
 
 pub fn add_routes(edit router: http.Router<Text>) {
@@ -69,16 +69,22 @@ fn total_of(so_far: Money, amount: Money) -> Money {
 // Goes through the lines in order, a batch at a time. `month` has to be the first open one.
 pub data Cursor { month: YearMonth, after_line: Int = 0 }
 
-// Returns none after the last line. A batch is empty if all of its lines are finished.
-pub fn Cursor.next_batch(edit self, edit tx: Tx, viewer: Viewer) -> List<LineFigure>? {
+pub data Batch { month: YearMonth, lines: List<Position> }
+
+// Returns none after the last line.
+pub fn Cursor.next_batch(edit self, edit tx: Tx, viewer: Viewer) -> Batch? {
   batch = lines.next_batch(edit tx, viewer, @month, @after_line)
   @after_line = (try batch.last()).id
-  batch.filter_map(line => figure_of(line, @month))
+  Batch { month: @month, lines: batch }
+}
+
+// A line that's finished has no figure.
+pub fn Batch.figures(self) -> List<LineFigure> {
+  @lines.filter_map(line => figure_of(line, @month))
 }
 
 fn figure_of(line: Position, month: YearMonth) -> LineFigure? {
-  facts = Facts { month, confirmed: line.confirmed, billing: line.billing() }
-  figure = try figures.close_if_active(line.terms.line(), line.last_closing, facts)
+  figure = try figures.close_if_active(line.terms.line(), line.last_closing, line.facts(month))
   LineFigure { month, line_id: line.id, owner_id: line.owner_id, figure: format.Flat(figure) }
 }
 
@@ -86,7 +92,7 @@ fn show(accountant: Accountant, edit tx: Tx) -> Totals {
   month = access.first_open_month(edit tx)
   var totals = Totals { month }, cursor = Cursor { month }
   while cursor.next_batch(edit tx, access.as_viewer(accountant)) is some(batch) {
-    for line in batch { totals.add(line.figure.value) }
+    for line in batch.figures() { totals.add(line.figure.value) }
   }
 
   totals
@@ -107,7 +113,7 @@ fn list(accountant: Accountant, edit tx: Tx, filter: Filter, paging: Paging) -> 
   while items.size <= paging.limit {
     batch = cursor.next_batch(edit tx, access.as_viewer(accountant))
       else return Page { items, next: none }
-    items.append(batch.filter(line => filter.keeps(line.figure.value)))
+    items.append(batch.figures().filter(line => filter.keeps(line.figure.value)))
   }
 
   next = "{items[paging.limit - 1].line_id}"

@@ -11,7 +11,7 @@ import server/verbs { Verbs }
 import ./access { Accountant, Lines, Turn, Viewer }
 import ./accrual { Amount, Billing, Count, Money, Total }
 import ./codings { LineCoding }
-import ./figures { Standing }
+import ./figures { Facts, Standing }
 import ./shares { Coding, Share }
 import ./terms { Terms }
 
@@ -37,6 +37,11 @@ pub data Position is Row {
 
 pub fn Position.billing(self) -> Billing {
   Billing { quantity: @billed, amount: @invoiced, is_final: @is_final }
+}
+
+// `month` has to be the one that the position was read for.
+pub fn Position.facts(self, month: YearMonth) -> Facts {
+  Facts { month, confirmed: @confirmed, billing: @billing() }
 }
 
 // Returns what's left of the last closing's accrual.

@@ -18,6 +18,7 @@ import ./database
 import ./draft
 import ./guesses
 import ./invoices
+import ./journal
 import ./ledger
 import ./lines
 import ./orders
@@ -33,6 +34,7 @@ fn add_routes(edit router: http.Router<Text>) {
   invoices.add_routes(edit router)
   closing.add_routes(edit router)
   draft.add_routes(edit router)
+  journal.add_routes(edit router)
   stale.add_routes(edit router)
   guesses.add_routes(edit router)
   router.health("/healthz", () => true)

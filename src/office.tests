@@ -137,3 +137,15 @@ pub fn TestLine.store_bill(self, billed: Quantity, amount: Money) {
 }
 
 pub fn Team.close(self, month: Str) -> Reply { @accountant.post("/months/{month}/close", "") }
+
+// Returns a page of postings in the form "1 6100/OPS 600.00, 1 6300/LAB -400.00".
+pub fn postings_in(page: Reply) -> Text {
+  List
+    .filled_by(page.int_at("items.size"), i => {
+      [line_id, account, centre] = ["line_id", "ledger_account", "cost_centre"].map(
+        field => page.text_at("items.{i}.{field}")
+      ) else panic("there are three")
+      "{line_id} {account}/{centre} {page.json_at("items.{i}.amount")}"
+    })
+    .join(", ")
+}
