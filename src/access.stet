@@ -273,3 +273,10 @@ Postings is tables.Shared { name = "posting" }
 pub fn postings(_: Accountant) -> sql.Rows<Postings> { Postings.rows().read_only() }
 
 pub fn Turn.postings(self) -> sql.Writable<Postings, sql.Everyone> { Postings.rows() }
+
+pub type JournalRows {}
+JournalRows is tables.Shared { name = "journal_row" }
+
+pub fn journal_rows(_: Accountant) -> sql.Rows<JournalRows> { JournalRows.rows().read_only() }
+
+pub fn Turn.journal_rows(self) -> sql.Writable<JournalRows, sql.Everyone> { JournalRows.rows() }

@@ -11,6 +11,8 @@ import server/verbs { Verbs }
 import ./access { Accountant, Viewer }
 import ./calendar
 import ./draft { Filter, LineFigure, Totals }
+import ./journal
+import ./ledger
 import ./lines
 import ./postings
 
@@ -31,8 +33,13 @@ data ClosedMonth is Json, Row { totals: format.Flat<Totals>, closed_by: Int, clo
 // A month's figures are numbered from 1, which is how the database refuses a later addition.
 data PlacedFigure is Row { place: Int, figure: LineFigure }
 
-// Its postings are counted for the same reason.
-data MonthToAdd is Row { closed: ClosedMonth, postings: Int }
+// Its postings and its journal's rows are counted for the same reason.
+data MonthToAdd is Row {
+  closed: ClosedMonth,
+  postings: Int,
+  journal_rows: Int,
+  accrual_account: Text,
+}
 
 fn close(accountant: Accountant, edit tx: Tx, month: YearMonth) -> Created<ClosedMonth> {
   turn = access.take_turn(edit tx, accountant)
@@ -61,13 +68,22 @@ fn close(accountant: Accountant, edit tx: Tx, month: YearMonth) -> Created<Close
     posted += tx.insert_all(turn.postings(), to_post)
   }
 
+  control = ledger.control_entries(edit tx, accountant, totals)
+  journal_rows = journal.save(edit tx, turn, control)
+  accrual_account = ledger.control_accounts(edit tx, accountant).accrual_account
   closed = ClosedMonth {
     totals: format.Flat(totals),
     closed_by: turn.viewer.id,
     closed_at: Clock.now(),
   }
 
-  tx.insert(turn.closed_months(), MonthToAdd { closed, postings: posted })
+  tx.insert(turn.closed_months(), MonthToAdd {
+    closed,
+    postings: posted,
+    journal_rows,
+    accrual_account,
+  })
+
   next = month.plus_months(1) else panic("a month that has ended has a next one")
   tx.must_change("update {turn.books()} set first_open_month = {next} where id = 1")
   Created(closed)

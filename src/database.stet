@@ -534,5 +534,45 @@ pub Migrations is db.Schema {
           = (select postings from closed_month where month = new.month)
         """,
     ),
+
+    // The next closing reverses a month's accruals on its `accrual_account`.
+    db.step(
+      "count_journal_rows",
+      """
+        alter table closed_month add column journal_rows bigint,
+          add constraint journal_rows_are_counted check (journal_rows is not null) not valid,
+          add column accrual_account text not null default 'ACCRUALS'
+        """,
+    ),
+    db.step(
+      "create_journal_rows",
+      """
+        create table journal_row (
+          month text not null,
+          ledger_account text collate "C" not null,
+          cost_centre text collate "C" not null,
+          debit numeric not null,
+          credit numeric not null,
+          check (least(debit, credit) = 0 and debit <> credit),
+          primary key (month, ledger_account, cost_centre));
+        insert into journal_row
+        select month, ledger_account, cost_centre, greatest(amount, 0), greatest(-amount, 0)
+        from closed_month cross join lateral (values
+          ('ACCRUALS', '', opening_accrual - closing_accrual),
+          ('INVOICES', '', -invoiced),
+          ('UNCODED', 'UNCODED', expense)) net (ledger_account, cost_centre, amount)
+        where amount <> 0
+        """,
+    ),
+    db_rules.on_update("journal_row_is_final", "journal_row", "false"),
+    db_rules.on_delete("journal_row_is_kept", "journal_row", "false"),
+    db_rules.on_insert(
+      "journal_row_comes_with_its_closing",
+      "journal_row",
+      """
+        (select count(*) from journal_row where month = new.month)
+          = (select journal_rows from closed_month where month = new.month)
+        """,
+    ),
   ]
 }

@@ -11,7 +11,7 @@ import ./draft { LineFigure, Totals }
 import ./figures { Figure, Standing }
 import ./main as server
 import ./office {
-  Team, TestLine, add_person, admin, chairs, cleaning, coded, design, item, postings_in,
+  Team, TestLine, add_person, admin, chairs, cleaning, coded, design, item, journal_in, postings_in,
   with_office, with_server,
 }
 
@@ -132,7 +132,15 @@ test "the database itself refuses to change what a closed month posted" {
   with_july_closed(_ => with db.Pool = db.new_pool(), Db = test_db.of_scene() {
     expect breaks("posting_is_final", tx => tx.execute("update posting set cost_centre = 'LAB'"))
     expect breaks("posting_is_kept", tx => tx.execute("delete from posting"))
+    expect breaks(
+      "journal_row_is_final",
+      tx => tx.execute("update journal_row set debit = 2 * debit"),
+    )
+    expect breaks("journal_row_is_kept", tx => tx.execute("delete from journal_row"))
     for month in ["2026-07", "2026-08"] {
+      expect breaks("journal_row_comes_with_its_closing", tx => tx.execute("""
+        insert into journal_row values ({month}, '1', 'A', 5, 0), ({month}, '1', 'B', 0, 5)
+        """))
       expect breaks("posting_comes_with_its_closing", tx => tx.execute("""
         insert into posting values ({month}, 1, '1', 'A', 5), ({month}, 1, '1', 'B', -5)
         """))
@@ -187,9 +195,18 @@ fn Closing.save_figures(self, edit tx: Tx) {
     from figure where month = {t.month} and expense <> 0
     """)
   tx.execute("""
+    insert into journal_row
+    select {t.month}, account, centre, greatest(amount, 0), greatest(-amount, 0) from (values
+      ('6100', 'OPS', {t.expense}::numeric),
+      ('ACCRUALS', '', {t.opening_accrual - t.closing_accrual}),
+      ('INVOICES', '', {-t.invoiced})) net (account, centre, amount)
+    where amount <> 0
+    """)
+  tx.execute("""
     insert into closed_month values ({t.month}, 1, now(), {t.lines}, {t.opening_accrual}, {t.cleared},
       {t.accrued}, {t.closing_accrual}, {t.invoiced}, {t.expense}, {t.flagged_lines}, {t.unconfirmed},
-      (select count(*) from posting where month = {t.month}))
+      (select count(*) from posting where month = {t.month}),
+      (select count(*) from journal_row where month = {t.month}))
     """)
 }
 
@@ -479,6 +496,9 @@ test "a milestone that an older build left out comes back, and its closed months
       expect admin().get("/months/{month}/figures").int_at("items.size") == lines
     }
 
+    expect journal_in(admin().get("/months/2026-01/journal"))
+      == "INVOICES credit 5000.00, UNCODED/UNCODED debit 5000.00"
+    expect journal_in(admin().get("/months/2026-02/journal")) == ""
     expect json.decode<Listed>(admin().get("/months/2026-01/figures").body).items[0].figure.value
       == Figure {
         opening_accrual: 0,
@@ -527,5 +547,10 @@ test "a month that an older build closed reads as uncoded, and its accrual is re
     expect postings_in(admin().get("/months/2026-01/postings")) == "1 UNCODED/UNCODED 600.00"
     expect postings_in(admin().get("/months/2026-02/postings"))
       == "1 6100/OPS 600.00, 1 UNCODED/UNCODED -600.00"
+    expect journal_in(admin().get("/months/2026-01/journal"))
+      == "ACCRUALS credit 600.00, UNCODED/UNCODED debit 600.00"
+    expect journal_in(admin().get("/months/2026-02/journal"))
+      == "6100/OPS debit 600.00, ACCRUALS debit 600.00, INVOICES credit 600.00, "
+        + "UNCODED/UNCODED credit 600.00"
   })
 }

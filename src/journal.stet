@@ -1,22 +1,86 @@
 // Saves what a closing posts to the ledger, and shows it afterward.
+import error
+import format
+import json { Json }
 import sql { Row }
 import time { YearMonth }
 import server/db { Page, Tx }
 import server/http
 import server/owned
+import server/row
 import server/verbs { Verbs }
-import ./access { Accountant }
+import ./access { Accountant, Turn }
+import ./accrual { Money }
 import ./closing
 import ./postings { PairFilter, PostingView }
+import ./shares { Entry, Pair }
 
 pub fn add_routes(edit router: http.Router<Text>) {
+  router.query("GET /months/:month/journal", list_rows)
+
   // This may read all that a month posted.
   router.with(http.Options { time_limit: 10m }, group => {
     group.query("GET /months/:month/postings", list_postings)
   })
 }
 
+pub data JournalRow is Json, Row { pair: format.Flat<Pair>, debit: Money, credit: Money }
+
+// Nets the first open month's saved postings and these entries into its journal, and returns how
+// many rows that has. The database adds them up, since nothing limits how many pairs there are.
+pub fn save(edit tx: Tx, turn: Turn, control: [Entry]) -> Int {
+  month = turn.first_open
+  added = tx.execute_and_count("""
+    insert into {turn.journal_rows()} (month, ledger_account, cost_centre, debit, credit)
+    select {month}, entry.ledger_account, entry.cost_centre,
+      greatest(sum(entry.amount), 0), greatest(-sum(entry.amount), 0)
+    from (
+      select posting.ledger_account, posting.cost_centre, posting.amount from {turn.postings()}
+      where posting.month = {month}
+      union all
+      select * from unnest(
+        {control.map(entry => entry.pair.ledger_account)}::text[],
+        {control.map(entry => entry.pair.cost_centre)}::text[],
+        {control.map(entry => entry.amount)}::numeric[])) entry
+    group by entry.ledger_account, entry.cost_centre having sum(entry.amount) <> 0
+    """)
+  too_large = row.required(tx.one<Int>("""
+    select count(*) from {turn.journal_rows()}
+    where month = {month} and debit + credit > {Money.units(Int.max_value())}
+    """))
+  if too_large > 0 { fail row_too_large() }
+  added
+}
+
+// Corrections can bring many months' invoices to one pair, even if the month's own totals fit.
+pub fn row_too_large() -> error.Error {
+  error.conflict(
+    "A row of the month's journal is too large. Leave some corrections for a later month.",
+    code: "totals_too_large",
+  )
+}
+
 type Paging = owned.Wanted<200>
+
+fn list_rows(
+  accountant: Accountant,
+  edit tx: Tx,
+  month: YearMonth,
+  paging: Paging,
+) -> Page<JournalRow> {
+  page_of_rows(accountant, edit tx, month, paging.page())
+}
+
+fn page_of_rows(
+  accountant: Accountant,
+  edit tx: Tx,
+  month: YearMonth,
+  wanted: db.PageRequest,
+) -> Page<JournalRow> {
+  closing.check_closed(accountant, edit tx, month)
+  rows = access.journal_rows(accountant).where("month = {month}")
+  tx.page<JournalRow>(rows, "ledger_account, cost_centre", wanted)
+}
 
 fn list_postings(
   accountant: Accountant,

@@ -8,7 +8,8 @@ import server/row
 import server/row_ids
 import server/verbs { Verbs }
 import ./access { Accountant }
-import ./shares { Code }
+import ./draft { Totals }
+import ./shares { Code, Entry, Pair }
 
 pub fn add_routes(edit router: http.Router<Text>) {
   router.query("GET /books/ledger", show)
@@ -26,6 +27,26 @@ pub ControlAccounts is row_ids.Searchable {
 pub fn control_accounts(edit tx: Tx, accountant: Accountant) -> ControlAccounts {
   row.required(tx.one<ControlAccounts>("select * from {access.ledger(accountant)}"))
 }
+
+// Returns the control accounts' side of the first open month's journal, not yet netted.
+pub fn control_entries(edit tx: Tx, accountant: Accountant, totals: Totals) -> List<Entry> {
+  present = control_accounts(edit tx, accountant)
+  var entries: List<Entry> = [
+    Entry { pair: control_pair(present.accrual_account), amount: -totals.closing_accrual },
+    Entry { pair: control_pair(present.invoice_account), amount: -totals.invoiced },
+  ]
+
+  last_used = tx.one<Text>(
+    "select accrual_account from {access.closed_months(accountant)} order by month desc limit 1"
+  )
+  if last_used is some(account) {
+    entries.push(Entry { pair: control_pair(account), amount: totals.opening_accrual })
+  }
+
+  entries
+}
+
+fn control_pair(account: Str) -> Pair { Pair { ledger_account: account, cost_centre: "" } }
 
 fn show(accountant: Accountant, edit tx: Tx) -> ControlAccounts {
   _ = access.first_open_month(edit tx)  // The books have to be open.

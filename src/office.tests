@@ -124,14 +124,14 @@ pub fn Team.bill(self, line: TestLine, number: Str, delivered_on: Str, fields: S
   @invoice(number, [item(line, delivered_on, fields)])
 }
 
-// Stores one July item in place of the 100,000 largest ones that it would take to bill this much.
-pub fn TestLine.store_bill(self, billed: Quantity, amount: Money) {
+// Stores one item in place of the 100,000 largest ones that it would take to bill this much.
+pub fn TestLine.store_bill(self, billed: Quantity, amount: Money, month: Str = "2026-07") {
   number = "stored {@id}"
   with db.Pool = db.new_pool(), db.Db = test_db.of_scene() {
     db.transaction(tx => tx.execute("""
       with added as (insert into invoice values (default, '', '', '', {number}, 1) returning id)
       insert into invoice_item (invoice_id, line_id, delivered_on, month, amount, billed)
-      select id, {@id}, '2026-07-10', '2026-07', {amount}, {billed} from added
+      select id, {@id}, ({month} || '-10')::date, {month}, {amount}, {billed} from added
       """))
   }
 }
@@ -148,4 +148,20 @@ pub fn postings_in(page: Reply) -> Text {
       "{line_id} {account}/{centre} {page.json_at("items.{i}.amount")}"
     })
     .join(", ")
+}
+
+// Returns a page of a journal in the form "2100 credit 600.00, 6100/OPS debit 600.00".
+pub fn journal_in(page: Reply) -> Text {
+  rows = List.filled_by(page.int_at("items.size"), i => {
+    pair = "{page.text_at("items.{i}.ledger_account")}/{page.text_at("items.{i}.cost_centre")}"
+    var row: Text = pair.trim_suffix("/")
+    for side in ["debit", "credit"] {
+      amount = page.json_at("items.{i}.{side}")
+      if amount != "0.00" { row.add(" {side} {amount}") }
+    }
+
+    row
+  })
+
+  rows.join(", ")
 }
