@@ -1,4 +1,5 @@
 // Saves what a closing posts to the ledger, and shows it afterward.
+import csv
 import error
 import format
 import json { Json }
@@ -18,8 +19,9 @@ import ./shares { Entry, Pair }
 pub fn add_routes(edit router: http.Router<Text>) {
   router.query("GET /months/:month/journal", list_rows)
 
-  // This may read all that a month posted.
+  // These may read all that a month posted.
   router.with(http.Options { time_limit: 10m }, group => {
+    group.query("GET /months/:month/journal.csv", download)
     group.query("GET /months/:month/postings", list_postings)
   })
 }
@@ -80,6 +82,31 @@ fn page_of_rows(
   closing.check_closed(accountant, edit tx, month)
   rows = access.journal_rows(accountant).where("month = {month}")
   tx.page<JournalRow>(rows, "ledger_account, cost_centre", wanted)
+}
+
+fn download(accountant: Accountant, edit tx: Tx, month: YearMonth) -> http.Response {
+  var sheet = csv.Writer.for_programs(','), wanted = db.PageRequest { limit: 1_000 }
+  sheet.write_row(["date", "ledger_account", "cost_centre", "debit", "credit"])
+  date = "{month.last_day()}"
+  loop {
+    page = page_of_rows(accountant, edit tx, month, wanted)
+    for item in page.items {
+      pair = item.pair.value
+      sheet.write_row([
+        date,
+        pair.ledger_account,
+        pair.cost_centre,
+        "{item.debit}",
+        "{item.credit}",
+      ])
+    }
+
+    if page.next is none {
+      return http.bytes(200, "text/csv", sheet.take_text().into_bytes())
+    }
+
+    wanted.after = page.next
+  }
 }
 
 fn list_postings(

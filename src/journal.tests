@@ -26,6 +26,36 @@ test "a journal accrues to one control account, and takes invoices from the othe
 
     _ = team.bill(line, "A-1", "2026-02-28", `"quantity":10,"amount":1040`)
     expect team.post("2026-02") == "2000 credit 1040.00, 2100 debit 600.00, 6100/OPS debit 440.00"
+
+    sheet = team.accountant.get("/months/2026-02/journal.csv")
+    expect sheet.header("content-type") == "text/csv"
+    expect sheet.body
+      == csv_header
+        + "2026-02-28,2000,,0.00,1040.00\r\n"
+        + "2026-02-28,2100,,600.00,0.00\r\n"
+        + "2026-02-28,6100,OPS,440.00,0.00\r\n"
+  })
+}
+
+const csv_header: Str = "date,ledger_account,cost_centre,debit,credit\r\n"
+
+test "the CSV has every row of a closed month, or just its header" {
+  with_office("2026-01", team => {
+    expect team.accountant.get("/months/2026-01/journal.csv").status() == 404
+    _ = team.close("2026-01")
+    expect team.accountant.get("/months/2026-01/journal.csv").body == csv_header
+    expect team.owner.client.get("/months/2026-01/journal.csv").status() == 403
+
+    lines = List.filled_by(60, account => {
+      coded(year_of_service, List.filled_by(20, centre => "{account}/{centre} 5").join(", "))
+    })
+
+    _ = team.enter_order("PO-1", lines.map(line => line[..]))
+    _ = team.close("2026-02")
+    sheet = team.accountant.get("/months/2026-02/journal.csv").body
+    rows = sheet.lines()
+    expect rows.size == 1_202
+    for i in 2..rows.size { expect rows[i - 1] < rows[i] }
   })
 }
 
