@@ -104,7 +104,7 @@ fn Filter.keeps(self, figure: Figure) -> Bool {
   @is_flagged is none or @is_flagged == figure.is_flagged
 }
 
-type PageSize = Int where 1 <= it <= 200
+pub type PageSize = Int where 1 <= it <= 200
 data Paging is http.Query { after: Int? = none, limit: PageSize = 200 }
 
 fn list(accountant: Accountant, edit tx: Tx, filter: Filter, paging: Paging) -> Page<LineFigure> {

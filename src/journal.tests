@@ -25,7 +25,9 @@ test "a journal accrues to one control account, and takes invoices from the othe
     expect team.owner.client.get("/months/2026-01/journal").status() == 403
 
     _ = team.bill(line, "A-1", "2026-02-28", `"quantity":10,"amount":1040`)
+    draft = team.accountant.get("/draft/journal")
     expect team.post("2026-02") == "2000 credit 1040.00, 2100 debit 600.00, 6100/OPS debit 440.00"
+    expect team.accountant.get("/months/2026-02/journal").body == draft.body
 
     sheet = team.accountant.get("/months/2026-02/journal.csv")
     expect sheet.header("content-type") == "text/csv"
@@ -147,7 +149,9 @@ test "a month whose corrections make a row too large says so, and stays open" {
 
     for month in ["2026-07", "2026-08"] { _ = team.close(month) }
     for line in lines { _ = team.recode(line, "1/ALL 100", is_correction: true) }
-    expect team.close("2026-09").text_at("code") == "totals_too_large"
+    for reply in [team.accountant.get("/draft/journal"), team.close("2026-09")] {
+      expect reply.status() == 409 and reply.text_at("code") == "totals_too_large"
+    }
 
     _ = team.recode(lines[0], "1/ALL 100")
     expect team.post("2026-09").starts_with("1/ALL debit 90000000000000000.00, 1/C1 credit")

@@ -16,6 +16,7 @@ import ./closing
 import ./confirmations
 import ./database
 import ./draft
+import ./draft_journal
 import ./guesses
 import ./invoices
 import ./journal
@@ -35,6 +36,7 @@ fn add_routes(edit router: http.Router<Text>) {
   closing.add_routes(edit router)
   draft.add_routes(edit router)
   journal.add_routes(edit router)
+  draft_journal.add_routes(edit router)
   stale.add_routes(edit router)
   guesses.add_routes(edit router)
   router.health("/healthz", () => true)

@@ -114,6 +114,8 @@ test "each route that goes through every line may take minutes" {
   (method, path, status) = each(
     ("GET", "/draft", 200),
     ("GET", "/draft/figures", 200),
+    ("GET", "/draft/journal", 200),
+    ("GET", "/draft/postings", 200),
     ("POST", "/months/2026-07/close", 201),
     ("GET", "/reports/stale-accruals", 200),
     ("GET", "/reports/owner-estimates", 200),

@@ -72,3 +72,8 @@ pub data PostingView is Json, Row {
 pub data LineLabel is Json, Row { line_id: Int, reference: Text, vendor: Text, description: Text }
 
 pub data PairFilter is http.Query { ledger_account: Code? = none, cost_centre: Code? = none }
+
+pub fn PairFilter.keeps(self, pair: Pair) -> Bool {
+  (@ledger_account is none or @ledger_account == pair.ledger_account)
+    and (@cost_centre is none or @cost_centre == pair.cost_centre)
+}
