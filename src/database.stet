@@ -574,5 +574,43 @@ pub Migrations is db.Schema {
           = (select journal_rows from closed_month where month = new.month)
         """,
     ),
+    db_rules.on_insert(
+      "journal_balances",
+      "closed_month",
+      """
+        (select count(*) = new.journal_rows
+          and coalesce(sum(debit - credit), 0) = 0
+          and coalesce(sum(debit - credit) filter (where cost_centre <> ''), 0) = new.expense
+        from journal_row where month = new.month)
+        """,
+    ),
+
+    // These two add up both sides in one list, since a join of such new rows may get a slow plan.
+    db_rules.on_insert(
+      "journal_nets_the_postings",
+      "closed_month",
+      """
+        not exists (
+          select 1 from (
+            select ledger_account, cost_centre, amount from posting where month = new.month
+            union all
+            select ledger_account, cost_centre, credit - debit from journal_row
+            where month = new.month and cost_centre <> '') entry
+          group by entry.ledger_account, entry.cost_centre having sum(entry.amount) <> 0)
+        """,
+    ),
+    db_rules.on_insert(
+      "postings_follow_the_figures",
+      "closed_month",
+      """
+        new.postings = (select count(*) from posting where month = new.month)
+        and not exists (
+          select 1 from (
+            select line_id, amount from posting where month = new.month
+            union all
+            select line_id, -expense from figure where month = new.month) entry
+          group by entry.line_id having sum(entry.amount) <> 0)
+        """,
+    ),
   ]
 }

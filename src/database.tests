@@ -282,6 +282,40 @@ test "the database itself refuses a month's total that isn't the sum of its figu
   })
 }
 
+// Like `breaks`, for the closing together with the rows that `more` adds.
+fn Closing.breaks_with(self, rule: Str, more: fn(edit Tx)) -> Bool {
+  breaks(rule, tx => {
+    more(edit tx)
+    @save(edit tx)
+  })
+}
+
+test "the database itself refuses a journal that doesn't balance, or doesn't follow the figures" {
+  with_august_ready(august => with db.Pool = db.new_pool(), Db = test_db.of_scene() {
+    expect august.breaks_with("journal_balances", tx => tx.execute("""
+      insert into journal_row values ('2026-08', '2100', '', 0.01, 0)
+      """))
+    expect august.breaks_with("journal_balances", tx => tx.execute("""
+      insert into journal_row values ('2026-08', '2100', '', 0.01, 0), ('2026-08', '1', 'A', 0, 0.01)
+      """))
+    expect august.breaks_with("journal_nets_the_postings", tx => tx.execute("""
+      insert into journal_row values ('2026-08', '1', 'A', 5, 0), ('2026-08', '1', 'B', 0, 5)
+      """))
+    expect august.breaks_with("postings_follow_the_figures", tx => tx.execute("""
+      insert into posting values ('2026-08', 1, '1', 'A', 5), ('2026-08', 2, '1', 'A', -5)
+      """))
+  })
+}
+
+test "the database itself refuses an older build's closing, which would have no journal" {
+  with_office(_ => with db.Pool = db.new_pool(), Db = test_db.of_scene() {
+    expect breaks("journal_rows_are_counted", tx => {
+      tx.execute("insert into closed_month values ('2026-07', 1, now(), 0, 0, 0, 0, 0, 0, 0, 0, 0)")
+      tx.execute("update books set first_open_month = '2026-08'")
+    })
+  })
+}
+
 test "the database itself refuses to move the first open month, except past one closing" {
   with_august_ready(august => with db.Pool = db.new_pool(), Db = test_db.of_scene() {
     expect breaks(
