@@ -3,6 +3,7 @@ import json { Json }
 import keys
 import random
 import server/scenarios { Reply }
+import ./ledger_model { Journal, Ledger, Share }
 import ./model {
   Bill, Confirmation, Day, Figure, Line, LineView, Money, Quantity, Totals, month_text,
 }
@@ -70,6 +71,21 @@ type Ending = more | more_still | more_again | is_final  // Most items aren't fi
 type Items = List<Item> where 1 <= it.size <= 3
 type OrderLines = List<Terms> where 1 <= it.size <= 3
 
+// These overlap, tie and leave cents over, and some use a control account's code.
+table Coding | shares: Str {
+  thirds     | "6100/OPS 33.333, 6100/LAB 33.334, 61/OPS 33.333"
+  tied       | "6200/C 45, 6100/OPS 45, 6200/A 10"
+  whole      | "6100/LAB 100"
+  halves     | "UNCODED/UNCODED 50, ACCRUALS/- 50"
+  lopsided   | "61-0/A 0.001, 6200/A 14.285, 6200/C 57.143, 2100/OPS 28.571"
+}
+
+table Control | accruals: Str | invoices: Str {
+  numbered    | "2100"        | "2000"
+  swapped     | "INVOICES"    | "ACCRUALS"
+  starting    | "ACCRUALS"    | "INVOICES"
+}
+
 type Action =
   | confirm(Pick, When, Sixths)
   | bill(Item)
@@ -78,9 +94,11 @@ type Action =
   | hand_over(Pick, Owner)
   | finish(Pick)
   | reopen(Pick)
+  | recode(Pick, Coding, Bool)
+  | set_control(Control)
 
 // What's entered before one closing.
-type Round = List<Action> where it.size <= 6
+type Round = List<Action> where it.size <= 8
 
 // ## Taking each step in both
 
@@ -90,6 +108,8 @@ data World {
   open: Int,
   lines: List<Line> = [],
   figures: List<Figure> = [],
+  ledger: Ledger = Ledger {},
+  journals: List<Journal> = [],
   documents: Int = 0,
 }
 
@@ -153,7 +173,11 @@ fn World.order(edit self, owner: Owner, terms: [Terms]) {
   @documents += 1
   owner_id = @owners[Int(owner)].id
   new = terms.map(each => @new_line(each))
-  bodies = new.map(((_, fields)) => "\{\"description\":\"x\",{fields}}")
+  var bodies = new.map(((_, fields)) => "\{\"description\":\"x\",{fields}}")
+
+  // An order's last line comes with a coding.
+  coding = Coding.all[@documents % Coding.all.size]
+  bodies[new.size - 1] = office.coded(bodies[new.size - 1], coding.shares)
   reply = @team.enter_order("PO-{@documents}", bodies.map(body => body[..]), owner_id)
   for i, (line, _) in new {
     @lines.push(Line {
@@ -163,7 +187,11 @@ fn World.order(edit self, owner: Owner, terms: [Terms]) {
       owner_id,
     })
   }
+
+  @ledger.codings[reply.int_at("lines.{new.size - 1}.id")] = coding.for_model()
 }
+
+fn Coding.for_model(self) -> List<Share> { json.decode<List<Share>>(office.coding_json(@shares)) }
 
 // Both owners try, and only the order's own is heard.
 fn World.confirm(edit self, pick: Int, as_of: Day, sixths: Int) {
@@ -228,16 +256,40 @@ fn World.act(edit self, action: Action) {
       expect @team.accountant.delete("/lines/{line.id}/final").status() == 200
       line.final_from = none
     }
+    :recode(pick, coding, is_correction) => {
+      line = @lines[pick % @lines.size].test_line()
+      reply = @team.recode(line, coding.shares, is_correction)
+      expect field<List<Share>>(reply, "coding") == coding.for_model()
+      @ledger.codings[line.id] = coding.for_model()
+      @ledger.is_corrected[line.id] = is_correction
+    }
+    :set_control(control) => {
+      expect @team.set_control_accounts(control.accruals, control.invoices).status() == 200
+      @ledger.accrual_account = control.accruals
+      @ledger.invoice_account = control.invoices
+    }
   }
 }
 
 fn field<T: Json + Owned>(reply: Reply, name: Str) -> T { json.decode<T>(reply.json_at(name)) }
+
+// `path` is the draft's, or a closed month's.
+fn World.journal_at(self, path: Str) -> Journal {
+  Journal {
+    rows: field<List<ledger_model.Row>>(@team.accountant.get("{path}/journal"), "items"),
+    postings: field<List<ledger_model.Posting>>(@team.accountant.get("{path}/postings"), "items"),
+  }
+}
 
 fn World.close(edit self) {
   var figures = List<Figure>()
   for edit line in @lines {
     if line.close(@open) is some(figure) { figures.push(figure) }
   }
+
+  journal = @ledger.close(figures)
+  expect @journal_at("/draft") == journal
+  @journals.push(journal)
 
   expect field<List<Figure>>(@team.accountant.get("/draft/figures"), "items") == figures
   expect json.decode<Totals>(@team.accountant.get("/draft").body) == model.totals(@open, figures)
@@ -271,8 +323,8 @@ fn World.compare_owner_estimates(self) {
   }
 }
 
-// Each closed month still has the figures that it was closed with, and only a line's present owner
-// can read that line's.
+// Each closed month still has the figures and the journal that it was closed with, and only a
+// line's present owner can read that line's.
 fn World.compare_closed_months(self, first: Int) {
   totals = field<List<Totals>>(@team.accountant.get("/months"), "items")
   expect totals.size == @open - first
@@ -281,6 +333,7 @@ fn World.compare_closed_months(self, first: Int) {
     shown = @team.accountant.get("/months/{month_text(month)}/figures")
     expect field<List<Figure>>(shown, "items") == figures
     expect totals[month - first] == model.totals(month, figures)
+    expect @journal_at("/months/{month_text(month)}") == @journals[month - first]
   }
 
   for line in @lines {
@@ -314,6 +367,30 @@ fn World.settle(edit self) {
   }
 }
 
+// With every accrual gone, correcting all the lines to one pair leaves nothing on any other.
+fn World.gather(edit self, first: Int) {
+  for line in 0..@lines.size { @act(:recode(line, :whole, true)) }
+  @close()
+
+  var balances = Map<Text, Money>()
+  for month in first..@open {
+    for row in @journal_at("/months/{month_text(month)}").rows {
+      place = if row.cost_centre == "" {
+        "control"
+      } else {
+        "{row.ledger_account}/{row.cost_centre}"
+      }
+
+      balances.get_or_insert(place, 0) += row.debit - row.credit
+    }
+  }
+
+  invoiced = Money.units(@lines.sum(line => line.invoiced(model.ever)))
+  balances.get_or_insert("6100/LAB", 0) -= invoiced
+  balances.get_or_insert("control", 0) += invoiced
+  expect balances.all((_, balance) => balance == 0)
+}
+
 fn play(start: Start, anns: [Terms], bos: [Terms], rounds: [Round]) {
   with_server(() => {
     owners: List<Person> = [add_person("ann", :owner), add_person("bo", :owner)]
@@ -333,6 +410,7 @@ fn play(start: Start, anns: [Terms], bos: [Terms], rounds: [Round]) {
     world.compare_owner_estimates()
     world.settle()
     world.compare_owner_estimates()
+    world.gather(start.month)
     world.compare_closed_months(start.month)
   })
 }
@@ -378,6 +456,18 @@ fn busy_action(edit rng: random.Rng) -> Action {
   }
 }
 
+fn busy_round(edit rng: random.Rng) -> Round {
+  var round = List.filled_by(6, _ => busy_action(edit rng))
+  for _ in 0..rng.below(3) {
+    round.push(match rng.below(5) {
+      0 => :set_control(one_of(edit rng, Control.all))
+      else => :recode(rng.below(3), one_of(edit rng, Coding.all), rng.below(2) == 0)
+    })
+  }
+
+  round
+}
+
 // The histories above seldom pile many documents on one line, which the reports need.
 test "the books agree with a plain model when a few lines are busy" (seed: Int, start: Start) {
   set_time_limit(120s)
@@ -387,6 +477,6 @@ test "the books agree with a plain model when a few lines are busy" (seed: Int, 
     start,
     [:goods(one_of(edit rng, Price.all), 6, :crate), :milestone(:large, when)],
     [one_of(edit rng, [Terms.goods(:large, 7, :one), :service(:thirds, when, 100)])],
-    List.filled_by(7, _ => List.filled_by(6, _ => busy_action(edit rng))),
+    List.filled_by(7, _ => busy_round(edit rng)),
   )
 }
