@@ -7,7 +7,7 @@ import server/scenarios { Reply, TestClient, anonymous, kill, set_peer, start }
 import server/test_db
 import server/two_worlds
 import ./office {
-  Team, TestLine, add_person, admin, chairs, cleaning, coded, design, item, with_office,
+  Team, TestLine, add_person, admin, chairs, cleaning, coded, design, item, journal_in, with_office,
 }
 
 with scenarios, keys.Keys, keys.KeyChecks = office.test_keys()
@@ -76,6 +76,42 @@ test "an order, a final mark and two credit notes that race a closing each count
   })
 }
 
+test "a correction and new control accounts that race a closing count in just one month" {
+  set_time_limit(120s)
+  with_office(team => {
+    line = team.add_line(coded(chairs, "1/OLD 100"))
+    _ = team.confirm(line, "2026-07-10", `"quantity":6`)
+    _ = team.bill(line, "A-1", "2026-07-10", `"quantity":2,"amount":230`)
+    replies = simulate(only: [], () => tasks.map_index(3, i => match i {
+      0 => team.close("2026-07")
+      1 => team.recode(line, "1/NEW 100", is_correction: true)
+      else => team.set_control_accounts("B", "C")
+    }))
+
+    expect replies.map(reply => reply.status()) == [201, 200, 200]
+    _ = team.close("2026-08")
+
+    july = journal_in(team.accountant.get("/months/2026-07/journal"))
+    var in_july = List<Text>(), in_august = List<Text>()
+    if july.contains("NEW") {
+      in_july.push("1/NEW debit 630.00")
+    } else {
+      in_july.push("1/OLD debit 630.00")
+      in_august.push("1/NEW debit 630.00, 1/OLD credit 630.00")
+    }
+
+    if july.contains("ACCRUALS") {
+      in_july.push("ACCRUALS credit 400.00, INVOICES credit 230.00")
+      in_august.push("ACCRUALS debit 400.00, B credit 400.00")
+    } else {
+      in_july.push("B credit 400.00, C credit 230.00")
+    }
+
+    expect july == in_july.join(", ")
+    expect journal_in(team.accountant.get("/months/2026-08/journal")) == in_august.join(", ")
+  })
+}
+
 test "a retry gets the first answer, and books nothing twice" {
   set_time_limit(120s)
   with_office(team => {
@@ -100,12 +136,14 @@ test "a closing is saved whole or not at all, whatever fails" {
     start([])
 
     saved = test_db.rows("""
-      select first_open_month, (select count(*) from closed_month), (select count(*) from figure)
+      select first_open_month, (select count(*) from closed_month), (select count(*) from figure),
+        (select count(*) from posting), (select count(*) from journal_row)
       from books
       """)[0]
       .map(cell => cell else "null")
       .join(" ")
-    expect saved == "2026-08 1 2" or (saved == "2026-07 0 0" and reply.end is not :status(201))
+    expect saved == "2026-08 1 2 2 2"
+      or (saved == "2026-07 0 0 0 0" and reply.end is not :status(201))
   })
 }
 
@@ -182,6 +220,8 @@ fn set_up_owner(name: Str, stage: Stage) -> Customer {
       [
         (everyone, "select * from closed_month where month <= '2026-08' order by month"),
         (everyone, "select * from figure where month <= '2026-08' order by month, line_id"),
+        (everyone, "select * from posting where month <= '2026-08' order by 1, 2, 3, 4"),
+        (everyone, "select * from journal_row where month <= '2026-08' order by 1, 2, 3"),
       ]
     },
   }
@@ -214,7 +254,7 @@ test "no request panics or breaks a rule of the database" (seed: request_search.
 
 // The access test knows a leak by a name or a changed row, and figures have neither. These two play
 // a scene twice, and compare everything that Bo is sent.
-test "an owner can't tell what another's lines accrued or were billed" {
+test "an owner can't tell what another's lines accrued, were billed or are coded to" {
   set_time_limit(5m)
   two_worlds.run(office.with_server, worlds => {
     (ann, bo) = two_owners()
@@ -253,6 +293,7 @@ fn two_owners() -> (Team, Team) {
 
 fn accrue_and_bill(team: Team, line: TestLine, confirmed: Int, fields: Str) -> Reply {
   _ = team.confirm(line, "2026-07-10", "\"quantity\":{confirmed}")
+  _ = team.recode(line, "6100/C{confirmed} 100")
   _ = team.close("2026-07")
   _ = team.bill(line, "A-1", "2026-07-10", fields)
   team.close("2026-08")
