@@ -33,7 +33,8 @@ def call(method, path, body=None, token=ADMIN, copy=0):
     began = time.monotonic()
     try:
         with urllib.request.urlopen(request, timeout=600) as reply:
-            answer = json.loads(reply.read(), parse_float=Decimal)
+            text = reply.read().decode()
+            answer = text if path.endswith(".csv") else json.loads(text, parse_float=Decimal)
     except urllib.error.HTTPError as error:
         raise AssertionError(f"{method} {path}: {error.code} {error.read()}") from None
     route = method + " " + "".join(c for c in path if not c.isdigit())
@@ -71,7 +72,7 @@ def bill(number, line_ids, quantity, amount, copy=0):
 
 def sample_tables():
     if os.environ.get("STALE_STATISTICS"):
-        statement = "analyze purchase_order, line, confirmation, invoice_item, figure"
+        statement = "analyze purchase_order, line, confirmation, invoice_item, figure, coding, posting"
         subprocess.run(["psql", os.environ["DATABASE_URL"], "-qc", statement], check=True)
 
 
@@ -220,6 +221,56 @@ def run_many_milestones(owner_id):
     assert len(call("GET", "/draft/figures?is_flagged=true")["items"]) == 200
 
 
+def read_journal(month):
+    rows = [row.split(",") for row in call("GET", f"/months/{month}/journal.csv").splitlines()[1:]]
+    assert rows == sorted(rows)
+    return {(row[1], row[2]): Decimal(row[3]) - Decimal(row[4]) for row in rows}
+
+
+def run_split_lines(owner_id):
+    """Splits each line 20 ways over 10,000 pairs, with the longest codes, in orders that fill a
+    request. They're accrued, and then billed for half as much while 500 are corrected to one pair."""
+    pairs = [[(f"{n:020}", f"{share:020}") for share in range(20)] for n in range(500)]
+    term = {"starts_on": "2024-01-15", "ends_on": "2024-01-15"}
+    line = {"method": "service", "description": "Rent", "amount": LARGEST, **term}
+    lines = [
+        {**line, "coding": [{"ledger_account": a, "cost_centre": c, "percent": 5} for a, c in own]}
+        for own in pairs
+    ]
+    order = {"vendor": "Estate", "owner_id": owner_id, "lines": lines}
+    line_ids = [
+        [each["id"] for each in call("POST", "/orders", {**order, "reference": f"S-{n}"})["lines"]]
+        for n in range(2 * ORDERS)
+    ]
+
+    def close_as_drafted():
+        lists = ["journal", "postings", "postings?cost_centre=ALL"]
+        drafts = [call("GET", f"/draft/{each}")["items"] for each in lists]
+        month = close_next()["month"]
+        assert drafts == [call("GET", f"/months/{month}/{each}")["items"] for each in lists]
+        return read_journal(month)
+
+    total, part = ORDERS * 1000 * LARGEST, LARGEST // 20
+    accrued = {pair: 2 * ORDERS * part for own in pairs for pair in own}
+    sample_tables()
+    assert close_as_drafted() == {**accrued, ("ACCRUALS", ""): -total}
+
+    item = {"delivered_on": "2024-01-15", "days": 1, "amount": LARGEST // 2}
+    for number, ids in enumerate(line_ids):
+        items = [{**item, "line_id": line_id} for line_id in ids]
+        call("POST", "/invoices", {"number": f"S-{number}", "items": items})
+    coding = [{"ledger_account": "6400", "cost_centre": "ALL", "percent": 100}]
+    for line_id in line_ids[-1]:
+        call("PUT", f"/lines/{line_id}/coding", {"coding": coding, "is_correction": True})
+
+    assert close_as_drafted() == {
+        **{pair: (2 * ORDERS - 1) * part // 2 - amount for pair, amount in accrued.items()},
+        ("6400", "ALL"): 500 * LARGEST // 2,
+        ("ACCRUALS", ""): total,
+        ("INVOICES", ""): -total // 2,
+    }
+
+
 servers = [start(port) for port in PORTS]
 try:
     for port in PORTS:
@@ -231,6 +282,7 @@ try:
     run_races(owner_id, owner)
     run_busy_line_stale(busy_line_id, owner)
     run_many_milestones(owner_id)
+    run_split_lines(owner_id)
 finally:
     for server in servers:
         server.terminate()
