@@ -525,16 +525,6 @@ pub Migrations is db.Schema {
     db_rules.on_update("posting_is_final", "posting", "false"),
     db_rules.on_delete("posting_is_kept", "posting", "false"),
 
-    // This reads only a posting's month, so it runs once for a closing.
-    db_rules.on_insert(
-      "posting_comes_with_its_closing",
-      "posting",
-      """
-        (select count(*) from posting where month = new.month)
-          = (select postings from closed_month where month = new.month)
-        """,
-    ),
-
     // The next closing reverses a month's accruals on its `accrual_account`.
     db.step(
       "count_journal_rows",
@@ -566,12 +556,32 @@ pub Migrations is db.Schema {
     ),
     db_rules.on_update("journal_row_is_final", "journal_row", "false"),
     db_rules.on_delete("journal_row_is_kept", "journal_row", "false"),
-    db_rules.on_insert(
-      "journal_row_comes_with_its_closing",
-      "journal_row",
+
+    // A rule on each new posting would cost ten times what saving it does. So each statement that
+    // adds any leaves one row here, and the rule below is about those.
+    db.step(
+      "create_journal_additions",
       """
-        (select count(*) from journal_row where month = new.month)
-          = (select journal_rows from closed_month where month = new.month)
+        create table journal_addition (id bigserial primary key, month text not null);
+        create function note_journal_addition() returns trigger language plpgsql as $$
+          begin
+            insert into journal_addition (month) select distinct month from added;
+            return null;
+          end $$;
+        create trigger postings_are_noted after insert on posting
+          referencing new table as added for each statement execute function note_journal_addition();
+        create trigger journal_rows_are_noted after insert on journal_row
+          referencing new table as added for each statement execute function note_journal_addition()
+        """,
+    ),
+    db_rules.on_insert(
+      "journal_comes_with_its_closing",
+      "journal_addition",
+      """
+        exists (
+          select 1 from closed_month where month = new.month
+            and postings = (select count(*) from posting where month = new.month)
+            and journal_rows = (select count(*) from journal_row where month = new.month))
         """,
     ),
     db_rules.on_insert(

@@ -138,10 +138,10 @@ test "the database itself refuses to change what a closed month posted" {
     )
     expect breaks("journal_row_is_kept", tx => tx.execute("delete from journal_row"))
     for month in ["2026-07", "2026-08"] {
-      expect breaks("journal_row_comes_with_its_closing", tx => tx.execute("""
+      expect breaks("journal_comes_with_its_closing", tx => tx.execute("""
         insert into journal_row values ({month}, '1', 'A', 5, 0), ({month}, '1', 'B', 0, 5)
         """))
-      expect breaks("posting_comes_with_its_closing", tx => tx.execute("""
+      expect breaks("journal_comes_with_its_closing", tx => tx.execute("""
         insert into posting values ({month}, 1, '1', 'A', 5), ({month}, 1, '1', 'B', -5)
         """))
     }
