@@ -42,9 +42,31 @@ pub Pair is Ordered
 // A debit, or if it's negative a credit.
 pub data Entry is Row { pair: Pair, amount: Money }
 
+pub spec fn cents_in(entries: [Entry]) -> Int { entries.sum(entry => entry.amount.units) }
+
+pub spec fn cents_on(pair: Pair, entries: [Entry]) -> Int {
+  entries.sum(entry => if entry.pair == pair { entry.amount.units } else { 0 })
+}
+
 // Each share gets its exact part, rounded toward zero. The leftover cents go to the largest
 // remainders, and on a tie to the share that's listed first.
 pub fn split(amount: Money, coding: Coding) -> List<Entry> {
+  claim cents_in(result) == amount.units
+  claim if amount == 0 {
+    every pair: Pair { cents_on(pair, result) == 0 }
+  }
+
+  claim result.size == coding.size
+
+  // Each share's pair gets its exact part, to less than a cent.
+  claim every i in 0..coding.size {
+    result[i].pair.ledger_account == coding[i].ledger_account
+      and result[i].pair.cost_centre == coding[i].cost_centre
+      and -100_000
+        < result[i].amount.units * 100_000 - amount.units * coding[i].percent.units
+        < 100_000
+  }
+
   parts = amount.split_by_weights(coding.map(share => share.percent.units))
     else panic("a coding's percents are above zero")
   List.filled_by(coding.size, i => Entry {
