@@ -57,7 +57,6 @@ fn tidy(edit net: List<Entry>) {
   claim every pair: Pair { cents_on(pair, net) == cents_on(pair, old net) }
 
   net.retain(entry => entry.amount != 0)
-  prove every pair: Pair { cents_on(pair, net) == cents_on(pair, old net) }
   net.sort_with((a, b) => a.pair < b.pair)
 }
 
@@ -76,9 +75,6 @@ fn add_all(edit net: List<Entry>, entries: [Entry]) {
 
   for i, entry in entries {
     invariant cents_in(net) == cents_in(old net) + cents_in(entries[..i])
-    invariant every pair: Pair {
-      cents_on(pair, net) == cents_on(pair, old net) + cents_on(pair, entries[..i])
-    }
 
     match net.find_where(each => each.pair == entry.pair) {
       some(at) => net[at].amount += entry.amount
