@@ -64,8 +64,9 @@ fn close(accountant: Accountant, edit tx: Tx, month: YearMonth) -> Created<Close
     }
 
     _ = tx.insert_all(turn.figures(), booked)
-    to_post = postings.of_batch(edit tx, accountant, batch)
-    posted += tx.insert_all(turn.postings(), to_post)
+    postings.in_parts(edit tx, accountant, batch, (same, part) => {
+      posted += same.insert_all(turn.postings(), part)
+    })
   }
 
   control = ledger.control_entries(edit tx, accountant, totals)

@@ -13,8 +13,6 @@ pub data LineCoding is Row {
   is_correction: Bool = false,
 }
 
-pub fn LineCoding.corrects(self, month: YearMonth) -> Bool { @is_correction and @month == month }
-
 // Each of these replaces any other that its line has been given since the last closing.
 pub fn save(edit tx: Tx, turn: Turn, codings: [LineCoding]) {
   replacing: sql.Conflict<access.Codings, sql.Everyone> = """

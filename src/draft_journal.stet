@@ -61,7 +61,9 @@ fn Window.fill(edit self, edit tx: Tx, accountant: Accountant) {
   var totals = Totals { month }, cursor = Cursor { month }
   while cursor.next_batch(edit tx, access.as_viewer(accountant)) is some(batch) {
     for line in batch.figures() { totals.add(line.figure.value) }
-    for posting in postings.of_batch(edit tx, accountant, batch) { @add(posting.entry) }
+    postings.in_parts(edit tx, accountant, batch, (_, part) => {
+      for posting in part { @add(posting.entry) }
+    })
   }
 
   for entry in ledger.control_entries(edit tx, accountant, totals) { @add(entry) }
@@ -117,10 +119,13 @@ fn list_postings(
   while found.size <= paging.limit {
     batch = cursor.next_batch(edit tx, viewer)
       else return Page { items: views(edit tx, viewer, found), next: none }
-    found.append(postings.of_batch(edit tx, accountant, batch).filter(posting => {
-      filter.keeps(posting.entry.pair)
-        and (posting.line_id > first_line or posting.entry.pair > after_pair)
-    }))
+    postings.in_parts(edit tx, accountant, batch, (_, part) => {
+      if found.size > paging.limit { return }
+      found.append(part.filter(posting => {
+        filter.keeps(posting.entry.pair)
+          and (posting.line_id > first_line or posting.entry.pair > after_pair)
+      }))
+    })
   }
 
   last = found[paging.limit - 1]
