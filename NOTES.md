@@ -31,8 +31,9 @@ None.
 - A line or an invoice's item is for at most 100,000,000,000 and a quantity of 1,000,000,000. An
   order or an invoice has at most 1,000 lines, and a request at most 1 MiB. An invoice is refused if
   it would take a line's total, in any month, past 10^16 or a quantity of 10^14.
-- A month can't be closed while one of its totals is past about 9 * 10^16, and the report on owners
-  fails if one owner's late invoices for a month are. Nothing limits how many documents there are.
+- A month can't be closed while one of its totals, postings or journal rows is past about 9 * 10^16,
+  and the report on owners fails if one owner's late invoices for a month are. Nothing limits how many
+  documents there are.
 - "Today" is the date at UTC+14, so that nobody's own date is in the future. A document can't be
   dated after it, and a month can be closed once it's past.
 - An order's reference is unique, just as it's spelled. Its lines can't be edited: mark a wrong one
@@ -85,6 +86,9 @@ None.
   centre and so stays apart.
 - A filter on postings that isn't a valid code gets 400, and an empty one narrows nothing.
   `/books/ledger` gets 409 until the books are open.
+- A journal's CSV is built within a request's 256 MiB of memory, which holds two million rows.
+- A write whose reply is over 1 MiB, as a large coded order's may be, gets 409 if it's repeated with
+  the same `Idempotency-Key`. It's still made only once.
 - Writes wait while a month is closing, and get 503 after 30 seconds. There's no cap on how many, and
   if 14 are waiting on one copy of the server, most reads there wait too. A write that's waiting is
   still made if its token is replaced meanwhile.

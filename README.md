@@ -1,6 +1,6 @@
 # Month-end purchase accruals
 
-An HTTP service on Postgres that estimates the cost of things received but not yet billed, and clears each estimate as the invoices arrive. Accountants enter orders and invoices and close months. An order's owner confirms its progress.
+An HTTP service on Postgres that estimates the cost of things received but not yet billed, and clears each estimate as the invoices arrive. Accountants enter orders and invoices and close months. An order's owner confirms its progress. Each closing comes with its journal for the general ledger.
 
 | A line's `method` | is measured in | and counts as received |
 |-|-|-|
@@ -17,7 +17,7 @@ Postgres 14 or later has to be installed. This builds tmp/main, and serves on 12
     stet build
     kit/bin/with-database tmp/main
 
-In production, run the program with `DATABASE_URL` and `ADMIN_TOKEN`, and if you need them `HOST`, `PORT` and `HOSTS` (the names that it answers to). It creates its own tables, and several copies can share them. A build from before billed milestones were flagged can't close a month that has one.
+In production, run the program with `DATABASE_URL` and `ADMIN_TOKEN`, and if you need them `HOST`, `PORT` and `HOSTS` (the names that it answers to). It creates its own tables, and several copies can share them. Once this build has started on a database, a build from before journals can't close a month there.
 
 From another shell with the same `ADMIN_TOKEN`:
 
@@ -26,11 +26,13 @@ From another shell with the same `ADMIN_TOKEN`:
     ANN=$(api $ADMIN_TOKEN /accounts/2/token '{}' | cut -d'"' -f4)
     api $ADMIN_TOKEN /books '{"first_open_month":"2026-07"}'
     api $ADMIN_TOKEN /orders '{"reference":"PO-1","vendor":"Acme","owner_id":2,"lines":[
-      {"method":"goods","description":"Chairs","quantity":10,"unit_price":100},
+      {"method":"goods","description":"Chairs","quantity":10,"unit_price":100,
+        "coding":[{"ledger_account":"6100","cost_centre":"OPS","percent":100}]},
       {"method":"service","description":"Cleaning","amount":920,"starts_on":"2026-07-01","ends_on":"2026-09-30"},
       {"method":"milestone","description":"Design","amount":5000,"due_on":"2026-07-15"}]}'
     api $ANN /lines/1/confirmations '{"as_of":"2026-07-20","quantity":6}'
     api $ADMIN_TOKEN /months/2026-07/close '{}'  # accrues 600 + 310, and flags the design
+    api $ADMIN_TOKEN /months/2026-07/journal.csv # debits 6100/OPS 600, and UNCODED 310
     api $ADMIN_TOKEN /invoices '{"number":"A-1","items":[
       {"line_id":1,"delivered_on":"2026-07-20","quantity":10,"amount":1040}]}'  # lands in August
     api $ADMIN_TOKEN /draft                      # clears the 600
@@ -45,22 +47,40 @@ The roles are `owner`, `accountant` and `admin`, and each may call the routes of
 | `GET /accounts` | accountant | Lists the accounts |
 | `POST /books` | accountant | Opens the books, once |
 | `GET /books` | owner | Shows the first open month |
+| `GET /books/ledger`, `PUT /books/ledger` | accountant | Shows or sets the `accrual_account` and the `invoice_account`, which differ, and start as `ACCRUALS` and `INVOICES` |
 | `POST /orders`, `PUT /orders/:id/owner` | accountant | Enters an order, or gives it a new `owner_id` |
-| `GET /orders`, `/orders/:id`, `/lines/:id` | owner | Shows orders, and each line's `open_accrual` and `expense` so far |
+| `GET /orders`, `/orders/:id`, `/lines/:id` | owner | Shows orders, and each line's `coding`, `open_accrual` and `expense` so far |
+| `PUT /lines/:id/coding` | accountant | Gives a line a new `coding`, with an optional `is_correction` |
 | `POST /lines/:id/confirmations` | the order's owner | Confirms the **total** `quantity` or `percent` done, `as_of` a day |
 | `GET /lines/:id/confirmations`, `/lines/:id/figures` | owner | Lists a line's confirmations, or its closed months |
 | `POST /invoices` | accountant | Enters an invoice, or with negative numbers a credit note. An item with `"is_final":true` marks its line as final |
 | `GET /invoices/:id`, `/lines/:id/invoices` | accountant | Shows an invoice, or a line's items |
 | `PUT /lines/:id/final`, `DELETE /lines/:id/final` | accountant | Says that no more invoices will come, which releases the accrual, or takes that back |
 | `GET /draft`, `/draft/figures` | accountant | Shows what closing the first open month would book |
+| `GET /draft/journal`, `/draft/postings` | accountant | Shows what it would post to the ledger |
 | `POST /months/:month/close` | accountant | Closes the first open month for good, once it has ended |
 | `GET /months`, `/months/:month`, `/months/:month/figures` | accountant | Shows closed months' totals, or one's lines |
+| `GET /months/:month/journal`, `/months/:month/journal.csv` | accountant | Lists a closed month's net `debit` or `credit` for each account and cost centre, or gives all the rows as CSV |
+| `GET /months/:month/postings` | accountant | Lists each line's net `amount` for each pair, debits positive. `?ledger_account=` and `?cost_centre=` narrow it, and the draft's too |
 | `GET /reports/stale-accruals?months=3` | accountant | Lists the accruals that have waited for their own bills through that many more closings |
 | `GET /reports/owner-estimates?months=12` | accountant | Compares what owners confirmed (`estimated`) with the quantities that were billed later (`billed_at_order_price`), both at the order's price, and marks who `is_regularly_low`. `invoiced` is what those bills came to |
 
 In a month's figures, the closing accrual is `opening_accrual - cleared + accrued`, and `expense` is `invoiced - cleared + accrued`. Add `?is_flagged=true` to a month's or the draft's figures for the unconfirmed milestones. A list has up to 200 `items`, and a `next` to pass as `?after=`. A write that's repeated with the same `Idempotency-Key` header gets the first reply, except for a new token.
 
 The stale report goes by each bill's `delivered_on`, so it shows a month whose bill never came even if later months were billed. A bill that's dated in another month than its delivery can mislead it. And a later bill in an open month can hide the gap until that month closes.
+
+## The journal
+A line's `coding` has 1 to 20 shares, each with its own pair of `ledger_account` and `cost_centre`, and a `percent` above zero with up to three places. They sum to 100. A code is 1 to 20 of A-Z, 0-9 and `-`. A line with no coding posts to `UNCODED`/`UNCODED`, as all do in the months that were closed before there were journals.
+
+A closing reverses the last one's accruals where they were posted. It then debits each line's accrual and the month's invoices by its present coding, and credits the two control accounts. So recoding moves the open accrual, and leaves earlier invoices alone. With `"is_correction":true`, the next closing also takes those back, even for a finished line, and splits all of them as one amount. Each share's part is rounded toward zero, and the leftover cents go to the largest remainders, or on a tie to the first share.
+
+These are single runs on four cores. Other writes wait for a closing, and get 503 after 30 seconds.
+
+| 100,000 lines that all post | Closing | A page of `/draft/journal` |
+|-|-|-|
+| With no coding | 16 s, where it took 12 s with no journal | 1 s |
+| Split 20 ways over 10,000 pairs, beside 100,000 flagged milestones | about 2 minutes | 8 s |
+| Split 20 ways over 2,000,000 pairs | about 2.5 minutes | 5 s |
 
 ## What's proved, and what isn't
 The numbers in brackets are those of the rules in NOTES.md.
@@ -75,13 +95,20 @@ The numbers in brackets are those of the rules in NOTES.md.
 - A line is left out of a closing exactly when it's fully invoiced, isn't flagged, has no accrual, and its invoices' total hasn't changed. [4, 8]
 - The month that's chosen for a document is its own if that's open, and otherwise the first open one. [2]
 
-It's also proved that adding a line to a month's total is exact, and is refused only if the sum is too large to hold. The proofs stop at the database. They don't cover reading those inputs, saving the results, which figures go in which total, the reports or who may do what.
+**Proved,** for what one closing posts for one line, given its figure, its last and present codings, and for a correction what stands in the ledger:
+- An amount's parts add up to it exactly, and each is less than a cent from its share's exact part. Which shares get the leftover cents is only tested.
+- The line's postings add up to its expense, and none is zero. For a correction, that assumes that what stands adds up to its earlier invoices and its opening accrual. [10]
+- If a pair held just some of the line's invoices and its part of the last accrual, it then holds just invoices and its part of the new accrual, which is nothing once that's gone. Its invoices grow by its part of the month's, or after a correction are its part of them all. [12]
+
+It's also proved that adding a line to a month's total is exact, and is refused only if the sum is too large to hold. The proofs stop at the database. They don't cover reading those inputs, saving the results, which figures go in which total, the control accounts, netting postings into a journal, the reports or who may do what.
 
 **Checked by the database at every commit,** for any route or other program. These are checks at run time, and not proofs:
 - A closed month's totals and figures can't be changed, deleted or added to, and it can't be reopened. [1]
 - A document is stored in its own month if that's open, and otherwise in the first open one. It can't then be changed or deleted, and a line's terms can't be changed. Another program could still add an item to an invoice, in an open month. [1, 2]
 - The first open month moves on by one month at a time, and only together with that month's closing. A month's totals are the sums of its figures, and it leaves out only finished lines, so never one that should be flagged. [4, 8]
 - Each closing is worked out again in SQL, from the stored terms, confirmations, invoices and final marks. Each line's received and unbilled quantities, accrual, invoiced amounts, flag and `unconfirmed` have to agree, and its stored expenses have to equal its invoices plus its accrual. How the change in the accrual is split into `cleared` and `accrued` isn't checked there. [3, 4, 5]
+- Each closing has a journal that balances, and whose rows with a cost centre net to the month's expense. Each of those rows is the net of its pair's postings, and each line's postings add up to its expense. Whether they went to the right pairs and control accounts isn't checked there. [10]
+- A closed month's journal, postings and codings can't be changed, deleted or added to. A posting's `reference`, `vendor` and `description` are read from its order, where no route changes them. [11]
 - In every month, a line's billed quantity and amount are at least zero, and within the limits that the proofs assume.
 - A vendor's invoice number is used once, as the server has spelled it for comparing. [6]
 - A confirmation is in the name of the order's owner, and the first admin has no stored token. [7]
@@ -89,7 +116,8 @@ It's also proved that adding a line to a month's total is exact, and is refused 
 Months that were closed before a check was added aren't checked again, except that each figure's columns add up. They keep the flags that they were closed with.
 
 **Only tested:**
-- Both reports, a line's figures between closings, and the month from which a final mark counts. Generated histories compare those, and every figure and total, with a separate model of the books. They have two owners, several orders with generated terms, handovers, credit notes and invoices with several items, and they cross a new year and often a leap day. Other tests start from what was really delivered. They check that the stale report has just the deliveries whose bills are overdue, and that an owner's month is low just when they confirmed too few, whatever the vendor charged or delivered past the order [9]. A price can still decide whether a month is judged at all, in the one case that's first in NOTES.md.
+- Both reports, a line's figures between closings, and the month from which a final mark counts. Generated histories compare those, and every figure and total, with a separate model of the books. They have two owners, several orders with generated terms, handovers, credit notes and invoices with several items, and they cross a new year and often a leap day. Other tests start from what was really delivered. They check that the stale report has just the deliveries whose bills are overdue, and that an owner's month is low just when they confirmed too few, whatever the vendor charged or delivered past the order [9]. A price can still decide whether a month is judged at all, which is that rule's one exception.
+- Which pairs and control accounts a closing posts to, and that the draft shows the same. The generated histories also recode and correct lines and change the control accounts. They compare every journal and posting with a model that remembers where each cent went, and end by checking that no cent is left behind [12]. Examples cover paging, the CSV, and the journals of months that an older build closed.
 - Who may see and do what [7]. Every route is tried as another owner, before and after closings, and two tests check that no reply to one owner depends on another's figures. Ids are counted up for everyone together, so an owner can tell how many orders, lines and confirmations others have entered.
 - Retries, crashes, and writes that race a closing, both simulated and on two real copies of the server.
-- Size. A script runs two real copies of the server with the largest orders, invoices and credit notes, a line with 50,000 bills, and thousands of flagged milestones. slow/hundred_thousand_lines.sh does that with 100,000 lines of goods and as many milestones, where the slowest closing took about 22 seconds on four cores. By hand, after a year in which each of 30,000 lines was billed late every month, a closing took 6 to 8 seconds and each report about 3.
+- Size. A script runs two real copies of the server with the largest orders, invoices and credit notes, a line with 50,000 bills, and thousands of flagged milestones and of lines that are split 20 ways. Another corrects lines that were recoded in each of 100 months. slow/hundred_thousand_lines.sh runs the first with 100,000 lines of each kind. By hand, after a year in which each of 30,000 lines was billed late every month, each report took about 3 seconds.

@@ -1,6 +1,6 @@
 #!/bin/sh
 # Runs test/real_size.py with 100,000 lines, on the development database, and prints each route's
-# slowest call. It takes about four minutes. Build the program first.
+# slowest call. It takes about ten minutes. Build the program first.
 set -e
 top=$(cd "$(dirname "$0")/.." && pwd)
 work=$(mktemp -d)
