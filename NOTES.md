@@ -1,7 +1,9 @@
 # Notes
 
 ## Open questions about the spec
-None.
+- When an order's vendor is fixed, are its earlier invoices the new vendor's too? For rule 6 we take
+  it that they are, so the new vendor can't use their numbers again, on any of its orders. If it really
+  has another invoice with such a number, that has to be entered under a different one.
 
 ## Rules that must always hold
 1. A closed month's figures never change, including its flags.
@@ -12,7 +14,7 @@ None.
    billed.
 5. We accrue what was received and not yet billed: never less than nothing, never more than the
    order is worth, and never something that an invoice already covers.
-6. No invoice is counted twice.
+6. No invoice is counted twice, even if its order's vendor has been fixed since.
 7. Only an order's owner confirms its progress, only accountants keep the books, and an owner sees
    nobody else's orders.
 8. Months close one at a time, and none is skipped. A closing has every line that isn't finished,
@@ -21,9 +23,12 @@ None.
    a line that the month's closing left out, and once a line is fully invoiced, that can turn on
    amounts alone, as when a rebate lands in that month or its bills were free.
 10. Every journal balances to the cent, and its rows with a cost centre net to the month's `expense`.
-11. A closed month's journal and postings never change.
+11. A closed month's journal and postings never change, including a posting's vendor and description.
 12. Once a line's accrual is gone, no cent of it is left on any account or cost centre, however it was
     split or recoded.
+13. Fixing a vendor or a description moves no money: every accrual, expense and flag is what it would
+    have been.
+14. A fix that's refused changes nothing, and one that's accepted changes no other order.
 
 ## Other rules
 - There's one company and one currency. Amounts have two decimal places, unit prices four, and
@@ -36,8 +41,11 @@ None.
   documents there are.
 - "Today" is the date at UTC+14, so that nobody's own date is in the future. A document can't be
   dated after it, and a month can be closed once it's past.
-- An order's reference is unique, just as it's spelled. Its lines can't be edited: mark a wrong one
-  as final, and enter another order. An order that's entered late catches up in the first open month.
+- An order's reference is unique, just as it's spelled. It can't be edited, and nor can a line's
+  quantities, prices or dates: mark a wrong line as final, and enter another order. An order that's
+  entered late catches up in the first open month.
+- A vendor or a description can be fixed at any time, even on an order that's billed or finished. It
+  has the limits of a new order's, and is kept just as it's given.
 - Any account can own an order, and an accountant can hand one to a new owner. An accountant or an
   admin can't confirm someone else's.
 - Standing in for an owner needs no second person's approval: an accountant can hand an order to
@@ -48,6 +56,9 @@ None.
 - Of a line's confirmations, the one with the latest date counts, and then the last one entered.
 - An invoice's lines are all on one vendor's orders. Vendors and invoice numbers are compared without
   regard to case or surrounding spaces.
+- An invoice keeps the vendor's name that it was entered in. Its number is taken for that vendor, and
+  for the present vendor of each order that it bills. A fix is accepted even if that leaves a vendor
+  with two invoices of one number, and both still count.
 - There are no prepayments. A bill that comes in advance is an expense in the month where it lands.
 - A line is "fully invoiced" once its invoices cover all that was ordered, at whatever price, or an
   accountant says that no more will come.
