@@ -274,6 +274,19 @@ pub fn postings(_: Accountant) -> sql.Rows<Postings> { Postings.rows().read_only
 
 pub fn Turn.postings(self) -> sql.Writable<Postings, sql.Everyone> { Postings.rows() }
 
+// The database fills these two itself, when an order's vendor or a line's description changes.
+pub type FormerVendors {}
+FormerVendors is tables.Shared { name = "former_vendor" }
+
+pub fn former_vendors(_: Accountant) -> sql.Rows<FormerVendors> { FormerVendors.rows().read_only() }
+
+pub type FormerDescriptions {}
+FormerDescriptions is tables.Shared { name = "former_description" }
+
+pub fn former_descriptions(_: Accountant) -> sql.Rows<FormerDescriptions> {
+  FormerDescriptions.rows().read_only()
+}
+
 pub type JournalRows {}
 JournalRows is tables.Shared { name = "journal_row" }
 

@@ -622,5 +622,49 @@ pub Migrations is db.Schema {
           group by entry.line_id having sum(entry.amount) <> 0)
         """,
     ),
+
+    // A closed month's postings keep the text that they were closed with. So the first change to a
+    // vendor or a description since a closing saves the old one, under the first open month.
+    db.step(
+      "create_former_vendors",
+      """
+        create table former_vendor (
+          order_id bigint not null references purchase_order,
+          replaced_in text not null,
+          vendor text not null,
+          primary key (order_id, replaced_in));
+        create function save_former_vendor() returns trigger language plpgsql as $$
+          begin
+            insert into former_vendor select old.id, first_open_month, old.vendor from books
+            on conflict do nothing;
+            return null;
+          end $$;
+        create trigger former_vendor_is_saved after update of vendor on purchase_order
+          for each row when (new.vendor <> old.vendor) execute function save_former_vendor()
+        """,
+    ),
+    db_rules.on_update("former_vendor_is_final", "former_vendor", "false"),
+    db_rules.on_delete("former_vendor_is_kept", "former_vendor", "false"),
+    db.step(
+      "create_former_descriptions",
+      """
+        create table former_description (
+          line_id bigint not null references line,
+          replaced_in text not null,
+          description text not null,
+          primary key (line_id, replaced_in));
+        create function save_former_description() returns trigger language plpgsql as $$
+          begin
+            insert into former_description select old.id, first_open_month, old.description from books
+            on conflict do nothing;
+            return null;
+          end $$;
+        create trigger former_description_is_saved after update of description on line
+          for each row when (new.description <> old.description)
+          execute function save_former_description()
+        """,
+    ),
+    db_rules.on_update("former_description_is_final", "former_description", "false"),
+    db_rules.on_delete("former_description_is_kept", "former_description", "false"),
   ]
 }

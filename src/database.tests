@@ -148,6 +148,33 @@ test "the database itself refuses to change what a closed month posted" {
   })
 }
 
+test "the database itself keeps the text that a closed month's postings had" {
+  with_july_closed(team => with db.Pool = db.new_pool(), Db = test_db.of_scene() {
+    july = team.accountant.get("/months/2026-07/postings")
+    expect july.text_at("items.0.vendor") == "Acme"
+    expect july.text_at("items.0.description") == "Chairs"
+    for text in ["first", "second"] {
+      db.transaction(tx => {
+        tx.execute("update purchase_order set vendor = {text}")
+        tx.execute("update line set description = {text}")
+      })
+
+      expect team.accountant.get("/months/2026-07/postings").body == july.body
+    }
+
+    expect breaks(
+      "former_vendor_is_final",
+      tx => tx.execute("update former_vendor set vendor = 'other'"),
+    )
+    expect breaks("former_vendor_is_kept", tx => tx.execute("delete from former_vendor"))
+    expect breaks(
+      "former_description_is_final",
+      tx => tx.execute("update former_description set description = 'other'"),
+    )
+    expect breaks("former_description_is_kept", tx => tx.execute("delete from former_description"))
+  })
+}
+
 // A closing to be saved by hand. It starts as the server's draft, and a test then spoils it.
 data Closing { figures: List<LineFigure>, totals: Totals, next_month: Text }
 

@@ -109,6 +109,7 @@ fn download(accountant: Accountant, edit tx: Tx, month: YearMonth) -> http.Respo
   }
 }
 
+// A posting shows the text that it was closed with, which is the first to be replaced after that.
 fn list_postings(
   accountant: Accountant,
   edit tx: Tx,
@@ -119,7 +120,15 @@ fn list_postings(
   closing.check_closed(accountant, edit tx, month)
   viewer = access.as_viewer(accountant)
   var rows: sql.Rows<PostingView> = """
-    select posting.*, reference, vendor, description
+    select posting.*, reference,
+      coalesce((
+        select former_vendor.vendor from {access.former_vendors(accountant)}
+        where former_vendor.order_id = line.order_id and former_vendor.replaced_in > posting.month
+        order by former_vendor.replaced_in limit 1), purchase_order.vendor) as vendor,
+      coalesce((
+        select former_description.description from {access.former_descriptions(accountant)}
+        where former_description.line_id = line.id and former_description.replaced_in > posting.month
+        order by former_description.replaced_in limit 1), line.description) as description
     from {access.postings(accountant)}
     join {access.lines(viewer)} on line.id = posting.line_id
     join {access.orders(viewer)} on purchase_order.id = line.order_id
