@@ -13,13 +13,14 @@ import ./accrual { Amount, Billing, Count, Money, Total }
 import ./codings { LineCoding }
 import ./figures { Facts, Standing }
 import ./shares { Coding, Share }
-import ./terms { Terms }
+import ./terms { Description, Terms }
 
 pub fn add_routes(edit router: http.Router<Text>) {
   router.query("GET /lines/:id", show)
   router.change("PUT /lines/:id/final", finish)
   router.change("DELETE /lines/:id/final", reopen)
   router.change("PUT /lines/:id/coding", recode)
+  router.change("PUT /lines/:id/description", fix_description)
 }
 
 pub data Position is Row {
@@ -178,5 +179,14 @@ fn recode(accountant: Accountant, edit tx: Tx, id: Int, new: Recoding) -> LineVi
 
   codings.save(edit tx, turn, [coding])
   tx.log_after_commit("account {turn.viewer.id} recoded line {id}")
+  show(turn.viewer, edit tx, id)
+}
+
+data NewDescription is Json { description: Description }
+
+fn fix_description(accountant: Accountant, edit tx: Tx, id: Int, new: NewDescription) -> LineView {
+  turn = access.take_turn(edit tx, accountant)
+  tx.must_change("update {turn.lines()} set description = {new.description} where id = {id}")
+  tx.log_after_commit("account {turn.viewer.id} set the description of line {id}")
   show(turn.viewer, edit tx, id)
 }

@@ -194,6 +194,7 @@ fn set_up_owner(name: Str, stage: Stage) -> Customer {
   if stage != :never_closed { team.close_next() }
   _ = team.bill(goods, name, "2026-07-10", `"quantity":2,"amount":230`)
   _ = team.recode(goods, "6100/OPS 60, 6300/LAB 40", is_correction: true)
+  _ = team.fix_description(goods, "{name} fixed")
   if stage == :settled {
     // If any of the milestone's work were billed, a lower confirmation would bring it back.
     _ = team.invoice("{name} last", [
@@ -210,8 +211,8 @@ fn set_up_owner(name: Str, stage: Stage) -> Customer {
     staff: [admin(), team.accountant],
     staff_only: [
       "/accounts/*", "POST /books", "/books/ledger", "POST /orders", "/orders/:id/owner",
-      "/invoices/*", "/lines/:id/invoices", "/lines/:id/final", "/lines/:id/coding", "/months/*",
-      "/draft/*", "/reports/*",
+      "/invoices/*", "/lines/:id/invoices", "/lines/:id/final", "/lines/:id/coding",
+      "/lines/:id/description", "/months/*", "/draft/*", "/reports/*",
     ],
     refused: [(team.accountant, "POST /accounts/*")],
     never_changes: if stage != :settled {

@@ -100,6 +100,11 @@ pub fn Team.recode(self, line: TestLine, shares: Str, is_correction: Bool = fals
   @accountant.put("/lines/{line.id}/coding", "\{\"coding\":{coding_json(shares)}{more}}")
 }
 
+pub fn Team.fix_description(self, line: TestLine, description: Str) -> Reply {
+  body = json.object().text("description", description).finish()
+  @accountant.put("/lines/{line.id}/description", body)
+}
+
 pub fn Team.set_control_accounts(self, accruals: Str, invoices: Str) -> Reply {
   body = json.object().text("accrual_account", accruals).text("invoice_account", invoices).finish()
   @accountant.put("/books/ledger", body)
