@@ -230,6 +230,13 @@ pub fn invoices(_: Accountant) -> sql.Rows<Invoices> { Invoices.rows().read_only
 
 pub fn Turn.invoices(self) -> sql.Writable<Invoices, sql.Everyone> { Invoices.rows() }
 
+pub type InvoiceAliases {}
+InvoiceAliases is tables.Shared { name = "invoice_alias" }
+
+pub fn Turn.invoice_aliases(self) -> sql.Writable<InvoiceAliases, sql.Everyone> {
+  InvoiceAliases.rows()
+}
+
 pub type InvoiceItems {}
 InvoiceItems is tables.Shared { name = "invoice_item" }
 

@@ -666,5 +666,27 @@ pub Migrations is db.Schema {
     ),
     db_rules.on_update("former_description_is_final", "former_description", "false"),
     db_rules.on_delete("former_description_is_kept", "former_description", "false"),
+
+    // An invoice keeps its keys when its order's vendor is fixed. These are the keys that it would
+    // have if it were entered again.
+    db.step(
+      "create_invoice_aliases",
+      """
+        create table invoice_alias (
+          order_id bigint not null references purchase_order,
+          vendor_key text not null,
+          number_key text not null,
+          primary key (vendor_key, number_key, order_id));
+        create index alias_by_order on invoice_alias (order_id)
+        """,
+    ),
+    db_rules.on_insert(
+      "invoice_repeats_no_alias",
+      "invoice",
+      """
+        not exists (
+          select 1 from invoice_alias where vendor_key = new.vendor_key and number_key = new.number_key)
+        """,
+    ),
   ]
 }

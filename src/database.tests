@@ -109,6 +109,15 @@ test "the database itself refuses to repeat or renumber an invoice, or to change
   })
 }
 
+test "the database itself refuses an invoice again under its order's fixed vendor" {
+  with_july_closed(team => with db.Pool = db.new_pool(), Db = test_db.of_scene() {
+    _ = team.fix_vendor(TestLine { id: 1, order_id: 1 }, "Birch")
+    expect breaks("invoice_repeats_no_alias", tx => tx.execute("""
+      insert into invoice values (default, 'Birch', 'A-1', 'birch', 'a-1', 1)
+      """))
+  })
+}
+
 test "the database itself refuses to change the coding that a closed month had" {
   with_july_closed(team => with db.Pool = db.new_pool(), Db = test_db.of_scene() {
     _ = team.recode(TestLine { id: 2, order_id: 2 }, "6100/LAB 100")

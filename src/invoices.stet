@@ -10,7 +10,7 @@ import server/http { Created }
 import server/owned
 import server/row_ids { Id }
 import server/verbs { Verbs }
-import ./access { Accountant, Invoices }
+import ./access { Accountant, Invoices, Turn }
 import ./accrual { Money, Quantity }
 import ./calendar { Day }
 import ./lines
@@ -66,10 +66,13 @@ fn enter(accountant: Accountant, edit tx: Tx, new: NewInvoice) -> Created<Invoic
     order by line.id
     """)
   vendor = only_vendor(billed_lines)
+  (vendor_key, number_key) = (unicode.name_key(vendor), unicode.name_key(new.number))
   invoice_id = tx.execute_one<Int>("""
     insert into {turn.invoices()} (vendor, number, vendor_key, number_key, entered_by)
-    values ({vendor}, {new.number}, {unicode.name_key(vendor)}, {unicode.name_key(new.number)},
-      {turn.viewer.id})
+    select {vendor}, {new.number}, {vendor_key}, {number_key}, {turn.viewer.id}
+    where not exists (
+      select 1 from {turn.invoice_aliases()}
+      where invoice_alias.vendor_key = {vendor_key} and invoice_alias.number_key = {number_key})
     on conflict (vendor_key, number_key) do nothing returning id
     """)
     else fail error.conflict("That invoice has already been entered.", code: "duplicate_invoice")
@@ -95,6 +98,21 @@ fn enter(accountant: Accountant, edit tx: Tx, new: NewInvoice) -> Created<Invoic
   _ = tx.insert_all(turn.invoice_items(), items)
   lines.mark_final(edit tx, turn, new.items.filter(item => item.is_final).map(item => item.line_id))
   Created(show(accountant, edit tx, invoice_id))
+}
+
+// Takes the numbers of an order's invoices for its new vendor too, or each could be entered again
+// in that name. The vendor that the order is leaving keeps just those that were entered in its own.
+pub fn take_numbers_for(edit tx: Tx, turn: Turn, order_id: Int, vendor: Str) {
+  vendor_key = unicode.name_key(vendor)
+  tx.execute("delete from {turn.invoice_aliases()} where order_id = {order_id}")
+  tx.execute("""
+    insert into {turn.invoice_aliases()} (order_id, vendor_key, number_key)
+    select distinct line.order_id, {vendor_key}, invoice.number_key
+    from {turn.lines()}
+    join {turn.invoice_items()} on invoice_item.line_id = line.id
+    join {turn.invoices()} on invoice.id = invoice_item.invoice_id
+    where line.order_id = {order_id} and invoice.vendor_key <> {vendor_key}
+    """)
 }
 
 fn only_vendor(billed_lines: [BilledLine]) -> Text {

@@ -195,6 +195,7 @@ fn set_up_owner(name: Str, stage: Stage) -> Customer {
   _ = team.bill(goods, name, "2026-07-10", `"quantity":2,"amount":230`)
   _ = team.recode(goods, "6100/OPS 60, 6300/LAB 40", is_correction: true)
   _ = team.fix_description(goods, "{name} fixed")
+  for line in [goods, service, milestone] { _ = team.fix_vendor(line, "Vendor of {name}") }
   if stage == :settled {
     // If any of the milestone's work were billed, a lower confirmation would bring it back.
     _ = team.invoice("{name} last", [
@@ -212,7 +213,7 @@ fn set_up_owner(name: Str, stage: Stage) -> Customer {
     staff_only: [
       "/accounts/*", "POST /books", "/books/ledger", "POST /orders", "/orders/:id/owner",
       "/invoices/*", "/lines/:id/invoices", "/lines/:id/final", "/lines/:id/coding",
-      "/lines/:id/description", "/months/*", "/draft/*", "/reports/*",
+      "/lines/:id/description", "/orders/:id/vendor", "/months/*", "/draft/*", "/reports/*",
     ],
     refused: [(team.accountant, "POST /accounts/*")],
     never_changes: if stage != :settled {

@@ -100,6 +100,10 @@ pub fn Team.recode(self, line: TestLine, shares: Str, is_correction: Bool = fals
   @accountant.put("/lines/{line.id}/coding", "\{\"coding\":{coding_json(shares)}{more}}")
 }
 
+pub fn Team.fix_vendor(self, line: TestLine, vendor: Str) -> Reply {
+  @accountant.put("/orders/{line.order_id}/vendor", json.object().text("vendor", vendor).finish())
+}
+
 pub fn Team.fix_description(self, line: TestLine, description: Str) -> Reply {
   body = json.object().text("description", description).finish()
   @accountant.put("/lines/{line.id}/description", body)

@@ -10,6 +10,7 @@ import server/row_ids { Id }
 import server/verbs { Verbs }
 import ./access { Accountant, Orders, Turn, Viewer }
 import ./codings { LineCoding }
+import ./invoices
 import ./lines { LineView }
 import ./terms { NewLine, Terms }
 
@@ -18,6 +19,7 @@ pub fn add_routes(edit router: http.Router<Text>) {
   router.read("GET /orders", list)
   router.query("GET /orders/:id", show)
   router.change("PUT /orders/:id/owner", hand_over)
+  router.change("PUT /orders/:id/vendor", fix_vendor)
 }
 
 type Name = Text where 1 <= it.char_count() <= 100
@@ -85,5 +87,15 @@ fn hand_over(accountant: Accountant, edit tx: Tx, id: Int, new: NewOwner) -> Ord
   turn = access.take_turn(edit tx, accountant)
   check_owner(edit tx, accountant, new.owner_id)
   tx.must_change("update {turn.orders()} set owner_id = {new.owner_id} where id = {id}")
+  show(turn.viewer, edit tx, id)
+}
+
+data NewVendor is Json { vendor: Name }
+
+fn fix_vendor(accountant: Accountant, edit tx: Tx, id: Int, new: NewVendor) -> OrderView {
+  turn = access.take_turn(edit tx, accountant)
+  tx.must_change("update {turn.orders()} set vendor = {new.vendor} where id = {id}")
+  invoices.take_numbers_for(edit tx, turn, id, new.vendor)
+  tx.log_after_commit("account {turn.viewer.id} set the vendor of order {id}")
   show(turn.viewer, edit tx, id)
 }
