@@ -604,6 +604,21 @@ const uncoded_rows: [Sql] = [
     """,
 ]
 
+test "an older build's postings keep their text, and its invoice counts once, after a fix" {
+  test_db.run(server.main, Migrations.steps[..older_steps], inserts: older_rows, () => {
+    team = Team { accountant: admin(), owner: add_person("ann", :owner) }
+    line = TestLine { id: 1, order_id: 1 }
+    expect team.fix_vendor(line, "Birch").status() == 200
+    expect team.fix_description(line, "Drawings").status() == 200
+
+    january = admin().get("/months/2026-01/postings")
+    expect january.text_at("items.0.vendor") == "Acme"
+    expect january.text_at("items.0.description") == "Design"
+    again = team.bill(line, "A-1", "2026-01-31", `"percent":100,"amount":5000`)
+    expect again.text_at("code") == "duplicate_invoice"
+  })
+}
+
 test "a month that an older build closed reads as uncoded, and its accrual is reversed from there" {
   test_db.run(server.main, Migrations.steps[..uncoded_steps], inserts: uncoded_rows, () => {
     team = Team { accountant: admin(), owner: add_person("ann", :owner) }

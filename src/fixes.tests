@@ -1,6 +1,7 @@
 // Tests of fixing an order's vendor and a line's description.
 import json
 import keys
+import tasks
 import server/scenarios { Reply }
 import ./office { Team, TestLine, admin, chairs, coded, with_office }
 
@@ -185,5 +186,116 @@ test "a vendor can be fixed even if both names have an invoice of one number" {
     expect team.fix_vendor(misspelled, "Acme Ltd").status() == 200
     for line in [desks, misspelled] { expect is_duplicate(team.bill_each("A-1", [line], 2)) }
     expect team.accountant.get("/draft").json_at("invoiced") == "400.00"
+  })
+}
+
+// ## Drafts, reports and closed months
+
+// Returns a list's items in the form "PO-1 Acme Chairs, PO-2 Birch Desks".
+fn labels_in(page: Reply) -> Text {
+  labels = List.filled_by(page.int_at("items.size"), i => {
+    ["reference", "vendor", "description"].map(field => page.text_at("items.{i}.{field}")).join(" ")
+  })
+
+  labels.join(", ")
+}
+
+test "the line and the draft show the new text at once" {
+  with_two_orders(team => {
+    _ = team.confirm(misspelled, "2026-01-31", `"quantity":6`)
+    _ = team.fix_vendor(misspelled, "Acme Ltd")
+    for text in ["Seats", "Chairs"] { _ = team.fix_description(misspelled, text) }
+    line = team.owner.client.get("/lines/2")
+    expect line.text_at("description") == "Chairs" and line.json_at("confirmed") == "6.000"
+
+    draft = team.accountant.get("/draft/postings")
+    expect office.postings_in(draft) == "2 6100/OPS 600.00"
+    expect labels_in(draft) == "PO-2 Acme Ltd Chairs"
+  })
+}
+
+test "the stale report shows the new text, and the accrual keeps its age" {
+  with_two_orders(team => {
+    _ = team.confirm(misspelled, "2026-01-31", `"quantity":6`)
+    for month in 1..=4 { _ = team.close("2026-0{month}") }
+    _ = team.fix_vendor(misspelled, "Acme Ltd")
+    _ = team.fix_description(misspelled, "Chairs")
+
+    stale = team.accountant.get("/reports/stale-accruals")
+    expect labels_in(stale) == "PO-2 Acme Ltd Chairs" and stale.int_at("items.0.line_id") == 2
+    expect stale.text_at("items.0.since") == "2026-01"
+      and stale.json_at("items.0.stale") == "600.00"
+    expect team.accountant.get("/draft").json_at("expense") == "0.00"
+    expect team.accountant.get("/draft/journal").json_at("items") == "[]"
+  })
+}
+
+test "each closed month's postings keep the text that they were closed with" {
+  with_two_orders(team => {
+    // Each month has its fixes, and then the text that it closes with.
+    months: List<(List<Text>, Text)> = [
+      ([], "Acme Ldt Chiars"),
+      (["A", "B"], "B B"),
+      ([], "B B"),
+      (["C", "B"], "B B"),
+      (["B", "D"], "D D"),
+    ]
+    for i, (fixes, _) in months {
+      for text in fixes {
+        _ = team.fix_vendor(misspelled, text)
+        _ = team.fix_description(misspelled, text)
+      }
+
+      _ = team.bill_each("N-{i}", [desks], 1)
+      _ = team.bill_each("N-{i}", [misspelled], 1)
+      _ = team.close("2026-0{i + 1}")
+    }
+
+    _ = team.fix_vendor(desks, "Birch")
+    _ = team.fix_description(desks, "Tables")
+    for i, (_, label) in months {
+      expect labels_in(team.accountant.get("/months/2026-0{i + 1}/postings"))
+        == "PO-1 Acme Ltd Desks, PO-2 {label}"
+    }
+  })
+}
+
+// ## Several people at once
+
+test "fixes that race a closing are in its postings or not, for good" {
+  set_time_limit(120s)
+  with_two_orders(team => {
+    _ = team.confirm(misspelled, "2026-01-31", `"quantity":6`)
+    replies = simulate(only: [], () => tasks.map_index(3, i => match i {
+      0 => {
+        _ = team.close("2026-01")
+        team.accountant.get("/months/2026-01/postings")
+      }
+      1 => team.fix_vendor(misspelled, "Birch")
+      else => team.fix_description(misspelled, "Chairs")
+    }))
+
+    // A fix that came after the closing shows its accrual.
+    is_late = [replies[1].json_at("lines.0.open_accrual"), replies[2].json_at("open_accrual")].map(
+      accrual => accrual == "600.00"
+    )
+    vendor = if is_late[0] { "Acme Ldt" } else { "Birch" }
+    description = if is_late[1] { "Chiars" } else { "Chairs" }
+    expect labels_in(replies[0]) == "PO-2 {vendor} {description}"
+    expect team.accountant.get("/months/2026-01/postings").body == replies[0].body
+  })
+}
+
+test "an invoice that's sent twice while its vendor is being fixed counts once" {
+  set_time_limit(120s)
+  with_two_orders(team => {
+    replies = simulate(only: [], () => tasks.map_index(3, i => match i {
+      1 => team.fix_vendor(misspelled, "Birch")
+      else => team.bill_each("B-1", [misspelled], 2)
+    }))
+
+    expect replies.map(reply => reply.status()).sorted() == [200, 201, 409]
+    expect is_duplicate(team.bill_each("B-1", [misspelled], 2))
+    expect team.show(misspelled).json_at("invoiced") == "200.00"
   })
 }
