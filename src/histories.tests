@@ -86,6 +86,13 @@ table Control | accruals: Str | invoices: Str {
   starting    | "ACCRUALS"    | "INVOICES"
 }
 
+// Every order starts as Acme's.
+table Vendor | spelling: Str | company: Str {
+  shouted    | " ACME"       | "Acme"
+  birch      | "Birch"       | "Birch"
+  acme       | "Acme"        | "Acme"
+}
+
 type Action =
   | confirm(Pick, When, Sixths)
   | bill(Item)
@@ -96,11 +103,19 @@ type Action =
   | reopen(Pick)
   | recode(Pick, Coding, Bool)
   | set_control(Control)
+  | fix_vendor(Pick, Vendor)
+  | fix_description(Pick)
 
 // What's entered before one closing.
-type Round = List<Action> where it.size <= 8
+type Round = List<Action> where it.size <= 9
 
 // ## Taking each step in both
+
+// The model's lines have no text, so nothing that it books can depend on these.
+data Naming { vendor: Vendor = :acme, description: Text = "x" }
+data Label is Json { line_id: Int, vendor: Text, description: Text }
+
+data EnteredItem { order_id: Int, number: Text, body: Text }
 
 data World {
   team: Team,
@@ -111,7 +126,12 @@ data World {
   ledger: Ledger = Ledger {},
   journals: List<Journal> = [],
   documents: Int = 0,
+  namings: Map<Int, Naming> = Map(),  // By the line's id.
+  labels: List<List<Label>> = [],     // Those of each closed month's postings.
+  entered: List<EnteredItem> = [],
 }
+
+fn World.naming(self, line_id: Int) -> Naming { @namings.get(line_id) else Naming {} }
 
 fn World.day(self, when: When) -> Day {
   month = @open - when.timing.months_ago
@@ -225,11 +245,38 @@ fn World.invoice(edit self, items: [Item]) {
     if item.ending == :is_final { lines[item.line % lines.size].mark_final(@open) }
   }
 
+  billed = items.map(item => lines[item.line % lines.size].test_line())
+  if billed.any(line => @naming(line.id).vendor.company != @naming(billed[0].id).vendor.company) {
+    expect @team.invoice("N-{@documents}", bodies).status() == 400
+    return
+  }
+
   is_refused = lines.any(line => line.is_credited_too_much())
   expect @team.invoice("N-{@documents}", bodies).status() == if is_refused { 409 } else { 201 }
   if is_refused { return }
   expect @team.invoice("n-{@documents}", bodies).text_at("code") == "duplicate_invoice"
   @lines = lines
+  for i, line in billed {
+    @entered.push(EnteredItem {
+      order_id: line.order_id,
+      number: "N-{@documents}",
+      body: bodies[i],
+    })
+  }
+}
+
+// Whatever an order's vendor is now called, nothing that billed it is accepted again.
+fn World.fix_vendor(edit self, fixed: TestLine, vendor: Vendor) {
+  expect @team.fix_vendor(fixed, vendor.spelling).text_at("vendor") == vendor.spelling
+  for line in @lines {
+    if line.order_id == fixed.order_id {
+      @namings.get_or_insert(line.id, Naming {}).vendor = vendor
+    }
+  }
+
+  for item in @entered.filter(item => item.order_id == fixed.order_id) {
+    expect @team.invoice(item.number, [item.body]).text_at("code") == "duplicate_invoice"
+  }
 }
 
 fn World.act(edit self, action: Action) {
@@ -268,6 +315,13 @@ fn World.act(edit self, action: Action) {
       @ledger.accrual_account = control.accruals
       @ledger.invoice_account = control.invoices
     }
+    :fix_vendor(pick, vendor) => @fix_vendor(@lines[pick % @lines.size].test_line(), vendor)
+    :fix_description(pick) => {
+      @documents += 1
+      (line, description) = (@lines[pick % @lines.size].test_line(), "x{@documents}")
+      expect @team.fix_description(line, description).status() == 200
+      @namings.get_or_insert(line.id, Naming {}).description = description
+    }
   }
 }
 
@@ -281,6 +335,15 @@ fn World.journal_at(self, path: Str) -> Journal {
   }
 }
 
+fn World.labels_at(self, path: Str) -> List<Label> {
+  field<List<Label>>(@team.accountant.get("{path}/postings"), "items")
+}
+
+fn World.label(self, line_id: Int) -> Label {
+  naming = @naming(line_id)
+  Label { line_id, vendor: naming.vendor.spelling, description: naming.description }
+}
+
 fn World.close(edit self) {
   var figures = List<Figure>()
   for edit line in @lines {
@@ -289,7 +352,10 @@ fn World.close(edit self) {
 
   journal = @ledger.close(figures)
   expect @journal_at("/draft") == journal
+  labels = journal.postings.map(posting => @label(posting.line_id))
+  expect @labels_at("/draft") == labels
   @journals.push(journal)
+  @labels.push(labels)
 
   expect field<List<Figure>>(@team.accountant.get("/draft/figures"), "items") == figures
   expect json.decode<Totals>(@team.accountant.get("/draft").body) == model.totals(@open, figures)
@@ -334,6 +400,7 @@ fn World.compare_closed_months(self, first: Int) {
     expect field<List<Figure>>(shown, "items") == figures
     expect totals[month - first] == model.totals(month, figures)
     expect @journal_at("/months/{month_text(month)}") == @journals[month - first]
+    expect @labels_at("/months/{month_text(month)}") == @labels[month - first]
   }
 
   for line in @lines {
@@ -351,6 +418,10 @@ fn World.compare_closed_months(self, first: Int) {
 
 // Whatever happened, billing all of each line brings its expense to its invoices.
 fn World.settle(edit self) {
+  for pick in 0..@lines.size {
+    if @naming(@lines[pick].id).vendor == :birch { @act(:fix_vendor(pick, :acme)) }
+  }
+
   when = When { timing: :last_month, part: :last }
   @invoice(List.filled_by(@lines.size, line => Item {
     line,
@@ -464,6 +535,11 @@ fn busy_round(edit rng: random.Rng) -> Round {
       else => :recode(rng.below(3), one_of(edit rng, Coding.all), rng.below(2) == 0)
     })
   }
+
+  round.push(match rng.below(2) {
+    0 => :fix_vendor(rng.below(3), one_of(edit rng, Vendor.all))
+    else => :fix_description(rng.below(3))
+  })
 
   round
 }
