@@ -23,7 +23,7 @@ MONTHS = ["2024-01", "2024-02", "2024-03", "2024-04", "2024-05"]
 slowest = {}
 
 
-def call(method, path, body=None, token=ADMIN, copy=0):
+def call(method, path, body=None, token=ADMIN, copy=0, refusal=None):
     request = urllib.request.Request(
         f"http://127.0.0.1:{PORTS[copy]}{path}",
         method=method,
@@ -36,6 +36,8 @@ def call(method, path, body=None, token=ADMIN, copy=0):
             text = reply.read().decode()
             answer = text if path.endswith(".csv") else json.loads(text, parse_float=Decimal)
     except urllib.error.HTTPError as error:
+        if error.code == refusal:
+            return json.loads(error.read())
         raise AssertionError(f"{method} {path}: {error.code} {error.read()}") from None
     route = method + " " + "".join(c for c in path if not c.isdigit())
     slowest[route] = max(slowest.get(route, 0), time.monotonic() - began)
@@ -271,6 +273,26 @@ def run_split_lines(owner_id):
     }
 
 
+def run_fixes(busy_line_id):
+    """Gives the longest text to each of the largest orders, to every line of the first, and to the
+    busy line. The closed months and the draft stay as they were, and no invoice comes in again."""
+    paths = ["/draft", "/months"] + [f"/months/{month}/postings" for month in MONTHS + ["2024-06"]]
+    before = [call("GET", path) for path in paths]
+    vendor, description = "𝄢" * 100, "𝄢" * 200
+    order_ids = [call("GET", f"/lines/{busy_line_id}")["order_id"], *range(1, ORDERS + 1)]
+    orders = [call("PUT", f"/orders/{each}/vendor", {"vendor": vendor}) for each in order_ids]
+    for line in orders[0]["lines"] + orders[1]["lines"]:
+        fixed = call("PUT", f"/lines/{line['id']}/description", {"description": description}, copy=1)
+        assert fixed == {**line, "description": description}, fixed
+    assert [call("GET", path) for path in paths] == before
+
+    item = {"line_id": busy_line_id, "delivered_on": "2024-06-15", "quantity": 1, "amount": 1}
+    for number in ["bill-49", f"all-{ORDERS - 1}"]:
+        again = call("POST", "/invoices", {"number": number, "items": [item]}, copy=1, refusal=409)
+        assert again.get("code") == "duplicate_invoice", again
+    assert bill("after the fix", [busy_line_id], 1, 1)["vendor"] == vendor
+
+
 servers = [start(port) for port in PORTS]
 try:
     for port in PORTS:
@@ -283,6 +305,7 @@ try:
     run_busy_line_stale(busy_line_id, owner)
     run_many_milestones(owner_id)
     run_split_lines(owner_id)
+    run_fixes(busy_line_id)
 finally:
     for server in servers:
         server.terminate()
