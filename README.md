@@ -17,7 +17,7 @@ Postgres 14 or later has to be installed. This builds tmp/main, and serves on 12
     stet build
     kit/bin/with-database tmp/main
 
-In production, run the program with `DATABASE_URL` and `ADMIN_TOKEN`, and if you need them `HOST`, `PORT` and `HOSTS` (the names that it answers to). It creates its own tables, and several copies can share them. Once this build has started on a database, a build from before journals can't close a month there.
+In production, run the program with `DATABASE_URL` and `ADMIN_TOKEN`, and if you need them `HOST`, `PORT` and `HOSTS` (the names that it answers to). It creates its own tables, and several copies can share them. Once this build has started on a database, a build from before journals can't close a month there. Stop any build from before vendors could be fixed, too, since it would show the new text in closed months' postings.
 
 From another shell with the same `ADMIN_TOKEN`:
 
@@ -49,6 +49,7 @@ The roles are `owner`, `accountant` and `admin`, and each may call the routes of
 | `GET /books` | owner | Shows the first open month |
 | `GET /books/ledger`, `PUT /books/ledger` | accountant | Shows or sets the `accrual_account` and the `invoice_account`, which differ, and start as `ACCRUALS` and `INVOICES` |
 | `POST /orders`, `PUT /orders/:id/owner` | accountant | Enters an order, or gives it a new `owner_id` |
+| `PUT /orders/:id/vendor`, `PUT /lines/:id/description` | accountant | Fixes an order's `vendor`, or a line's `description` |
 | `GET /orders`, `/orders/:id`, `/lines/:id` | owner | Shows orders, and each line's `coding`, `open_accrual` and `expense` so far |
 | `PUT /lines/:id/coding` | accountant | Gives a line a new `coding`, with an optional `is_correction` |
 | `POST /lines/:id/confirmations` | the order's owner | Confirms the **total** `quantity` or `percent` done, `as_of` a day |
@@ -66,6 +67,8 @@ The roles are `owner`, `accountant` and `admin`, and each may call the routes of
 | `GET /reports/owner-estimates?months=12` | accountant | Compares what owners confirmed (`estimated`) with the quantities that were billed later (`billed_at_order_price`), both at the order's price, and marks who `is_regularly_low`. `invoiced` is what those bills came to |
 
 In a month's figures, the closing accrual is `opening_accrual - cleared + accrued`, and `expense` is `invoiced - cleared + accrued`. Add `?is_flagged=true` to a month's or the draft's figures for the unconfirmed milestones. A list has up to 200 `items`, and a `next` to pass as `?after=`. A write that's repeated with the same `Idempotency-Key` header gets the first reply, except for a new token.
+
+A fixed vendor or description shows at once, except in closed months' postings and on invoices that are already entered, which read as they did. The order's invoices can't be entered again in the new vendor's name: their numbers get 409 with `duplicate_invoice`, on any of that vendor's orders.
 
 The stale report goes by each bill's `delivered_on`, so it shows a month whose bill never came even if later months were billed. A bill that's dated in another month than its delivery can mislead it. And a later bill in an open month can hide the gap until that month closes.
 
@@ -108,9 +111,9 @@ It's also proved that adding a line to a month's total is exact, and is refused 
 - The first open month moves on by one month at a time, and only together with that month's closing. A month's totals are the sums of its figures, and it leaves out only finished lines, so never one that should be flagged. [4, 8]
 - Each closing is worked out again in SQL, from the stored terms, confirmations, invoices and final marks. Each line's received and unbilled quantities, accrual, invoiced amounts, flag and `unconfirmed` have to agree, and its stored expenses have to equal its invoices plus its accrual. How the change in the accrual is split into `cleared` and `accrued` isn't checked there. [3, 4, 5]
 - Each closing has a journal that balances, and whose rows with a cost centre net to the month's expense. Each of those rows is the net of its pair's postings, and each line's postings add up to its expense. Whether they went to the right pairs and control accounts isn't checked there. [10]
-- A closed month's journal, postings and codings can't be changed, deleted or added to. A posting's `reference`, `vendor` and `description` are read from its order, where no route changes them. [11]
+- A closed month's journal, postings and codings can't be changed, deleted or added to. When a vendor or a description changes, the database saves the old one for the closed months' postings, and that can't be changed or deleted. Another program could still add a false one, or change an order's `reference`, which no route does. [11]
 - In every month, a line's billed quantity and amount are at least zero, and within the limits that the proofs assume.
-- A vendor's invoice number is used once, as the server has spelled it for comparing. [6]
+- A vendor's invoice number is used once, as the server has spelled it for comparing. Nor can it be one that the server took for that vendor when it fixed an order. [6]
 - A confirmation is in the name of the order's owner, and the first admin has no stored token. [7]
 
 Months that were closed before a check was added aren't checked again, except that each figure's columns add up. They keep the flags that they were closed with.
@@ -118,6 +121,7 @@ Months that were closed before a check was added aren't checked again, except th
 **Only tested:**
 - Both reports, a line's figures between closings, and the month from which a final mark counts. Generated histories compare those, and every figure and total, with a separate model of the books. They have two owners, several orders with generated terms, handovers, credit notes and invoices with several items, and they cross a new year and often a leap day. Other tests start from what was really delivered. They check that the stale report has just the deliveries whose bills are overdue, and that an owner's month is low just when they confirmed too few, whatever the vendor charged or delivered past the order [9]. A price can still decide whether a month is judged at all, which is that rule's one exception.
 - Which pairs and control accounts a closing posts to, and that the draft shows the same. The generated histories also recode and correct lines and change the control accounts. They compare every journal and posting with a model that remembers where each cent went, and end by checking that no cent is left behind [12]. Examples cover paging, the CSV, and the journals of months that an older build closed.
+- Fixing a vendor or a description. The generated histories do both, and the books still have to agree with the models, which know no text [13]. They check that each closed posting keeps its text [11], and that no invoice is accepted again after a fix [6]. Examples cover the limits, refusals and other orders [14], and fixes that race a closing or an invoice.
 - Who may see and do what [7]. Every route is tried as another owner, before and after closings, and two tests check that no reply to one owner depends on another's figures. Ids are counted up for everyone together, so an owner can tell how many orders, lines and confirmations others have entered.
 - Retries, crashes, and writes that race a closing, both simulated and on two real copies of the server.
-- Size. A script runs two real copies of the server with the largest orders, invoices and credit notes, a line with 50,000 bills, and thousands of flagged milestones and of lines that are split 20 ways. Another corrects lines that were recoded in each of 100 months. slow/hundred_thousand_lines.sh runs the first with 100,000 lines of each kind. By hand, after a year in which each of 30,000 lines was billed late every month, each report took about 3 seconds.
+- Size. A script runs two real copies of the server with the largest orders, invoices and credit notes, a line with 50,000 bills, and thousands of flagged milestones and of lines that are split 20 ways. It then fixes the vendors of the largest orders and of that line. Another corrects lines that were recoded in each of 100 months. slow/hundred_thousand_lines.sh runs the first with 100,000 lines of each kind. By hand, after a year in which each of 30,000 lines was billed late every month, each report took about 3 seconds.
