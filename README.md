@@ -86,24 +86,30 @@ These are single runs on four cores. Other writes wait for a closing, and get 50
 | Split 20 ways over 2,000,000 pairs | about 2.5 minutes | 5 s |
 
 ## What's proved, and what isn't
-The numbers in brackets are those of the rules in NOTES.md.
+A number in brackets names a rule in NOTES.md. The sentence before it says which part of that rule is covered.
 
-**Proved,** for the arithmetic of one line, given its terms, its confirmed progress, the totals of its invoices and its last closing:
+**The proofs cover arithmetic, one line at a time, and take their inputs on trust.** They don't cover which confirmation, invoices, final mark and codings are read for a closing, or saving its results. Nor do they cover which figures go in which total, the control accounts, that a journal balances, that a closing always succeeds, the reports or who may do what. The database's checks and the tests are listed after the proofs.
+
+**Proved,** of a line's figures at a closing:
 - Once a line is fully invoiced, its expenses from all of its closings add up to its invoices exactly. [3]
-- `unbilled` is what's received and not billed, or nothing once the line is final. The accrual is that share of the line's amount, to the nearest cent. It's never negative or more than the line's amount. [5]
+- `unbilled` is what's received and not billed, or nothing once the line is marked as final. The accrual is that share of the line's amount, to the nearest cent. It's never negative or more than the line's amount. [5]
 - A service is ordered for every day from its first to its last, and a day counts as received from the closing of the month that it falls in. Goods cost their quantity times their unit price, to the nearest cent.
-- `cleared` is the opening accrual, less the price of whatever part of it is still unbilled. Nothing is cleared without a new invoice or a final mark, and billing a part of what was accrued clears that part's price, to within a cent. [5]
+- `cleared` is the opening accrual, less the price of whatever part of it is still unbilled. Billing a part of what was accrued clears that part's price, to within a cent, and a final mark clears it all. Nothing counts as `cleared` without a new invoice or a final mark. [5]
 - A month costs nothing if it leaves what's received, what's billed and the final mark as they were.
-- A milestone is accrued no further than it's confirmed. It's flagged exactly when it's due and not fully confirmed, however much is billed, and `unconfirmed` is then the price of the rest. A final mark excuses just the part that was never billed. [4]
-- A line is left out of a closing exactly when it's fully invoiced, isn't flagged, has no accrual, and its invoices' total hasn't changed. [4, 8]
+- A milestone is accrued no further than it's confirmed. From the month when it's due, it's flagged exactly when it's not fully confirmed, however much is billed, and `unconfirmed` is the price of the rest. A final mark excuses just the part that was never billed. [4]
+- A line is left out of a closing exactly when it's fully invoiced, isn't flagged, has no accrual, and its invoices' total hasn't changed since its last closing. [4, 8]
+
+**Proved,** of what one closing posts for a line. A "pair" is a ledger account with a cost centre.
+- When an amount is split by a coding, the parts add up to it exactly, and each is less than a cent from its exact share. Which shares get the leftover cents is only tested.
+- The line's postings add up to its expense, and none is zero. [10]
+- The last accrual is taken off each pair to the cent, however the line is recoded, and the new one is split by the present coding. So once the accrual is gone, a pair holds only invoices. [12]
+- The month's invoices are split by the present coding. After a correction, all of the line's invoices are.
+
+Those are proofs about a single closing. They assume that the earlier closings left the line's invoices and its last accrual in the ledger, and nothing else.
+
+**Also proved:**
 - The month that's chosen for a document is its own if that's open, and otherwise the first open one. [2]
-
-**Proved,** for what one closing posts for one line, given its figure, its last and present codings, and for a correction what stands in the ledger:
-- An amount's parts add up to it exactly, and each is less than a cent from its share's exact part. Which shares get the leftover cents is only tested.
-- The line's postings add up to its expense, and none is zero. For a correction, that assumes that what stands adds up to its earlier invoices and its opening accrual. [10]
-- If a pair held just some of the line's invoices and its part of the last accrual, it then holds just invoices and its part of the new accrual, which is nothing once that's gone. Its invoices grow by its part of the month's, or after a correction are its part of them all. [12]
-
-It's also proved that adding a line to a month's total is exact, and is refused only if the sum is too large to hold. The proofs stop at the database. They don't cover reading those inputs, saving the results, which figures go in which total, the control accounts, netting postings into a journal, the reports or who may do what.
+- Adding an amount to a month's total is exact, and is refused only if the sum is too large to hold.
 
 **Checked by the database at every commit,** for any route or other program. These are checks at run time, and not proofs:
 - A closed month's totals and figures can't be changed, deleted or added to, and it can't be reopened. [1]
