@@ -1,0 +1,140 @@
+#!/usr/bin/env python3
+"""Draws small pasts for the books, and has Postgres sample the tables at drawn moments. Then it loads
+the same many lines into each. Their closings may read little more than those of fresh books do.
+
+It counts the database's pages, since a busy machine changes times. ORDERS is the number of
+1,000-line orders, and PASTS how many are drawn. With TIMED set, it compares the times too."""
+import json
+import os
+import random
+import shutil
+import subprocess
+import sys
+import time
+import urllib.request
+
+ADMIN = "a token for this script alone"
+ADDRESS = f"http://127.0.0.1:{os.environ['PORT']}"
+ORDERS = int(os.environ.get("ORDERS", 9))
+PASTS = int(os.environ.get("PASTS", 4))
+CODING = [{"ledger_account": "6100", "cost_centre": "OPS", "percent": 100}]
+KINDS = [
+    ("days", {"method": "service", "amount": 7300, "starts_on": "2020-01-01", "ends_on": "2029-12-31"}),
+    ("quantity", {"method": "goods", "quantity": 100, "unit_price": 10, "coding": CODING}),
+    ("percent", {"method": "milestone", "amount": 1000, "due_on": "2020-01-31"}),
+]
+
+
+def call(method, path, body=None):
+    request = urllib.request.Request(
+        ADDRESS + path,
+        method=method,
+        data=None if body is None else json.dumps(body).encode(),
+        headers={"authorization": f"Bearer {ADMIN}", "content-type": "application/json"},
+    )
+    with urllib.request.urlopen(request, timeout=600) as reply:
+        return json.load(reply)
+
+
+def sql(statement):
+    command = ["psql", os.environ["DATABASE_URL"], "-Atc", statement]
+    return subprocess.run(command, check=True, capture_output=True, text=True).stdout
+
+
+def wait_until_up():
+    for _ in range(600):
+        try:
+            urllib.request.urlopen(f"{ADDRESS}/healthz", timeout=5).close()
+            return
+        except OSError:
+            time.sleep(0.1)
+    raise AssertionError("the server didn't start")
+
+
+def open_month():
+    return call("GET", "/books")["first_open_month"]
+
+
+def enter_order(reference, kind, size, is_billed):
+    measure, terms = kind
+    order = {"reference": reference, "vendor": "Acme", "owner_id": 1}
+    lines = call("POST", "/orders", {**order, "lines": [{**terms, "description": "x"}] * size})["lines"]
+    if is_billed:
+        item = {"delivered_on": "2020-01-15", measure: 1, "amount": 10}
+        items = [{**item, "line_id": line["id"]} for line in lines]
+        call("POST", "/invoices", {"number": reference, "items": items})
+
+
+def pages_read():
+    """A connection reports what it has read when it's next used, at most once a second."""
+    time.sleep(1.1)
+    open_month()
+    return int(sql("""
+        select sum(heap_blks_hit + heap_blks_read + coalesce(idx_blks_hit + idx_blks_read, 0))
+        from pg_statio_user_tables"""))
+
+
+def draw_past(seed):
+    rng = random.Random(seed)
+    return {
+        "lines": rng.choice([1, 5, 20]),
+        "kind": rng.randrange(len(KINDS)),
+        "is_billed": rng.random() < 0.5,
+        "closings_before_sample": rng.choice([1, 12, 24]),
+        "closings_after_sample": rng.choice([0, 12]),
+        "is_sampled_after_load": seed % 2 == 0,
+    }
+
+
+def grow_and_close(past):
+    """Returns the pages and the seconds that the first two large closings took."""
+    for table in sql("select relname from pg_stat_user_tables").split():
+        sql(f"alter table {table} set (autovacuum_enabled = false)")
+
+    call("POST", "/books", {"first_open_month": "2020-01"})
+    if past:
+        enter_order("early", KINDS[past["kind"]], past["lines"], past["is_billed"])
+        for closed in range(past["closings_before_sample"] + past["closings_after_sample"]):
+            call("POST", f"/months/{open_month()}/close")
+            if closed + 1 == past["closings_before_sample"]:
+                sql("analyze")
+
+    for number in range(ORDERS):
+        enter_order(f"PO-{number}", KINDS[number % len(KINDS)], 1000, number % 2 == 0)
+    if not past or past["is_sampled_after_load"]:
+        sql("analyze")
+
+    pages, began = pages_read(), time.monotonic()
+    for _ in range(2):
+        assert call("POST", f"/months/{open_month()}/close")["lines"] >= 1000 * ORDERS
+    seconds = time.monotonic() - began
+    return pages_read() - pages, seconds
+
+
+def on_empty_database(past):
+    sql("drop schema public cascade; create schema public")
+
+    # One connection keeps the plans that it made while the books were small.
+    environment = {**os.environ, "ADMIN_TOKEN": ADMIN, "SQL_POOL": "1"}
+    with open("server.log", "w") as log:
+        server = subprocess.Popen([os.environ["PROGRAM"]], env=environment, stdout=log, stderr=log)
+    try:
+        wait_until_up()
+        pages, seconds = grow_and_close(past)
+        print(f"{pages:10} pages {seconds:6.1f} s  {past or 'fresh books'}", flush=True)
+        return pages, seconds
+    finally:
+        server.terminate()
+        server.wait()
+
+
+if not shutil.which("psql"):
+    with open(os.environ["SKIP_FILE"], "w") as reason:
+        reason.write("it needs psql")
+    sys.exit(0)
+
+assert not sql("select relname from pg_stat_user_tables"), "this erases its database, so give it a new one"
+fresh_pages, fresh_seconds = on_empty_database(None)
+for pages, seconds in [on_empty_database(draw_past(seed)) for seed in range(PASTS)]:
+    assert pages < 1.2 * fresh_pages, f"{pages} pages, and {fresh_pages} in fresh books"
+    assert seconds < 1.5 * fresh_seconds or not os.environ.get("TIMED"), seconds
