@@ -77,7 +77,7 @@ A line's `coding` has 1 to 20 shares, each with its own pair of `ledger_account`
 
 A closing reverses the last one's accruals where they were posted. It then debits each line's accrual and the month's invoices by its present coding, and credits the two control accounts. So recoding moves the open accrual, and leaves earlier invoices alone. With `"is_correction":true`, the next closing also takes those back, even for a finished line, and splits all of them as one amount. Each share's part is rounded toward zero, and the leftover cents go to the largest remainders, or on a tie to the first share.
 
-These are single runs on four cores. Other writes wait for a closing, and get 503 after 30 seconds.
+These are single runs on four cores. Other writes wait for a closing, and get 503 after 30 seconds. Once the books have 1,000 lines, a closing has Postgres `analyze` the tables that it reads, so its time doesn't depend on how they grew. That needs the database's role to own them, and waits for any `vacuum` that you're running on one.
 
 | 100,000 lines that all post | Closing | A page of `/draft/journal` |
 |-|-|-|
@@ -131,3 +131,4 @@ Months that were closed before a check was added aren't checked again, except th
 - Who may see and do what [7]. Every route is tried as another owner, before and after closings, and two tests check that no reply to one owner depends on another's figures. Ids are counted up for everyone together, so an owner can tell how many orders, lines and confirmations others have entered.
 - Retries, crashes, and writes that race a closing, both simulated and on two real copies of the server.
 - Size. A script runs two real copies of the server with the largest orders, invoices and credit notes, a line with 50,000 bills, and thousands of flagged milestones and of lines that are split 20 ways. It then fixes the vendors of the largest orders and of that line. Another corrects lines that were recoded in each of 100 months. slow/hundred_thousand_lines.sh runs the first with 100,000 lines of each kind. By hand, after a year in which each of 30,000 lines was billed late every month, each report took about 3 seconds.
+- That a closing takes about as long however the books grew. A script draws small pasts, loads 9,000 lines into each, and compares the pages that their closings read with fresh books'. Two in slow/ compare the times, with up to 160,000 lines.

@@ -688,5 +688,28 @@ pub Migrations is db.Schema {
           select 1 from invoice_alias where vendor_key = new.vendor_key and number_key = new.number_key)
         """,
     ),
+
+    // Postgres plans by its last sample of each table, and by an old one it may go through a whole
+    // table for each line. It can't see a closing's rows by itself. So a closing has the tables
+    // sampled once it has many figures, and again before the rules above check it. Small books
+    // close quickly by any plan, and a sample of them would only mislead once they grew.
+    db.step(
+      "sample_tables_in_closings",
+      """
+        create function sample_tables() returns trigger language plpgsql as $$
+          begin
+            if (select max(id) from line) >= 1000 then
+              analyze purchase_order (id), line (id, order_id), confirmation (line_id, month),
+                invoice_item (line_id, month), coding (line_id, month), figure (line_id, month),
+                posting (line_id, month);
+            end if;
+            return null;
+          end $$;
+        create trigger many_figures_are_sampled after insert on figure
+          for each row when (new.place = 1000) execute function sample_tables();
+        create trigger closed_month_is_sampled after insert on closed_month
+          for each row execute function sample_tables()
+        """,
+    ).ignorable(),
   ]
 }
