@@ -1,0 +1,171 @@
+// Tests that an invoice counts once, however its vendor and its number are written.
+import json
+import keys
+import sql
+import unicode
+import server/db { Schema }
+import server/scenarios { Reply }
+import server/test_db
+import ./database
+import ./main as server
+import ./office { Team, TestLine, add_person, admin, chairs, with_office }
+
+with scenarios, keys.Keys, keys.KeyChecks = office.test_keys()
+
+fn Team.send_order(self, reference: Str, vendor: Str, line: Str = chairs) -> Reply {
+  names = "\"reference\":{json.quote(reference)},\"vendor\":{json.quote(vendor)}"
+  @accountant.post("/orders", "\{{names},\"owner_id\":{@owner.id},\"lines\":[{line}]}")
+}
+
+fn Team.order_from(self, vendor: Str) -> TestLine {
+  order = @send_order("PO-{@accountant.get("/orders").int_at("items.size") + 1}", vendor)
+  expect order.text_at("vendor") == vendor
+  TestLine { id: order.int_at("lines.0.id"), order_id: order.int_at("id") }
+}
+
+// Bills one chair on each of the lines.
+fn Team.send_invoice(self, number: Str, lines: [TestLine]) -> Reply {
+  items = lines.map(line => office.item(line, "2026-01-31", `"quantity":1,"amount":100`))
+  @accountant.post("/invoices", "\{\"number\":{json.quote(number)},\"items\":[{items.join(",")}]}")
+}
+
+// Returns false if the invoice is refused as a duplicate.
+fn Team.accepts(self, number: Str, line: TestLine) -> Bool {
+  reply = @send_invoice(number, [line])
+  if reply.status() == 201 {
+    expect reply.text_at("number") == number
+    return true
+  }
+
+  expect reply.status() == 409 and reply.text_at("code") == "duplicate_invoice"
+  false
+}
+
+test "a vendor is the same whatever its spaces and unseen marks, but not without a space" {
+  with_office("2026-01", team => {
+    acme = team.order_from("Acme Ltd")
+    expect team.accepts("A-1", acme)
+    alike = ["Acme\u{a0}Ltd", "Acme\tLtd", "Acme  Ltd", "\u{feff}Acme Ltd", "Acme\u{200b} Ltd"].map(
+      vendor => team.order_from(vendor)
+    )
+    for line in alike { expect not team.accepts("A-1", line) }
+    expect team.send_invoice("A-2", alike + [acme]).status() == 201
+    expect team.accepts("A-1", team.order_from("AcmeLtd"))
+  })
+}
+
+test "a Turkish vendor is the same in either case" {
+  with_office("2026-01", team => {
+    for (first, second) in [("Yılmaz", "YILMAZ"), ("İnci", "inci")] {
+      expect team.accepts("A-1", team.order_from(first))
+      expect not team.accepts("A-1", team.order_from(second))
+    }
+  })
+}
+
+test "a number is the same whatever its spaces, but not without one" {
+  with_office("2026-01", team => {
+    line = team.order_from("Acme Ltd")
+    expect ["INV 7", "INV\u{a0}7", "INV  7", "INV7"].map(number => team.accepts(number, line))
+      == [true, false, false, true]
+  })
+}
+
+test "text that shows nothing is refused, and changes nothing" {
+  with_office("2026-01", team => {
+    line = team.order_from("Acme Ltd")
+    before = ["/orders", "/orders/1"].map(path => team.accountant.get(path).body)
+    for blank in ["  ", "\u{a0}", "\u{feff}", "\u{200b}\t\u{3000}\u{feff}"] {
+      expect team.send_invoice(blank, [line]).status() == 400
+      expect team.send_order(blank, "Birch").status() == 400
+      expect team.send_order("PO-2", blank).status() == 400
+      for (terms, name) in [
+        (chairs, `"Chairs"`),
+        (office.cleaning[..], `"Cleaning"`),
+        (office.design, `"Design"`),
+      ] {
+        expect team.send_order("PO-2", "Birch", terms.replace(name, json.quote(blank))).status()
+          == 400
+      }
+
+      expect team.fix_vendor(line, blank).status() == 400
+      expect team.fix_description(line, blank).status() == 400
+    }
+
+    expect ["/orders", "/orders/1"].map(path => team.accountant.get(path).body) == before
+  })
+}
+
+// ## What an older build stored
+
+// The migrations from when text was compared by `unicode.name_key` alone.
+const older_steps = 77
+
+fn with_older_rows(rows: [Sql], scene: fn(Team)) {
+  opening: Sql = "insert into books values (1, '2026-01')"
+  test_db.run(
+    server.main,
+    database.Migrations.steps[..older_steps],
+    inserts: [opening] + rows,
+    () => {
+      scene(Team { accountant: admin(), owner: add_person("ann", :owner) })
+    },
+  )
+}
+
+// Each order has one line of chairs, with the same id.
+fn older_line(id: Int) -> TestLine { TestLine { id, order_id: id } }
+
+fn older_order(id: Int, vendor: Str) -> Sql {
+  """
+    with added as (
+      insert into purchase_order values (default, 'PO-' || {id}::bigint, {vendor}, 1) returning id)
+    insert into line (order_id, description, method, ordered, amount, unit_price)
+    select id, 'Chairs', 'goods', 10, 1000, 100 from added
+    """
+}
+
+fn older_invoice(line_id: Int, vendor: Str, number: Str) -> Sql {
+  (vendor_key, number_key) = (unicode.name_key(vendor), unicode.name_key(number))
+  """
+    with added as (
+      insert into invoice values (default, {vendor}, {number}, {vendor_key}, {number_key}, 1)
+      returning id)
+    insert into invoice_item (invoice_id, line_id, delivered_on, month, amount, billed)
+    select id, {line_id}, '2026-01-31', '2026-01', 100, 1 from added
+    """
+}
+
+const older_january: Sql = """
+  with booked as (insert into figure values
+    ('2026-01', 1, 1, 0, 0, 0, 100, 100, 0, 0, false, 0, 0, 100, 1),
+    ('2026-01', 2, 1, 0, 0, 0, 200, 200, 0, 0, false, 0, 0, 200, 2)),
+  posted as (insert into posting values
+    ('2026-01', 1, 'UNCODED', 'UNCODED', 100), ('2026-01', 2, 'UNCODED', 'UNCODED', 200)),
+  netted as (insert into journal_row values
+    ('2026-01', 'INVOICES', '', 0, 300), ('2026-01', 'UNCODED', 'UNCODED', 300, 0)),
+  closed as (
+    insert into closed_month values ('2026-01', 1, now(), 2, 0, 0, 0, 0, 300, 300, 0, 0, 2, 2))
+  update books set first_open_month = '2026-02'
+  """
+
+test "an older build's invoices all still count, and none is entered again" {
+  (plain, pasted) = ("Acme Ltd", "Acme\u{a0}Ltd")
+  invoices = [(1, plain, "A-1"), (2, pasted, "A-1"), (2, pasted, "B-1")]
+  rows = [older_order(1, plain), older_order(2, pasted)]
+    + invoices.map(((line_id, vendor, number)) => older_invoice(line_id, vendor, number))
+    + [older_january]
+  with_older_rows(rows, team => {
+    expect admin().get("/months/2026-01").json_at("invoiced") == "300.00"
+    expect office.journal_in(admin().get("/months/2026-01/journal"))
+      == "INVOICES credit 300.00, UNCODED/UNCODED debit 300.00"
+    for i, (line_id, vendor, number) in invoices {
+      shown = admin().get("/invoices/{i + 1}")
+      expect shown.text_at("vendor") == vendor and shown.text_at("number") == number
+      expect shown.int_at("items.0.line_id") == line_id
+      for id in 1..=2 { expect not team.accepts(number, older_line(id)) }
+    }
+
+    expect team.close("2026-02").json_at("expense") == "0.00"
+  })
+}
