@@ -1,6 +1,7 @@
 // Tests that an invoice counts once, however its vendor and its number are written.
 import json
 import keys
+import random
 import sql
 import unicode
 import server/db { Schema }
@@ -167,5 +168,99 @@ test "an older build's invoices all still count, and none is entered again" {
     }
 
     expect team.close("2026-02").json_at("expense") == "0.00"
+  })
+}
+
+// ## Any spelling
+
+const spaces: List<Char> = List
+  .filled_by(0x3001, code => code)
+  .filter_map(code => Char.of(u32(code)))
+  .filter(c => c.is_space())
+
+fn one_of<T: Copy>(edit rng: random.Rng, choices: [T]) -> T { choices[rng.below(choices.size)] }
+
+// Returns a spelling that reads as `name` does. That's in lower case, with its accents apart.
+fn spell(edit rng: random.Rng, name: Str) -> Text {
+  var text = ""
+  for c in " {name} ".chars {
+    match c {
+      ' ' => for _ in 0..=rng.below(2) {
+        text.push_char(one_of(edit rng, spaces))
+        text.add(one_of(edit rng, ["", "", "\u{200b}"]))
+      }
+      'i' => text.push_char(one_of(edit rng, ['i', 'ı', 'I', 'İ']))
+      else => text.push_char(one_of(edit rng, [c, unicode.upper_char(c)]))
+    }
+
+    text.add(one_of(edit rng, ["", "", "", "\u{200b}", "\u{feff}"]))
+  }
+
+  if rng.below(2) == 0 { text = unicode.nfc(text) }
+  if rng.below(2) == 0 { unicode.trim(text) } else { text }
+}
+
+// No two of these are the same, though some differ only by a space or an accent.
+const vendors: [Str] = ["bi\u{301}ro z\u{307}", "biro z\u{307}", "biro z", "biroz"]
+const numbers: [Str] = ["i\u{323} 7", "i 7", "i7"]
+
+data Entered { order: Int, vendor: Text, number: Text }
+
+// Orders are numbered from 1, and each has one line.
+data Books { vendors: List<Text> = [], invoices: List<Entered> = [] }
+
+fn Books.has_seen(self, order: Int, number: Str) -> Bool {
+  vendor = @vendors[order - 1]
+  @invoices.any(invoice => {
+    invoice.number == number and (invoice.vendor == vendor or @vendors[invoice.order - 1] == vendor)
+  })
+}
+
+// Adds an order that an older build billed once. It may have fixed the vendor afterward.
+fn Books.add_older_order(edit self, edit rng: random.Rng) -> List<Sql> {
+  order = @vendors.size + 1
+  (first, last) = (one_of(edit rng, vendors), one_of(edit rng, vendors))
+  number = one_of(edit rng, numbers)
+  @vendors.push(last)
+  @invoices.push(Entered { order, vendor: first, number })
+
+  // The marks keep the older build from refusing this as a repeat of another order's.
+  spelled = spell(edit rng, number) + "\u{feff}".repeat(4 * order - 4)
+  fixed = spell(edit rng, last)
+  var rows: List<Sql> = [
+    older_order(order, fixed),
+    older_invoice(order, spell(edit rng, first), spelled),
+  ]
+  (vendor_key, number_key) = (unicode.name_key(fixed), unicode.name_key(spelled))
+  rows.push("""
+    insert into invoice_alias select {order}, {vendor_key}, {number_key} from invoice
+    where id = {order} and vendor_key <> {vendor_key}
+    """)
+  rows
+}
+
+test "an invoice is accepted just if it's new, whatever the spelling or the build" (seed: Int) {
+  set_time_limit(120s)
+  var rng = random.new(seed), books = Books {}, rows = List<Sql>()
+  for _ in 0..6 { rows.append(books.add_older_order(edit rng)) }
+
+  with_older_rows(rows, team => {
+    for _ in 0..16 {
+      order = 1 + rng.below(books.vendors.size)
+      if rng.below(3) == 0 {
+        vendor = one_of(edit rng, vendors)
+        expect team.fix_vendor(older_line(order), spell(edit rng, vendor)).status() == 200
+        books.vendors[order - 1] = vendor
+      }
+
+      number = one_of(edit rng, numbers)
+      is_new = not books.has_seen(order, number)
+      expect team.accepts(spell(edit rng, number), older_line(order)) == is_new
+      if is_new {
+        books.invoices.push(Entered { order, vendor: books.vendors[order - 1], number })
+      }
+    }
+
+    expect admin().get("/draft").json_at("invoiced") == "{100 * books.invoices.size}.00"
   })
 }
