@@ -1,9 +1,7 @@
 # Notes
 
 ## Open questions about the spec
-- When an order's vendor is fixed, are its earlier invoices the new vendor's too? For rule 6 we take
-  it that they are, so the new vendor can't use their numbers again, on any of its orders. If it really
-  has another invoice with such a number, that has to be entered under a different one.
+None.
 
 ## Rules that must always hold
 1. A closed month's figures never change, including its flags.
@@ -14,7 +12,8 @@
    billed.
 5. We accrue what was received and not yet billed: never less than nothing, never more than the
    order is worth, and never something that an invoice already covers.
-6. No invoice is counted twice, even if its order's vendor has been fixed since.
+6. No invoice is counted twice, though its vendor or number is spaced or capitalised differently, or
+   its order's vendor has been fixed since.
 7. Only an order's owner confirms its progress, only accountants keep the books, and an owner sees
    nobody else's orders.
 8. Months close one at a time, and none is skipped. A closing has every line that isn't finished,
@@ -54,11 +53,13 @@
 - A service accrues by the calendar alone, and its owner confirms nothing.
 - An owner can't confirm more than was ordered. An invoice may bill more, and is expensed in full.
 - Of a line's confirmations, the one with the latest date counts, and then the last one entered.
-- An invoice's lines are all on one vendor's orders. Vendors and invoice numbers are compared without
-  regard to case or surrounding spaces.
+- An invoice's lines are all on one vendor's orders.
+- Two invoices that an older build accepted both count, even if they now compare as the same. Blank
+  text that it accepted stays, and an order with a blank vendor can still be billed.
 - An invoice keeps the vendor's name that it was entered in. Its number is taken for that vendor, and
   for the present vendor of each order that it bills. A fix is accepted even if that leaves a vendor
-  with two invoices of one number, and both still count.
+  with two invoices of one number, and both still count. If the new vendor really has another invoice
+  with a number that a fix took, that has to be entered under a different one.
 - There are no prepayments. A bill that comes in advance is an expense in the month where it lands.
 - A line is "fully invoiced" once its invoices cover all that was ordered, at whatever price, or an
   accountant says that no more will come.

@@ -11,13 +11,13 @@ An HTTP service on Postgres that estimates the cost of things received but not y
 A closing accrues what's received and not yet billed, at the order's price. A month's expense is its invoices plus the change in the accrual. An invoice says how much it covers and when that was delivered. It lands in the month of the delivery, or in the first open month if that one is closed. NOTES.md has the finer rules, and the open questions.
 
 ## Running it
-Postgres 14 or later has to be installed. This builds tmp/main, and serves on 127.0.0.1:8080 with a development database:
+Postgres 14 or later has to be installed, and a database's encoding has to be UTF8. This builds tmp/main, and serves on 127.0.0.1:8080 with a development database:
 
     export ADMIN_TOKEN=$(openssl rand -hex 16)
     stet build
     kit/bin/with-database tmp/main
 
-In production, run the program with `DATABASE_URL` and `ADMIN_TOKEN`, and if you need them `HOST`, `PORT` and `HOSTS` (the names that it answers to). It creates its own tables, and several copies can share them. Once this build has started on a database, a build from before journals can't close a month there. Stop any build from before vendors could be fixed, too, since it would show the new text in closed months' postings.
+In production, run the program with `DATABASE_URL` and `ADMIN_TOKEN`, and if you need them `HOST`, `PORT` and `HOSTS` (the names that it answers to). It creates its own tables, and several copies can share them. Once this build has started on a database, a build from before journals can't close a month there. Stop any build that compares vendors by case and surrounding spaces alone before you start this one, since it could accept an invoice twice. It won't start again on that database.
 
 From another shell with the same `ADMIN_TOKEN`:
 
@@ -67,6 +67,8 @@ The roles are `owner`, `accountant` and `admin`, and each may call the routes of
 | `GET /reports/owner-estimates?months=12` | accountant | Compares what owners confirmed (`estimated`) with the quantities that were billed later (`billed_at_order_price`), both at the order's price, and marks who `is_regularly_low`. `invoiced` is what those bills came to |
 
 In a month's figures, the closing accrual is `opening_accrual - cleared + accrued`, and `expense` is `invoiced - cleared + accrued`. Add `?is_flagged=true` to a month's or the draft's figures for the unconfirmed milestones. A list has up to 200 `items`, and a `next` to pass as `?after=`. A write that's repeated with the same `Idempotency-Key` header gets the first reply, except for a new token.
+
+Vendors and invoice numbers are kept as they're given, and compared without regard to case, surrounding spaces, U+FEFF or U+200B. Any run of white space counts as one space, and i, ı, I and İ as one letter. Other look-alikes count as different, such as a Cyrillic А and a Latin A, or a dash and a hyphen, so an invoice that's entered both ways counts twice. A vendor, invoice number, reference or description with nothing but white space and those two marks gets 400.
 
 A fixed vendor or description shows at once, except in closed months' postings and on invoices that are already entered, which read as they did. The order's invoices can't be entered again in the new vendor's name: their numbers get 409 with `duplicate_invoice`, on any of that vendor's orders.
 
@@ -128,6 +130,7 @@ Months that were closed before a check was added aren't checked again, except th
 - Both reports, a line's figures between closings, and the month from which a final mark counts. Generated histories compare those, and every figure and total, with a separate model of the books. They have two owners, several orders with generated terms, handovers, credit notes and invoices with several items, and they cross a new year and often a leap day. Other tests start from what was really delivered. They check that the stale report has just the deliveries whose bills are overdue, and that an owner's month is low just when they confirmed too few, whatever the vendor charged or delivered past the order [9]. A price can still decide whether a month is judged at all, which is that rule's one exception.
 - Which pairs and control accounts a closing posts to, and that the draft shows the same. The generated histories also recode and correct lines and change the control accounts. They compare every journal and posting with a model that remembers where each cent went, and end by checking that no cent is left behind [12]. Examples cover paging, the CSV, and the journals of months that an older build closed.
 - Fixing a vendor or a description. The generated histories do both, and the books still have to agree with the models, which know no text [13]. They check that each closed posting keeps its text [11], and that no invoice is accepted again after a fix [6]. Examples cover the limits, refusals and other orders [14], and fixes that race a closing or an invoice.
+- Which vendors and numbers are the same [6], and that blank text is refused. Generated spellings are entered on a database that has an older build's invoices, with fixes in between, and just the new invoices have to be accepted.
 - Who may see and do what [7]. Every route is tried as another owner, before and after closings, and two tests check that no reply to one owner depends on another's figures. Ids are counted up for everyone together, so an owner can tell how many orders, lines and confirmations others have entered.
 - Retries, crashes, and writes that race a closing, both simulated and on two real copies of the server.
 - Size. A script runs two real copies of the server with the largest orders, invoices and credit notes, a line with 50,000 bills, and thousands of flagged milestones and of lines that are split 20 ways. It then fixes the vendors of the largest orders and of that line. Another corrects lines that were recoded in each of 100 months. slow/hundred_thousand_lines.sh runs the first with 100,000 lines of each kind. By hand, after a year in which each of 30,000 lines was billed late every month, each report took about 3 seconds.

@@ -711,5 +711,47 @@ pub Migrations is db.Schema {
           for each row execute function sample_tables()
         """,
     ).ignorable(),
+
+    // This makes each stored key what `spelling.key` gives. Where several invoices now have the
+    // same keys, one keeps them, and the others get their ids after a tab, which no key has. An
+    // older build wouldn't find these keys, and would accept those invoices again.
+    db_rules.drop("invoice_is_final"),
+    db.step(
+      "respell_invoice_keys",
+      """
+        create function respelled(text) returns text language sql return normalize(btrim(
+          regexp_replace(
+            regexp_replace(
+              translate(normalize($1, nfd), U&'\\0131\\feff\\200b', 'i'),
+              '(?<=i[\\u0300-\\u036f]*)\\u0307', '', 'g'),
+            '[\\t-\\r \\u0085\\u00a0\\u1680\\u2000-\\u200a\\u2028\\u2029\\u202f\\u205f\\u3000]+', ' ', 'g')),
+          nfc);
+
+        with keyed as materialized (
+          select id, vendor_key, number_key,
+            respelled(vendor_key) as new_vendor, respelled(number_key) as new_number
+          from invoice),
+        ranked as (
+          select *, row_number() over (
+            partition by new_vendor, new_number
+            order by (vendor_key, number_key) <> (new_vendor, new_number), id) as place
+          from keyed)
+        update invoice set number_key = new_number,
+          vendor_key = new_vendor || case when place = 1 then '' else chr(9) || invoice.id end
+        from ranked where ranked.id = invoice.id
+          and (ranked.vendor_key, ranked.number_key) <> (new_vendor, new_number);
+
+        with outdated as (
+          delete from invoice_alias
+          where (vendor_key, number_key) <> (respelled(vendor_key), respelled(number_key))
+          returning *)
+        insert into invoice_alias
+        select order_id, respelled(vendor_key), respelled(number_key) from outdated
+        on conflict do nothing;
+
+        drop function respelled
+        """,
+    ).block_rollback(),
+    db_rules.on_update("invoice_is_final_again", "invoice", "false"),
   ]
 }

@@ -101,7 +101,10 @@ test "the database itself refuses to repeat or renumber an invoice, or to change
     expect breaks("invoice_vendor_key_number_key_key", tx => tx.execute("""
       insert into invoice select 2, vendor, number, vendor_key, number_key, entered_by from invoice
       """))
-    expect breaks("invoice_is_final", tx => tx.execute("update invoice set number_key = 'old'"))
+    expect breaks(
+      "invoice_is_final_again",
+      tx => tx.execute("update invoice set number_key = 'old'"),
+    )
     expect breaks("line_keeps_its_terms", tx => tx.execute("update line set amount = 1"))
     expect breaks("line_keeps_its_terms", tx => tx.execute("update line set ordered = 1"))
     expect breaks("line_keeps_its_terms", tx => tx.execute("update line set order_id = 1"))

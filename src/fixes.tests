@@ -43,7 +43,7 @@ test "a description is kept as it's given, even on a finished line, and nothing 
     _ = team.bill_each("B-1", [misspelled], 10)
     for month in ["2026-01", "2026-02"] { _ = team.close(month) }
     (orders, line) = (team.both_orders(), team.show(misspelled).body)
-    for text in ["Chiars", " CHAIRS\t", " ", "it's \"e\u{301}\"", "𝄞".repeat(200), "Chiars"] {
+    for text in ["Chiars", " CHAIRS\t", "it's \"e\u{301}\"", "𝄞".repeat(200), "Chiars"] {
       reply = team.fix_description(misspelled, text)
       expect reply.status() == 200 and reply.body == line.replace(`"Chiars"`, json.quote(text))
       expect team.both_orders() == orders.map(order => order.replace(`"Chiars"`, json.quote(text)))
@@ -56,7 +56,7 @@ test "a description is kept as it's given, even on a finished line, and nothing 
 test "a description that's refused changes nothing" {
   with_two_orders(team => {
     orders = team.both_orders()
-    for text in ["", "x".repeat(201), "a\u{0}b"] {
+    for text in ["", " ", "x".repeat(201), "a\u{0}b"] {
       expect team.fix_description(misspelled, text).status() == 400
     }
 
@@ -80,7 +80,7 @@ test "a vendor is kept as it's given, even on a finished order, and nothing else
     _ = team.bill_each("B-1", [misspelled], 10)
     for month in ["2026-01", "2026-02"] { _ = team.close(month) }
     orders = team.both_orders()
-    for text in ["Acme Ldt", " ACME\t", " ", "it's \"e\u{301}\"", "𝄞".repeat(100), "Acme Ldt"] {
+    for text in ["Acme Ldt", " ACME\t", "it's \"e\u{301}\"", "𝄞".repeat(100), "Acme Ldt"] {
       reply = team.fix_vendor(misspelled, text)
       expect reply.status() == 200
       expect reply.body == orders[1].replace(`"Acme Ldt"`, json.quote(text))
@@ -94,7 +94,7 @@ test "a vendor is kept as it's given, even on a finished order, and nothing else
 test "a vendor that's refused changes nothing" {
   with_two_orders(team => {
     orders = team.both_orders()
-    for text in ["", "x".repeat(101), "a\u{0}b"] {
+    for text in ["", " ", "x".repeat(101), "a\u{0}b"] {
       expect team.fix_vendor(misspelled, text).status() == 400
     }
 

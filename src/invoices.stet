@@ -4,7 +4,6 @@ import format
 import json { Json }
 import sql { Row }
 import time { Date, YearMonth }
-import unicode
 import server/db { Page, Tx }
 import server/http { Created }
 import server/owned
@@ -14,6 +13,7 @@ import ./access { Accountant, Invoices, Turn }
 import ./accrual { Money, Quantity }
 import ./calendar { Day }
 import ./lines
+import ./spelling { Name }
 import ./terms { Measures, MethodName }
 
 pub fn add_routes(edit router: http.Router<Text>) {
@@ -22,7 +22,6 @@ pub fn add_routes(edit router: http.Router<Text>) {
   router.query("GET /lines/:id/invoices", list_for_line)
 }
 
-type Number = Text where 1 <= it.char_count() <= 100
 type ItemAmount = Money where -100_000_000_000 <= it <= 100_000_000_000
 type ItemQuantity = Quantity where -1_000_000_000 <= it <= 1_000_000_000
 
@@ -39,7 +38,7 @@ data NewItem {
 }
 
 type NewItems = List<NewItem> where 1 <= it.size <= 1_000
-data NewInvoice is Json { number: Number, items: NewItems }
+data NewInvoice is Json { number: Name, items: NewItems }
 
 data Item is Json, Row {
   invoice_id: Int,
@@ -66,7 +65,7 @@ fn enter(accountant: Accountant, edit tx: Tx, new: NewInvoice) -> Created<Invoic
     order by line.id
     """)
   vendor = only_vendor(billed_lines)
-  (vendor_key, number_key) = (unicode.name_key(vendor), unicode.name_key(new.number))
+  (vendor_key, number_key) = (spelling.key(vendor), spelling.key(new.number))
   invoice_id = tx.execute_one<Int>("""
     insert into {turn.invoices()} (vendor, number, vendor_key, number_key, entered_by)
     select {vendor}, {new.number}, {vendor_key}, {number_key}, {turn.viewer.id}
@@ -103,7 +102,7 @@ fn enter(accountant: Accountant, edit tx: Tx, new: NewInvoice) -> Created<Invoic
 // Takes the numbers of an order's invoices for its new vendor too, or each could be entered again
 // in that name. The vendor that the order is leaving keeps just those that were entered in its own.
 pub fn take_numbers_for(edit tx: Tx, turn: Turn, order_id: Int, vendor: Str) {
-  vendor_key = unicode.name_key(vendor)
+  vendor_key = spelling.key(vendor)
   tx.execute("delete from {turn.invoice_aliases()} where order_id = {order_id}")
   tx.execute("""
     insert into {turn.invoice_aliases()} (order_id, vendor_key, number_key)
@@ -117,8 +116,8 @@ pub fn take_numbers_for(edit tx: Tx, turn: Turn, order_id: Int, vendor: Str) {
 
 fn only_vendor(billed_lines: [BilledLine]) -> Text {
   first = billed_lines.first() else fail unknown_line()
-  key = unicode.name_key(first.vendor)
-  if billed_lines.any(line => unicode.name_key(line.vendor) != key) {
+  key = spelling.key(first.vendor)
+  if billed_lines.any(line => spelling.key(line.vendor) != key) {
     fail error.bad_request("An invoice's lines have to be on one vendor's orders.")
   }
 

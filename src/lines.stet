@@ -13,7 +13,8 @@ import ./accrual { Amount, Billing, Count, Money, Total }
 import ./codings { LineCoding }
 import ./figures { Facts, Standing }
 import ./shares { Coding, Share }
-import ./terms { Description, Terms }
+import ./spelling { Description }
+import ./terms { Terms }
 
 pub fn add_routes(edit router: http.Router<Text>) {
   router.query("GET /lines/:id", show)

@@ -12,6 +12,7 @@ import ./access { Accountant, Orders, Turn, Viewer }
 import ./codings { LineCoding }
 import ./invoices
 import ./lines { LineView }
+import ./spelling { Name }
 import ./terms { NewLine, Terms }
 
 pub fn add_routes(edit router: http.Router<Text>) {
@@ -22,7 +23,6 @@ pub fn add_routes(edit router: http.Router<Text>) {
   router.change("PUT /orders/:id/vendor", fix_vendor)
 }
 
-type Name = Text where 1 <= it.char_count() <= 100
 type NewLines = List<NewLine> where 1 <= it.size <= 1_000
 
 data NewOrder is Json { reference: Name, vendor: Name, owner_id: Int, lines: NewLines }

@@ -6,8 +6,8 @@ import time { Date }
 import ./accrual { Amount, Line, Money, OrderedCount, Quantity }
 import ./calendar { Day }
 import ./shares { Coding }
+import ./spelling { Description }
 
-pub type Description = Text where 1 <= it.char_count() <= 200
 pub type Price = Decimal(4)
 pub type UnitPrice = Price where 0 <= it <= 100_000_000_000
 
