@@ -135,6 +135,22 @@ test "a later bill in an open month hides a missing one only until that month cl
   })
 }
 
+test "a missing bill goes stale, though each later month is billed before the last one closes" {
+  with_office("2026-01", team => {
+    line = team.add_line(yearly_service.replace("12000", "3650"))
+    for month in january..january + 7 {
+      (next, days) = (model.month_text(month + 1), model.days_in(month + 1))
+      _ = team.bill(line, next, "{next}-{days}", "\"days\":{days},\"amount\":{10 * days}")
+      _ = team.close(model.month_text(month))
+      expect team.stale_rows() == if month < january + 3 { [] } else { ["2026-01 310.00 310.00"] }
+      if month == january + 5 { expect team.show(line).json_at("open_accrual") == "0.00" }
+    }
+
+    _ = team.bill(line, "2026-01", "2026-01-31", `"days":31,"amount":310`)
+    expect team.stale_rows().is_empty()
+  })
+}
+
 test "a quantity waits even while it's worth under a cent, but not while its line is left out" {
   with_office(team => {
     pins = `{"method":"goods","description":"Pins","quantity":10000,"unit_price":0.001}`
