@@ -168,7 +168,9 @@ test "a quantity waits even while it's worth under a cent, but not while its lin
 }
 
 type Crates = Int where 0 <= it <= 3
-type Closings = Int where 0 <= it <= 6  // There are only five, so some bills never come.
+
+// There are only five, so some bills never come. Below zero, a bill comes that many months early.
+type Closings = Int where -2 <= it <= 6
 
 // What really came in a month, and how many closings its bill missed.
 data Truth { crates: Crates, billed_after: Closings }
@@ -184,25 +186,20 @@ test "the report has just the deliveries whose own bills are overdue" (truths: [
     days = List.filled_by(truths.size, i => model.days_in(january + i))
     for closed in 0..=truths.size {
       for i, truth in truths {
-        if i < closed and i + truth.billed_after == closed {
+        if max(i + truth.billed_after, 0) == closed {
           team.bill_both(goods, service, january + i, truth.crates)
         }
       }
 
-      // The report is read before the open month's own bill comes, since that may hide a gap.
       missing = List.filled_by(closed, i => i).filter(i => i + truths[i].billed_after > closed)
       for months in [0, 1, 3] {
         expect team.stale_rows(months)
           == [crates, days].filter_map(sizes => overdue_row(sizes, missing, closed - months))
       }
 
-      truth = truths.get(closed) else break
+      if closed == truths.size { break }
       month = model.month_text(january + closed)
       _ = team.confirm(goods, "{month}-20", "\"quantity\":{crates[..closed + 1].sum()}")
-      if truth.billed_after == 0 {
-        team.bill_both(goods, service, january + closed, truth.crates)
-      }
-
       expect team.close(month).status() == 201
     }
   })
