@@ -85,10 +85,11 @@ None.
 - An accrual is stale after three more closings, unless the report is asked for another number.
 - The stale report ages an accrual by the bills' `delivered_on`. A closing's shortfall is what it had
   received, less all that's been billed so far for its month or an earlier one, and is between zero
-  and its `unbilled`. What has waited since a closing is the least shortfall from then on, and at most
-  what the last closing had received less all that's billed. So an age starts again if a closing
-  had nothing unbilled, even if a bill that it counted is later credited.
-- That report leaves out a line that's marked as final, or that the last closing accrued nothing for.
+  and its `unbilled`. What has waited since a closing is the least shortfall from then on. So an
+  age starts again if a closing had nothing unbilled, even if a bill that it counted is later
+  credited. The report's `open_accrual` is the price of the last closing's shortfall.
+- That report leaves out a line that's marked as final, that the last closing accrued nothing for, or
+  that's fully invoiced. For that last test alone, open months' documents count too.
 - A coding and the control accounts count from the first open month, and the last one before a closing
   counts, along with its `is_correction`. A line's coding can be replaced, but not removed. In a new
   order, a null `coding` is the same as none.

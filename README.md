@@ -72,7 +72,7 @@ Vendors and invoice numbers are kept as they're given, and compared without rega
 
 A fixed vendor or description shows at once, except in closed months' postings and on invoices that are already entered, which read as they did. The order's invoices can't be entered again in the new vendor's name: their numbers get 409 with `duplicate_invoice`, on any of that vendor's orders.
 
-The stale report goes by each bill's `delivered_on`, so it shows a month whose bill never came even if later months were billed. A bill that's dated in another month than its delivery can mislead it. And a later bill in an open month can hide the gap until that month closes.
+The stale report goes by each bill's `delivered_on`, so it shows a month whose bill never came even if later months were billed. A bill that's dated in another month than its delivery can mislead it. It ignores invoices and credit notes that are dated in an open month, so its `open_accrual` can differ from the line's own.
 
 ## The journal
 A line's `coding` has 1 to 20 shares, each with its own pair of `ledger_account` and `cost_centre`, and a `percent` above zero with up to three places. They sum to 100. A code is 1 to 20 of A-Z, 0-9 and `-`. A line with no coding posts to `UNCODED`/`UNCODED`, as all do in the months that were closed before there were journals.

@@ -47,7 +47,7 @@ pub fn Position.facts(self, month: YearMonth) -> Facts {
 }
 
 // Returns what's left of the last closing's accrual.
-pub fn Position.open_accrual(self) -> Amount {
+fn Position.open_accrual(self) -> Amount {
   figures.uncleared(@terms.line(), @last_closing, @billing())
 }
 

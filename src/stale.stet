@@ -30,9 +30,9 @@ data StaleAccrual is Json {
   vendor: Text,
   description: Text,
   owner_id: Int,
-  since: YearMonth,  // The earliest closing since which anything has waited.
-  open_accrual: Amount,
-  stale: Amount,  // The part of the open accrual that's old enough.
+  since: YearMonth,      // The earliest closing since which anything has waited.
+  open_accrual: Amount,  // Unlike the line's own, this ignores the bills for open months.
+  stale: Amount,         // The part of the open accrual that's old enough.
 }
 
 data WaitingLine is Row {
@@ -40,28 +40,28 @@ data WaitingLine is Row {
   reference: Text,
   vendor: Text,
   since: YearMonth,
+  open_quantity: Count,
   stale_quantity: Count,
 }
 
 // Returns the lines with some quantity that has waited since the closing of `cutoff`.
 //
 // A closing's shortfall is the part of its `unbilled` that no bill for its month or an earlier one
-// covers yet. What has waited since a closing is the least shortfall from then on, as far as it's
-// still unbilled today. Nothing waited through a closing that left the line out.
+// covers yet, so the bills for open months play no part. What has waited since a closing is the
+// least shortfall from then on. Nothing waited through a closing that left the line out.
 //
 // The figures and the bills go in one list, so that a line's bills are read once, and not once for
 // each closing. A month that has bills and no figure has a null `unbilled`.
 fn waiting_since(viewer: Viewer, cutoff: YearMonth) -> sql.Rows<WaitingLine> {
   """
-    select line.*, reference, vendor, waiting.since, waiting.stale_quantity
+    select line.*, reference, vendor, waiting.since, waiting.open_quantity, waiting.stale_quantity
     from {lines.positions(viewer)} line
     join {access.orders(viewer)} on purchase_order.id = line.order_id
     cross join lateral (
-      select min(waited.month) as since,
+      select min(waited.month) as since, max(waited.quantity) as open_quantity,
         min(waited.quantity) filter (where waited.month = {cutoff}) as stale_quantity
       from (
-        select closing.month,
-          least(min(closing.shortfall) over later, line.received - line.billed) as quantity,
+        select closing.month, min(closing.shortfall) over later as quantity,
           to_date(closing.month, 'YYYY-MM') + (count(*) over later - 1) * interval '1 month'
             = to_date(max(closing.month) over later, 'YYYY-MM') as is_in_every_closing
         from (
@@ -78,8 +78,9 @@ fn waiting_since(viewer: Viewer, cutoff: YearMonth) -> sql.Rows<WaitingLine> {
         where closing.unbilled is not null
         window later as (order by closing.month desc)) waited
       where waited.is_in_every_closing and waited.quantity > 0) waiting
-    where line.accrual > 0 and not line.is_final
-      and waiting.since is not null and waiting.stale_quantity is not null
+    where line.accrual > 0 and not line.is_final and line.billed < line.ordered
+      and waiting.since is not null
+      and waiting.open_quantity is not null and waiting.stale_quantity is not null
     """
 }
 
@@ -105,7 +106,7 @@ fn WaitingLine.view(self) -> StaleAccrual {
     description: @line.terms.description,
     owner_id: @line.owner_id,
     since: @since,
-    open_accrual: @line.open_accrual(),
+    open_accrual: @line.terms.line().estimate(@open_quantity, Billing {}),
     stale: @line.terms.line().estimate(@stale_quantity, Billing {}),
   }
 }

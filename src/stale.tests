@@ -123,15 +123,33 @@ test "a bill that's dated just after its delivery's month doesn't age a later de
   })
 }
 
-test "a later bill in an open month hides a missing one only until that month closes" {
+test "a later bill doesn't hide a missing one, before or after its own month closes" {
   with_office("2026-01", team => {
     line = team.add_line(yearly_service)
     for month in ["2026-01", "2026-02"] { _ = team.close(month) }
     for month in [january + 1, january + 2] { team.bill_whole_month(line, month) }
-    expect team.stale_rows(months: 0).is_empty()
+    expect team.stale_rows(months: 0) == ["2026-01 1019.18 1019.18"]
 
     _ = team.close("2026-03")
     expect team.stale_rows(months: 2) == ["2026-01 1019.18 1019.18"]
+  })
+}
+
+test "an open month's documents count only toward whether the line is fully invoiced" {
+  with_office(team => {
+    line = team.add_line(chairs)
+    _ = team.confirm(line, "2026-07-20", `"quantity":6`)
+    _ = team.close("2026-07")
+    _ = team.bill(line, "A-1", "2026-07-20", `"quantity":2,"amount":200`)
+    _ = team.bill(line, "C-1", "2026-08-20", `"quantity":-2,"amount":-200`)
+    expect team.stale_rows(months: 0) == ["2026-07 400.00 400.00"]
+
+    _ = team.bill(line, "A-2", "2026-08-20", `"quantity":10,"amount":1000`)
+    expect team.stale_rows(months: 0).is_empty()
+
+    // The closed months' bills now come to less than nothing.
+    _ = team.bill(line, "C-2", "2026-07-20", `"quantity":-5,"amount":-500`)
+    expect team.stale_rows(months: 0) == ["2026-07 600.00 600.00"]
   })
 }
 
