@@ -182,6 +182,76 @@ test "a rebate that keeps a final line in a closing has that month's late bills 
   })
 }
 
+// An owner, and their order for 200 goods at 10.
+data Account { team: Team, name: Text, line: TestLine }
+
+const goods_at_ten: Str = `{"method":"goods","description":"a","quantity":200,"unit_price":10}`
+
+fn Team.open_account(self, name: Str) -> Account {
+  team = Team { ..self, owner: add_person(name, :owner) }
+  Account { team, name, line: team.add_line(goods_at_ten, name) }
+}
+
+fn Account.confirm(self, quantity: Int, day: Str = "2026-01-31") {
+  expect @team.confirm(@line, day, "\"quantity\":{quantity}").status() == 201
+}
+
+// Enters a bill at the order's price, or a credit note.
+fn Account.try_bill(self, quantity: Int, day: Str) -> Reply {
+  count = @team.accountant.get("/lines/{@line.id}/invoices").int_at("items.size")
+  @team.bill(@line, "{@line.id}-{count}", day, "\"quantity\":{quantity},\"amount\":{10 * quantity}")
+}
+
+fn Account.bill(self, quantities: [Int], day: Str = "2026-01-31") {
+  for quantity in quantities { expect @try_bill(quantity, day).status() == 201 }
+}
+
+// Returns the owner's months, as `month_rows` does, or none of them if they aren't in the report.
+fn Account.rows(self) -> List<Text> {
+  report = @team.accountant.get(path)
+  for place in 0..report.int_at("owners.size") {
+    if report.text_at("owners.{place}.name") == @name { return month_rows(report, place) }
+  }
+
+  []
+}
+
+test "a mistaken bill that's credited after the closing neither blames an owner nor hides one" {
+  with_office("2026-01", team => {
+    var ann = team.open_account("Ann"), bob = team.open_account("Bob")
+    for day in ["2026-01-31", "2026-02-28", "2026-03-31"] {
+      ann.line = ann.team.add_line(goods_at_ten, "A {day}")
+      bob.line = bob.team.add_line(goods_at_ten, "B {day}")
+      ann.confirm(100, day)
+      bob.confirm(70, day)
+      for account in [ann, bob] { account.bill([100], day) }
+      _ = team.close(day[..7])
+      ann.bill([-100, 102], day)
+      bob.bill([-100, 100], day)
+    }
+
+    expect ann.rows() == List.filled(3, "1000.00 1020.00 1020.00 false")
+    expect bob.rows() == List.filled(3, "700.00 1000.00 1000.00 true")
+    report = team.accountant.get(path)
+    expect report.text_at("owners.0.name") == "Bob"
+    expect [0, 1].map(i => report.json_at("owners.{i}.is_regularly_low")) == ["true", "false"]
+  })
+}
+
+test "a credit note cancels the latest bills before it, and what's billed again is late" {
+  with_office("2026-01", team => {
+    (cy, di) = (team.open_account("Cy"), team.open_account("Di"))
+    di.confirm(50)
+    for account in [cy, di] { account.bill([100]) }
+    _ = team.close("2026-01")
+    cy.bill([50, -50])
+    di.bill([-30, 30])
+
+    expect cy.rows().is_empty()
+    expect di.rows() == ["700.00 1000.00 1000.00 true"]
+  })
+}
+
 type Chairs = Int where 0 <= it <= 3
 type Closings = Int where 1 <= it <= 3
 type Mishap = nothing | early_final_mark | mistaken_bill(credited_after: Closings)
