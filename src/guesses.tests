@@ -315,6 +315,48 @@ test "an owner is low in just the months when they confirmed too few" (truths: [
   })
 }
 
+type Guessed = Int where 0 <= it <= 12
+type Billed = Int where -3 <= it <= 6
+type Mistaken = Int where 1 <= it <= 9
+type MonthsAgo = Int where 0 <= it <= 1
+
+// A mistaken bill is credited after that many closings, and then the real document comes.
+data Episode {
+  confirmed: Guessed,
+  mistaken: Mistaken,
+  mistaken_ago: MonthsAgo,
+  closings: MonthsAgo,
+  billed: Billed,
+  billed_ago: MonthsAgo,
+}
+
+// Ann and Bob have the same history, except that only Bob's vendor makes mistakes.
+test "a bill that's credited in full before the next one changes nothing in the report" (
+  episodes: [Episode; 5],
+) {
+  set_time_limit(120s)
+  with_office("2026-01", team => {
+    (ann, bob) = (team.open_account("Ann"), team.open_account("Bob"))
+    _ = team.close("2026-01")
+    var open = 2
+    for episode in episodes {
+      for account in [ann, bob] { account.confirm(episode.confirmed, "2026-0{open}-20") }
+      mistaken_day = "2026-0{open - episode.mistaken_ago}-20"
+      bob.bill([episode.mistaken], mistaken_day)
+      for _ in 0..episode.closings {
+        expect team.close("2026-0{open}").status() == 201
+        open += 1
+      }
+
+      bob.bill([-episode.mistaken], mistaken_day)
+      day = "2026-0{open - episode.billed_ago}-20"
+      expect bob.try_bill(episode.billed, day).status()
+        == ann.try_bill(episode.billed, day).status()
+      expect bob.rows() == ann.rows()
+    }
+  })
+}
+
 type OrderedChairs = Int where 1 <= it <= 9
 data Delivery { chairs: Chairs, missed: Chairs, price: Price }
 
