@@ -252,6 +252,26 @@ test "a credit note cancels the latest bills before it, and what's billed again 
   })
 }
 
+test "a miss is measured against the whole month's deliveries" {
+  with_office("2026-01", team => {
+    (ann, bob, cy) = (team.open_account("Ann"), team.open_account("Bob"), team.open_account("Cy"))
+    for account in [ann, bob] {
+      account.confirm(100)
+      account.bill([100])
+    }
+
+    cy.bill([60])
+    _ = team.close("2026-01")
+    ann.bill([5])
+    bob.bill([6])
+    cy.bill([40])
+
+    expect ann.rows() == ["1000.00 1050.00 1050.00 false"]
+    expect bob.rows() == ["1000.00 1060.00 1060.00 true"]
+    expect cy.rows() == ["600.00 1000.00 1000.00 true"]
+  })
+}
+
 type Chairs = Int where 0 <= it <= 3
 type Closings = Int where 1 <= it <= 3
 type Mishap = nothing | early_final_mark | mistaken_bill(credited_after: Closings)
