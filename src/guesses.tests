@@ -377,6 +377,34 @@ test "a bill that's credited in full before the next one changes nothing in the 
   })
 }
 
+type Confirmed = Int where 1 <= it <= 180
+type Missed = Int where 1 <= it <= 20
+type Percent = Int where 0 <= it <= 100
+
+test "how much of what an owner confirmed was billed in time changes nothing in the report" (
+  confirmed: Confirmed,
+  missed: Missed,
+  part: Percent,
+) {
+  set_time_limit(120s)
+  with_office("2026-01", team => {
+    owners = [0, confirmed * part / 100, confirmed].map(in_time => {
+      account = team.open_account("owner {team.accountant.get("/orders").int_at("items.size")}")
+      account.confirm(confirmed)
+      account.bill([in_time])
+      (account, in_time)
+    })
+
+    _ = team.close("2026-01")
+    came = confirmed + missed
+    for (account, in_time) in owners {
+      account.bill([came - in_time])
+      expect account.rows()
+        == ["{10 * confirmed}.00 {10 * came}.00 {10 * came}.00 {20 * missed > confirmed}"]
+    }
+  })
+}
+
 type OrderedChairs = Int where 1 <= it <= 9
 data Delivery { chairs: Chairs, missed: Chairs, price: Price }
 
