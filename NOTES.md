@@ -28,6 +28,8 @@ None.
 13. Fixing a vendor or a description moves no money: every accrual, expense and flag is what it would
     have been.
 14. A fix that's refused changes nothing, and one that's accepted changes no other order.
+15. A bill that's credited in full before another is entered changes no verdict on an owner, unless it
+    changed which lines a closing had.
 
 ## Other rules
 - There's one company and one currency. Amounts have two decimal places, unit prices four, and
@@ -36,8 +38,8 @@ None.
   order or an invoice has at most 1,000 lines, and a request at most 1 MiB. An invoice is refused if
   it would take a line's total, in any month, past 10^16 or a quantity of 10^14.
 - A month can't be closed while one of its totals, postings or journal rows is past about 9 * 10^16,
-  and the report on owners fails if one owner's late invoices for a month are. Nothing limits how many
-  documents there are.
+  and the report on owners fails if the invoices that it counts for one owner's month are. Nothing
+  limits how many documents there are.
 - "Today" is the date at UTC+14, so that nobody's own date is in the future. A document can't be
   dated after it, and a month can be closed once it's past.
 - An order's reference is unique, just as it's spelled. It can't be edited, and nor can a line's
@@ -73,9 +75,15 @@ None.
 - A line is finished, and left out of closings, while it's fully invoiced and not flagged, its accrual
   is gone, and the month's invoices and credit notes for it come to nothing. One that stops being so
   comes back in the first open month.
-- An owner's month is too low if `billed_at_order_price` is more than 5% over `estimated`. That's the
-  quantity of the month's late bills at the order's price, rounded for each line. It counts only what
-  lies within the order, after the bills that came in time or were for earlier deliveries.
+- An owner's month is too low if `billed_at_order_price` is more than 5% over `estimated`. A line counts
+  in a month if some of a late bill's quantity is left uncancelled. `billed_at_order_price` prices the
+  net quantity of all its bills for that month's deliveries, as far as it lies within the order after
+  the bills for earlier deliveries. `estimated` prices as much of that as was confirmed beyond those
+  earlier bills, or, if it's more, as was billed in time and not cancelled. Both are rounded for each
+  line.
+- For that report, an invoice's items are entered in the order that they're given. A credit note for
+  more than its month's bills so far cancels no later bill, but still lowers the month's net quantity.
+  If the bills for earlier deliveries come to less than nothing, they count as nothing.
 - An owner is regularly low if at least three months are too low, and at least half of those that can
   be judged.
 - The report on owners leaves out services, bills that cover no quantity, and lines that a month's

@@ -64,7 +64,7 @@ The roles are `owner`, `accountant` and `admin`, and each may call the routes of
 | `GET /months/:month/journal`, `/months/:month/journal.csv` | accountant | Lists a closed month's net `debit` or `credit` for each account and cost centre, or gives all the rows as CSV |
 | `GET /months/:month/postings` | accountant | Lists each line's net `amount` for each pair, debits positive. `?ledger_account=` and `?cost_centre=` narrow it, and the draft's too |
 | `GET /reports/stale-accruals?months=3` | accountant | Lists the accruals that have waited for their own bills through that many more closings |
-| `GET /reports/owner-estimates?months=12` | accountant | Compares what owners confirmed (`estimated`) with the quantities that were billed later (`billed_at_order_price`), both at the order's price, and marks who `is_regularly_low`. `invoiced` is what those bills came to |
+| `GET /reports/owner-estimates?months=12` | accountant | For lines that were billed late, compares what was confirmed or billed in time (`estimated`) with all that's billed for the month's deliveries (`billed_at_order_price`), both at the order's price, and marks who `is_regularly_low`. `invoiced` is what those bills and their credit notes came to |
 
 In a month's figures, the closing accrual is `opening_accrual - cleared + accrued`, and `expense` is `invoiced - cleared + accrued`. Add `?is_flagged=true` to a month's or the draft's figures for the unconfirmed milestones. A list has up to 200 `items`, and a `next` to pass as `?after=`. A write that's repeated with the same `Idempotency-Key` header gets the first reply, except for a new token.
 
@@ -73,6 +73,8 @@ Vendors and invoice numbers are kept as they're given, and compared without rega
 A fixed vendor or description shows at once, except in closed months' postings and on invoices that are already entered, which read as they did. The order's invoices can't be entered again in the new vendor's name: their numbers get 409 with `duplicate_invoice`, on any of that vendor's orders.
 
 The stale report goes by each bill's `delivered_on`, so it shows a month whose bill never came even if later months were billed. A bill that's dated in another month than its delivery can mislead it. It ignores invoices and credit notes that are dated in an open month, so its `open_accrual` can differ from the line's own.
+
+A credit note names no bill, so the report on owners takes it to cancel the quantity of the latest bills that were entered before it, for the same line and month of delivery. What's billed again after the closing is late, even if only the price was wrong. So a credit note misleads this report if it's entered after its replacement, or dated in another month than its bill.
 
 ## The journal
 A line's `coding` has 1 to 20 shares, each with its own pair of `ledger_account` and `cost_centre`, and a `percent` above zero with up to three places. They sum to 100. A code is 1 to 20 of A-Z, 0-9 and `-`. A line with no coding posts to `UNCODED`/`UNCODED`, as all do in the months that were closed before there were journals.
@@ -127,7 +129,7 @@ Those are proofs about a single closing. They assume that the earlier closings l
 Months that were closed before a check was added aren't checked again, except that each figure's columns add up. They keep the flags that they were closed with.
 
 **Only tested:**
-- Both reports, a line's figures between closings, and the month from which a final mark counts. Generated histories compare those, and every figure and total, with a separate model of the books. They have two owners, several orders with generated terms, handovers, credit notes and invoices with several items, and they cross a new year and often a leap day. Other tests start from what was really delivered. They check that the stale report has just the deliveries whose bills are overdue, and that an owner's month is low just when they confirmed too few, whatever the vendor charged or delivered past the order [9]. A price can still decide whether a month is judged at all, which is that rule's one exception.
+- Both reports, a line's figures between closings, and the month from which a final mark counts. Generated histories compare those, and every figure and total, with a separate model of the books. They have two owners, several orders with generated terms, handovers, credit notes and invoices with several items, and they cross a new year and often a leap day. Other tests start from what was really delivered. They check that the stale report has just the deliveries whose bills are overdue, and that an owner's month is low just when they confirmed too few, whatever the vendor charged or delivered past the order [9], and however much of it was billed in time. A price can still decide whether a month is judged at all, which is that rule's one exception. Another gives two owners the same history, apart from bills that are credited in full, and expects the same report [15].
 - Which pairs and control accounts a closing posts to, and that the draft shows the same. The generated histories also recode and correct lines and change the control accounts. They compare every journal and posting with a model that remembers where each cent went, and end by checking that no cent is left behind [12]. Examples cover paging, the CSV, and the journals of months that an older build closed.
 - Fixing a vendor or a description. The generated histories do both, and the books still have to agree with the models, which know no text [13]. They check that each closed posting keeps its text [11], and that no invoice is accepted again after a fix [6]. Examples cover the limits, refusals and other orders [14], and fixes that race a closing or an invoice.
 - Which vendors and numbers are the same [6], and that blank text is refused. Generated spellings are entered on a database that has an older build's invoices, with fixes in between, and just the new invoices have to be accepted.

@@ -1,5 +1,5 @@
 // Reports which owners regularly guess too low, by looking back at closed months. When goods or
-// work from such a month are billed after its closing, the bill's quantity shows what the owner
+// work from such a month are billed after its closing, the month's bills show what the owner
 // should have confirmed. Services are left out, since they accrue by the calendar and not on an
 // owner's word.
 import json { Json }
@@ -8,8 +8,8 @@ import time { YearMonth }
 import server/db { Tx }
 import server/http
 import server/verbs { Verbs }
-import ./access { Accountant }
-import ./accrual { Money }
+import ./access { Accountant, Viewer }
+import ./accrual { Money, Quantity }
 
 pub fn add_routes(edit router: http.Router<Text>) {
   // This reads every invoice's items.
@@ -18,7 +18,8 @@ pub fn add_routes(edit router: http.Router<Text>) {
   })
 }
 
-// What an owner's late invoices for one month came to, and what the owner had confirmed of them.
+// What a month's invoices came to, on an owner's lines that were billed late, and how much of them
+// the closing knew of.
 data Guess is Row {
   owner_id: Int,
   name: Text,
@@ -38,47 +39,74 @@ fn is_regularly_low(months_too_low: Size, months_judged: Size) -> Bool {
   months_too_low >= 3 and months_too_low * 2 >= months_judged
 }
 
+// A line's bills and credit notes for one month's deliveries.
+data MonthOfBills is Row {
+  line_id: Int,
+  delivered_in: YearMonth,
+  billed: Quantity,
+  amount: Money,
+  billed_in_time: Quantity,  // What came before the closing, and no credit note has cancelled.
+}
+
+// Returns the months in which some of a late bill's quantity isn't cancelled. A charge that covers
+// no quantity, such as freight, is left out, but a credit note that lowers a price isn't.
+//
+// A credit note cancels the latest bills before it. So of what stood at the closing, just as much
+// is left as the running total has never fallen below since, and whatever is above that is late.
+// The total only goes below zero if a credit note finds no bill of its month to cancel.
+fn billed_late(viewer: Viewer, first_month: YearMonth) -> sql.Rows<MonthOfBills> {
+  """
+    select totals.line_id, totals.delivered_in, totals.billed, totals.amount,
+      greatest(0, totals.lowest_since - totals.lowest_before) as billed_in_time
+    from (
+      select item.line_id, item.delivered_in, sum(item.billed) as billed, sum(item.amount) as amount,
+        least(0, min(item.so_far) filter (where not item.is_late)) as lowest_before,
+        least(coalesce(sum(item.billed) filter (where not item.is_late), 0),
+          min(item.so_far) filter (where item.is_late)) as lowest_since
+      from (
+        select line_id, billed, amount, to_char(delivered_on, 'YYYY-MM') as delivered_in,
+          month > to_char(delivered_on, 'YYYY-MM') as is_late,
+          sum(billed) over (partition by line_id, to_char(delivered_on, 'YYYY-MM') order by id) as so_far
+        from {access.invoice_items(viewer)}
+        where delivered_on >= {first_month.first_day()} and (billed <> 0 or amount < 0)) item
+      group by item.line_id, item.delivered_in) totals
+    where totals.billed > totals.lowest_since
+    """
+}
+
 // Each invoice counts for the month of its delivery alone, so one miss isn't counted again at each
-// closing that it waits through. It's compared with what the owner had confirmed by that closing,
-// less what's billed in time or for still earlier deliveries. That's usually what was accrued for
-// it, but a final mark or a mistaken bill can lower an accrual, and neither is the owner's guess.
+// closing that it waits through. A month's bills are compared with what the owner had confirmed by
+// its closing, less what's billed for earlier deliveries. That isn't what was accrued, since a
+// final mark or a mistaken bill can lower an accrual, and neither is the owner's guess. What was
+// billed in time needed no guess, so it's never counted as missed.
 //
 // The owner is whoever had the order at that closing, and a line that the closing didn't have isn't
-// judged. Nor is any quantity past what was ordered, which an owner can't confirm. `invoiced`
-// leaves out a charge that covers no quantity, such as freight, but has a credit note that lowers a
-// price.
+// judged. Nor is any quantity past what was ordered, which an owner can't confirm.
 fn guesses_since(edit tx: Tx, accountant: Accountant, first_month: YearMonth) -> List<Guess> {
   viewer = access.as_viewer(accountant)
-  items = access.invoice_items(viewer)
 
   // A price is rounded with `div`, which is exact. Postgres's `/` would round before `round` did.
   tx.all<Guess>("""
     select figure.owner_id, account.name, figure.month,
       0.01 * sum(div(
-        200 * line.amount * greatest(0, least(late.billed, figure.received - earlier.billed))
+        200 * line.amount
+          * least(judged.billed, greatest(figure.received - earlier.billed, bills.billed_in_time))
           + line.ordered,
         2 * line.ordered)) as estimated,
-      sum(late.amount) as invoiced,
-      0.01 * sum(div(
-        200 * line.amount * greatest(0, least(late.billed, line.ordered - earlier.billed))
-          + line.ordered,
-        2 * line.ordered)) as billed_at_order_price
-    from (
-      select line_id, to_char(delivered_on, 'YYYY-MM') as delivered_in,
-        sum(billed) as billed, sum(amount) as amount
-      from {items}
-      where delivered_on >= {first_month.first_day()} and month > to_char(delivered_on, 'YYYY-MM')
-        and (billed <> 0 or amount < 0)
-      group by 1, 2) late
-    join {access.figures(viewer)} on figure.line_id = late.line_id and figure.month = late.delivered_in
-    join {access.lines(viewer)} on line.id = late.line_id
+      sum(bills.amount) as invoiced,
+      0.01 * sum(div(200 * line.amount * judged.billed + line.ordered, 2 * line.ordered))
+        as billed_at_order_price
+    from {billed_late(viewer, first_month)} bills
+    join {access.figures(viewer)} on figure.line_id = bills.line_id and figure.month = bills.delivered_in
+    join {access.lines(viewer)} on line.id = bills.line_id
     join {access.accounts(accountant)} on account.id = figure.owner_id
     cross join lateral (
-      select greatest(0, sum(invoice_item.billed)) as billed from {items}
+      select greatest(0, sum(invoice_item.billed)) as billed from {access.invoice_items(viewer)}
       where invoice_item.line_id = line.id
-        and (invoice_item.month <= figure.month
-          or to_char(invoice_item.delivered_on, 'YYYY-MM') < figure.month)) earlier
-    where line.method <> 'service' and late.billed > 0
+        and to_char(invoice_item.delivered_on, 'YYYY-MM') < figure.month) earlier
+    cross join lateral (
+      select greatest(0, least(bills.billed, line.ordered - earlier.billed)) as billed) judged
+    where line.method <> 'service'
     group by figure.owner_id, account.name, figure.month
     order by figure.owner_id, figure.month
     """)

@@ -100,8 +100,8 @@ test "an owner isn't blamed for an accrual that an accountant's final mark relea
     _ = team.close("2026-07")
     _ = team.bill(line, "A-2", "2026-07-20", `"quantity":2,"amount":200`)
     expect team.accountant.get(path).json_at("owners.0.months.0")
-      == `{"month":"2026-07","estimated":200.00,"invoiced":200.00,`
-        + `"billed_at_order_price":200.00,"is_too_low":false}`
+      == `{"month":"2026-07","estimated":600.00,"invoiced":600.00,`
+        + `"billed_at_order_price":600.00,"is_too_low":false}`
   })
 }
 
@@ -269,6 +269,23 @@ test "a miss is measured against the whole month's deliveries" {
     expect ann.rows() == ["1000.00 1050.00 1050.00 false"]
     expect bob.rows() == ["1000.00 1060.00 1060.00 true"]
     expect cy.rows() == ["600.00 1000.00 1000.00 true"]
+  })
+}
+
+test "a credit note cancels only the bills before it, and only those of its own month" {
+  with_office("2026-01", team => {
+    (ann, bob) = (team.open_account("Ann"), team.open_account("Bob"))
+    for account in [ann, bob] { account.confirm(20) }
+    ann.bill([100])
+    bob.bill([20])
+    _ = team.close("2026-01")
+    ann.bill([102, -100])
+    bob.bill([-10, 30], "2026-02-28")
+    _ = team.close("2026-02")
+    bob.bill([20], "2026-02-28")
+
+    expect ann.rows() == ["1000.00 1020.00 1020.00 false"]
+    expect bob.rows() == ["300.00 400.00 400.00 true"]
   })
 }
 

@@ -289,24 +289,34 @@ pub data OwnerGuesses is Json {
   months: List<Guess>,
 }
 
-// Returns what was confirmed of a month's deliveries that were billed late, those bills, and the
-// order's price for as much of them as was ordered.
+// Returns what the closing knew of its month's deliveries, their bills, and the order's price for
+// as much of them as was ordered. Returns none unless a late unit is left.
 fn Line.judge(self, closing: Closing) -> (Int, Int, Int)? {
   if @kind is :service(_) or not closing.is_listed { return none }
-  late =
-    @bills.filter(bill => bill.landed > closing.month and not (bill.units == 0 and bill.cents > 0))
-  own = late.filter(bill => bill.delivered == closing.month)
-  units = own.sum(bill => bill.units)
-  if units <= 0 { return none }
+  own = @bills.filter(
+    bill => bill.delivered == closing.month and not (bill.units == 0 and bill.cents > 0)
+  )
 
-  // The bills that came in time, and those for earlier deliveries, take the first confirmed units.
-  earlier = late.filter(bill => bill.delivered < closing.month).sum(bill => bill.units)
-  first = max(closing.billed + earlier, 0)
-  billed = List.filled_by(units, i => first + i)
+  // The month in which each unit landed. A credit note takes back the last ones.
+  var standing = List<Int>()
+  for bill in own {
+    for _ in 0..bill.units.abs() {
+      if bill.units > 0 { standing.push(bill.landed) } else { _ = standing.pop() }
+    }
+  }
+
+  in_time = standing.count(landed => landed == closing.month)
+  if in_time == standing.size { return none }
+
+  // The bills for earlier deliveries take the first units.
+  first = max(@bills.filter(bill => bill.delivered < closing.month).sum(bill => bill.units), 0)
+  billed = List
+    .filled_by(max(own.sum(bill => bill.units), 0), i => first + i)
+    .filter(unit => unit < @units)
   (
-    @price(billed.count(unit => unit < closing.received)),
+    @price(billed.count(unit => unit < closing.received or unit < first + in_time)),
     own.sum(bill => bill.cents),
-    @price(billed.count(unit => unit < @units)),
+    @price(billed.size),
   )
 }
 
