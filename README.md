@@ -123,7 +123,7 @@ Those are proofs about a single closing. They assume that the earlier closings l
 - Each closing has a journal that balances, and whose rows with a cost centre net to the month's expense. Each of those rows is the net of its pair's postings, and each line's postings add up to its expense. Whether they went to the right pairs and control accounts isn't checked there. [10]
 - A closed month's journal, postings and codings can't be changed, deleted or added to. When a vendor or a description changes, the database saves the old one for the closed months' postings, and that can't be changed or deleted. Another program could still add a false one, or change an order's `reference`, which no route does. [11]
 - In every month, a line's billed quantity and amount are at least zero, and within the limits that the proofs assume.
-- A vendor's invoice number is used once, as the server has spelled it for comparing. Nor can it be one that the server took for that vendor when it fixed an order. [6]
+- A vendor's invoice number is used once, as the server has spelled it for comparing. Nor can it be one that the server took for that vendor when it fixed an order. Invoices that an older build accepted as different are kept. [6]
 - A confirmation is in the name of the order's owner, and the first admin has no stored token. [7]
 
 Months that were closed before a check was added aren't checked again, except that each figure's columns add up. They keep the flags that they were closed with.
@@ -135,5 +135,5 @@ Months that were closed before a check was added aren't checked again, except th
 - Which vendors and numbers are the same [6], and that blank text is refused. Generated spellings are entered on a database that has an older build's invoices, with fixes in between, and just the new invoices have to be accepted.
 - Who may see and do what [7]. Every route is tried as another owner, before and after closings, and two tests check that no reply to one owner depends on another's figures. Ids are counted up for everyone together, so an owner can tell how many orders, lines and confirmations others have entered.
 - Retries, crashes, and writes that race a closing, both simulated and on two real copies of the server.
-- Size. A script runs two real copies of the server with the largest orders, invoices and credit notes, a line with 50,000 bills, and thousands of flagged milestones and of lines that are split 20 ways. It then fixes the vendors of the largest orders and of that line. Another corrects lines that were recoded in each of 100 months. slow/hundred_thousand_lines.sh runs the first with 100,000 lines of each kind. By hand, after a year in which each of 30,000 lines was billed late every month, each report took about 3 seconds.
+- Size. A script runs two real copies of the server with the largest orders, invoices and credit notes, a line with 50,000 bills, and thousands of flagged milestones and of lines that are split 20 ways. It then fixes the vendors of the largest orders and of that line. Another corrects lines that were recoded in each of 100 months. slow/hundred_thousand_lines.sh runs the first with 100,000 lines of each kind. By hand, after a year in which each of 20,000 lines was billed late every month, the report on owners took about 6 seconds, and the stale report about 2.
 - That a closing takes about as long however the books grew. A script draws small pasts, loads 9,000 lines into each, and compares the pages that their closings read with fresh books'. Two in slow/ compare the times, with up to 160,000 lines.
