@@ -5,68 +5,51 @@ import random
 import sql
 import unicode
 import server/db { Schema }
-import server/scenarios { Reply }
+import server/scenarios
 import server/test_db
 import ./database
 import ./main as server
-import ./office { Team, TestLine, add_person, admin, chairs, with_office }
+import ./office { Team, TestLine, add_person, admin, chairs, is_duplicate, with_office }
 
 with scenarios, keys.Keys, keys.KeyChecks = office.test_keys()
 
-fn Team.send_order(self, reference: Str, vendor: Str, line: Str = chairs) -> Reply {
-  names = "\"reference\":{json.quote(reference)},\"vendor\":{json.quote(vendor)}"
-  @accountant.post("/orders", "\{{names},\"owner_id\":{@owner.id},\"lines\":[{line}]}")
-}
-
-fn Team.order_from(self, vendor: Str) -> TestLine {
-  order = @send_order("PO-{@accountant.get("/orders").int_at("items.size") + 1}", vendor)
-  expect order.text_at("vendor") == vendor
-  TestLine { id: order.int_at("lines.0.id"), order_id: order.int_at("id") }
-}
-
-// Bills one chair on each of the lines.
-fn Team.send_invoice(self, number: Str, lines: [TestLine]) -> Reply {
-  items = lines.map(line => office.item(line, "2026-01-31", `"quantity":1,"amount":100`))
-  @accountant.post("/invoices", "\{\"number\":{json.quote(number)},\"items\":[{items.join(",")}]}")
-}
-
 // Returns false if the invoice is refused as a duplicate.
 fn Team.accepts(self, number: Str, line: TestLine) -> Bool {
-  reply = @send_invoice(number, [line])
+  reply = @bill_each(number, [line], 1)
   if reply.status() == 201 {
     expect reply.text_at("number") == number
     return true
   }
 
-  expect reply.status() == 409 and reply.text_at("code") == "duplicate_invoice"
+  expect is_duplicate(reply)
   false
 }
 
 test "a vendor is the same whatever its spaces and unseen marks, but not without a space" {
   with_office("2026-01", team => {
-    acme = team.order_from("Acme Ltd")
+    acme = team.add_line(chairs, vendor: "Acme Ltd")
     expect team.accepts("A-1", acme)
     alike = ["Acme\u{a0}Ltd", "Acme\tLtd", "Acme  Ltd", "\u{feff}Acme Ltd", "Acme\u{200b} Ltd"].map(
-      vendor => team.order_from(vendor)
+      vendor => team.add_line(chairs, "for {vendor}", vendor)
     )
     for line in alike { expect not team.accepts("A-1", line) }
-    expect team.send_invoice("A-2", alike + [acme]).status() == 201
-    expect team.accepts("A-1", team.order_from("AcmeLtd"))
+    expect team.bill_each("A-2", alike + [acme], 1).status() == 201
+    expect team.accepts("A-1", team.add_line(chairs, "PO-2", "AcmeLtd"))
   })
 }
 
 test "a Turkish vendor is the same in either case" {
   with_office("2026-01", team => {
     for (first, second) in [("Yılmaz", "YILMAZ"), ("İnci", "inci")] {
-      expect team.accepts("A-1", team.order_from(first))
-      expect not team.accepts("A-1", team.order_from(second))
+      expect team.accepts("A-1", team.add_line(chairs, "for {first}", first))
+      expect not team.accepts("A-1", team.add_line(chairs, "for {second}", second))
     }
   })
 }
 
 test "a number is the same whatever its spaces, but not without one" {
   with_office("2026-01", team => {
-    line = team.order_from("Acme Ltd")
+    line = team.add_line(chairs, vendor: "Acme Ltd")
     expect ["INV 7", "INV\u{a0}7", "INV  7", "INV7"].map(number => team.accepts(number, line))
       == [true, false, false, true]
   })
@@ -74,19 +57,18 @@ test "a number is the same whatever its spaces, but not without one" {
 
 test "text that shows nothing is refused, and changes nothing" {
   with_office("2026-01", team => {
-    line = team.order_from("Acme Ltd")
+    line = team.add_line(chairs, vendor: "Acme Ltd")
     before = ["/orders", "/orders/1"].map(path => team.accountant.get(path).body)
     for blank in ["  ", "\u{a0}", "\u{feff}", "\u{200b}\t\u{3000}\u{feff}"] {
-      expect team.send_invoice(blank, [line]).status() == 400
-      expect team.send_order(blank, "Birch").status() == 400
-      expect team.send_order("PO-2", blank).status() == 400
+      expect team.bill_each(blank, [line], 1).status() == 400
+      expect team.enter_order(blank, [chairs]).status() == 400
+      expect team.enter_order("PO-2", [chairs], vendor: blank).status() == 400
       for (terms, name) in [
         (chairs, `"Chairs"`),
         (office.cleaning[..], `"Cleaning"`),
         (office.design, `"Design"`),
       ] {
-        expect team.send_order("PO-2", "Birch", terms.replace(name, json.quote(blank))).status()
-          == 400
+        expect team.enter_order("PO-2", [terms.replace(name, json.quote(blank))]).status() == 400
       }
 
       expect team.fix_vendor(line, blank).status() == 400

@@ -3,37 +3,24 @@ import json
 import keys
 import tasks
 import server/scenarios { Reply }
-import ./office { Team, TestLine, admin, chairs, coded, with_office }
+import ./office { Team, TestLine, admin, chairs, coded, is_duplicate, with_office }
 
 with scenarios, keys.Keys, keys.KeyChecks = office.test_keys()
 
 const desks = TestLine { id: 1, order_id: 1 }
 const misspelled = TestLine { id: 2, order_id: 2 }
 
-// Enters an order for 10 goods at 100.
-fn Team.order_from(self, vendor: Str, reference: Str, description: Str) -> TestLine {
-  line = coded(chairs.replace("Chairs", description), "6100/OPS 100")
-  order = @accountant.post(
-    "/orders",
-    """
-      \{"reference":"{reference}","vendor":"{vendor}","owner_id":{@owner.id},"lines":[{line}]}
-      """,
-  )
-  TestLine { id: order.int_at("lines.0.id"), order_id: order.int_at("id") }
+// Returns a line of 10 goods at 100.
+fn goods_called(description: Str) -> Text {
+  coded(chairs.replace("Chairs", description), "6100/OPS 100")
 }
 
 fn with_two_orders(scene: fn(Team)) {
   with_office("2026-01", team => {
-    expect team.order_from("Acme Ltd", "PO-1", "Desks") == desks
-    expect team.order_from("Acme Ldt", "PO-2", "Chiars") == misspelled
+    expect team.add_line(goods_called("Desks"), "PO-1", "Acme Ltd") == desks
+    expect team.add_line(goods_called("Chiars"), "PO-2", "Acme Ldt") == misspelled
     scene(team)
   })
-}
-
-// Bills that quantity on each of the lines, at the order's price.
-fn Team.bill_each(self, number: Str, lines: [TestLine], quantity: Int) -> Reply {
-  fields = "\"quantity\":{quantity},\"amount\":{100 * quantity}"
-  @invoice(number, lines.map(line => office.item(line, "2026-01-31", fields)))
 }
 
 fn Team.both_orders(self) -> List<Text> { [1, 2].map(id => @accountant.get("/orders/{id}").body) }
@@ -145,10 +132,6 @@ test "an invoice keeps its vendor and still counts, and a later one is in the ne
   })
 }
 
-fn is_duplicate(reply: Reply) -> Bool {
-  reply.status() == 409 and reply.text_at("code") == "duplicate_invoice"
-}
-
 test "an order can't be billed with a number that its new vendor has used" {
   with_two_orders(team => {
     _ = team.bill_each("A-7", [desks], 2)
@@ -160,7 +143,7 @@ test "an order can't be billed with a number that its new vendor has used" {
 
 test "an invoice isn't counted again after its order's vendor is fixed, in either name" {
   with_two_orders(team => {
-    left_behind = team.order_from("Acme Ldt", "PO-3", "Lamps")
+    left_behind = team.add_line(goods_called("Lamps"), "PO-3", "Acme Ldt")
     _ = team.bill_each("B-1", [misspelled], 2)
     for vendor in ["Birch", "Acme Ldt", " ACME LTD", "Acme Ltd", "Acme Ltd"] {
       _ = team.fix_vendor(misspelled, vendor)

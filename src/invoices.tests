@@ -29,13 +29,7 @@ test "a vendor's invoice is entered once, whichever order it's put on" {
     again = team.bill(milestone, each("A-1", " a-1 "), "2026-07-10", `"percent":1,"amount":100`)
     expect again.text_at("code") == "duplicate_invoice"
 
-    other = team.accountant.post(
-      "/orders",
-      """
-        \{"reference":"PO-3","vendor":"Bolt","owner_id":{team.owner.id},"lines":[{chairs}]}
-        """,
-    )
-    bolts = TestLine { id: other.int_at("lines.0.id"), order_id: other.int_at("id") }
+    bolts = team.add_line(chairs, "PO-3", "Bolt")
     items = [goods, bolts].map(line => item(line, "2026-07-10", `"quantity":1,"amount":100`))
     expect team.invoice("A-2", items).status() == 400
     expect team.invoice("A-1", items[1..]).status() == 201

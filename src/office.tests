@@ -75,12 +75,18 @@ pub fn coded(line: Str, shares: Str) -> Text {
   "{line.trim_suffix("}")},\"coding\":{coding_json(shares)}}"
 }
 
-pub fn Team.enter_order(self, reference: Str, lines: [Str], owner_id: Int? = none) -> Reply {
+pub fn Team.enter_order(
+  self,
+  reference: Str,
+  lines: [Str],
+  owner_id: Int? = none,
+  vendor: Str = "Acme",
+) -> Reply {
   @accountant.post(
     "/orders",
     """
-      \{"reference":"{reference}","vendor":"Acme","owner_id":{owner_id else @owner.id},
-        "lines":[{lines.join(",")}]}
+      \{"reference":{json.quote(reference)},"vendor":{json.quote(vendor)},
+        "owner_id":{owner_id else @owner.id},"lines":[{lines.join(",")}]}
       """,
   )
 }
@@ -88,8 +94,9 @@ pub fn Team.enter_order(self, reference: Str, lines: [Str], owner_id: Int? = non
 pub data TestLine { id: Int, order_id: Int }
 
 // Enters an order that has just this line.
-pub fn Team.add_line(self, line: Str, reference: Str = "PO-1", owner_id: Int? = none) -> TestLine {
-  order = @enter_order(reference, [line], owner_id)
+pub fn Team.add_line(self, line: Str, reference: Str = "PO-1", vendor: Str = "Acme") -> TestLine {
+  order = @enter_order(reference, [line], vendor: vendor)
+  expect order.text_at("vendor") == vendor
   TestLine { id: order.int_at("lines.0.id"), order_id: order.int_at("id") }
 }
 
@@ -125,12 +132,22 @@ pub fn item(line: TestLine, delivered_on: Str, fields: Str) -> Text {
 }
 
 pub fn Team.invoice(self, number: Str, items: [Text]) -> Reply {
-  @accountant.post("/invoices", "\{\"number\":\"{number}\",\"items\":[{items.join(",")}]}")
+  @accountant.post("/invoices", "\{\"number\":{json.quote(number)},\"items\":[{items.join(",")}]}")
 }
 
 // Enters an invoice that has one item.
 pub fn Team.bill(self, line: TestLine, number: Str, delivered_on: Str, fields: Str) -> Reply {
   @invoice(number, [item(line, delivered_on, fields)])
+}
+
+// Enters one invoice for that many of January's chairs on each of the lines, at the order's price.
+pub fn Team.bill_each(self, number: Str, lines: [TestLine], quantity: Int) -> Reply {
+  fields = "\"quantity\":{quantity},\"amount\":{100 * quantity}"
+  @invoice(number, lines.map(line => item(line, "2026-01-31", fields)))
+}
+
+pub fn is_duplicate(reply: Reply) -> Bool {
+  reply.status() == 409 and reply.text_at("code") == "duplicate_invoice"
 }
 
 // Stores one item in place of the 100,000 largest ones that it would take to bill this much.
