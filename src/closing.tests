@@ -1,7 +1,9 @@
 import keys
 import time
 import server/scenarios { move_clock }
-import ./office { Team, add_person, admin, chairs, cleaning, design, with_office, with_server }
+import ./office {
+  Team, add_person, admin, chairs, cleaning, design, rows_in, with_office, with_server,
+}
 
 with scenarios, keys.Keys, keys.KeyChecks = office.test_keys()
 
@@ -35,12 +37,8 @@ const due_in_january: Str =
 // Closes the month, and returns a row for each of its lines.
 fn Team.close_and_list(self, month: Str) -> List<Text> {
   expect @close(month).status() == 201
-  listed = @accountant.get("/months/{month}/figures")
-  List.filled_by(listed.int_at("items.size"), i => {
-    ["line_id", "expense", "closing.accrual", "is_flagged", "unconfirmed"]
-      .map(field => listed.json_at("items.{i}.{field}"))
-      .join(" ")
-  })
+  fields = ["line_id", "expense", "closing.accrual", "is_flagged", "unconfirmed"]
+  rows_in(@accountant.get("/months/{month}/figures"), fields)
 }
 
 test "a milestone that's billed in full is flagged until its owner confirms it" {

@@ -9,7 +9,7 @@ import server/scenarios
 import server/test_db
 import ./database
 import ./main as server
-import ./office { Team, TestLine, add_person, admin, chairs, is_duplicate, with_office }
+import ./office { Team, TestLine, add_person, admin, chairs, is_duplicate, one_of, with_office }
 
 with scenarios, keys.Keys, keys.KeyChecks = office.test_keys()
 
@@ -159,8 +159,6 @@ const spaces: List<Char> = List
   .filled_by(0x3001, code => code)
   .filter_map(code => Char.of(u32(code)))
   .filter(c => c.is_space())
-
-fn one_of<T: Copy>(edit rng: random.Rng, choices: [T]) -> T { choices[rng.below(choices.size)] }
 
 // Returns a spelling that reads as `name` does. That's in lower case, with its accents apart.
 fn spell(edit rng: random.Rng, name: Str) -> Text {

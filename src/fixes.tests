@@ -3,7 +3,7 @@ import json
 import keys
 import tasks
 import server/scenarios { Reply }
-import ./office { Team, TestLine, admin, chairs, coded, is_duplicate, with_office }
+import ./office { Team, TestLine, admin, chairs, coded, is_duplicate, rows_in, with_office }
 
 with scenarios, keys.Keys, keys.KeyChecks = office.test_keys()
 
@@ -176,11 +176,7 @@ test "a vendor can be fixed even if both names have an invoice of one number" {
 
 // Returns a list's items in the form "PO-1 Acme Chairs, PO-2 Birch Desks".
 fn labels_in(page: Reply) -> Text {
-  labels = List.filled_by(page.int_at("items.size"), i => {
-    ["reference", "vendor", "description"].map(field => page.text_at("items.{i}.{field}")).join(" ")
-  })
-
-  labels.join(", ")
+  rows_in(page, ["reference", "vendor", "description"]).join(", ")
 }
 
 test "the line and the draft show the new text at once" {

@@ -1,7 +1,7 @@
 import keys
 import server/scenarios { Reply, set_peer }
 import ./accrual { Quantity }
-import ./office { Team, TestLine, add_person, chairs, cleaning, design, with_office }
+import ./office { Team, TestLine, add_person, chairs, cleaning, design, rows_in, with_office }
 
 with scenarios, keys.Keys, keys.KeyChecks = office.test_keys()
 
@@ -122,11 +122,8 @@ test "an owner isn't blamed for an accrual that an earlier, mistaken bill hid" {
 // Returns each of an owner's months, as its `estimated`, `invoiced`, `billed_at_order_price` and
 // `is_too_low`.
 fn month_rows(report: Reply, place: Int) -> List<Text> {
-  List.filled_by(report.int_at("owners.{place}.months.size"), i => {
-    ["estimated", "invoiced", "billed_at_order_price", "is_too_low"]
-      .map(field => report.json_at("owners.{place}.months.{i}.{field}"))
-      .join(" ")
-  })
+  fields = ["estimated", "invoiced", "billed_at_order_price", "is_too_low"]
+  rows_in(report, fields, "owners.{place}.months")
 }
 
 test "a higher price doesn't make an owner low, and a discount doesn't hide one who is" {

@@ -7,7 +7,7 @@ import ./ledger_model { Journal, Ledger, Share }
 import ./model {
   Bill, Confirmation, Day, Figure, Line, LineView, Money, Quantity, Totals, month_text,
 }
-import ./office { Person, Team, TestLine, add_person, with_server }
+import ./office { Person, Team, TestLine, add_person, one_of, with_server }
 
 with scenarios, keys.Keys, keys.KeyChecks = office.test_keys()
 
@@ -495,8 +495,6 @@ test "the books agree with a plain model" (
   set_time_limit(120s)
   play(start, anns, bos, rounds)
 }
-
-fn one_of<T: Copy>(edit rng: random.Rng, choices: [T]) -> T { choices[rng.below(choices.size)] }
 
 // Mostly small deliveries, bills and credit notes, which keep a line open for many months.
 fn busy_action(edit rng: random.Rng) -> Action {

@@ -1,6 +1,6 @@
 import keys
 import server/scenarios
-import ./office { Team, chairs, coded, journal_in, with_office }
+import ./office { Team, chairs, coded, journal_in, with_office, yearly_service }
 
 with scenarios, keys.Keys, keys.KeyChecks = office.test_keys()
 
@@ -49,7 +49,7 @@ test "the CSV has every row of a closed month, or just its header" {
     expect team.owner.client.get("/months/2026-01/journal.csv").status() == 403
 
     lines = List.filled_by(60, account => {
-      coded(year_of_service, List.filled_by(20, centre => "{account}/{centre} 5").join(", "))
+      coded(yearly_service, List.filled_by(20, centre => "{account}/{centre} 5").join(", "))
     })
 
     _ = team.enter_order("PO-1", lines.map(line => line[..]))
@@ -97,14 +97,9 @@ test "a recoding moves the accrual, and the invoices too if the last one is a co
   })
 }
 
-const year_of_service: Str = """
-  \{"method":"service","description":"Rent","amount":12000,
-    "starts_on":"2026-01-01","ends_on":"2026-12-31"}
-  """
-
 test "an accrual is reversed on the control account that it was posted to" {
   with_office("2026-01", team => {
-    line = team.add_line(coded(year_of_service, "6400/HQ 100"))
+    line = team.add_line(coded(yearly_service, "6400/HQ 100"))
     expect team.post("2026-01") == "6400/HQ debit 1019.18, ACCRUALS credit 1019.18"
     _ = team.set_control_accounts("2100", "2000")
     expect team.post("2026-02")

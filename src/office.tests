@@ -2,6 +2,7 @@
 // network and clock. The clock starts on 2027-03-01.
 import json
 import keys { FakeKeys }
+import random
 import server/db { Schema }
 import server/scenarios { Reply, TestClient, as_user }
 import server/test_db
@@ -59,6 +60,11 @@ pub const cleaning: Str = """
 
 pub const design: Str =
   `{"method":"milestone","description":"Design","amount":5000,"due_on":"2026-08-15"}`
+
+pub const yearly_service: Str = """
+  \{"method":"service","description":"Rent","amount":12000,
+    "starts_on":"2026-01-01","ends_on":"2026-12-31"}
+  """
 
 // Returns the JSON for shares that are written like "6100/OPS 60, 6300/LAB 40".
 pub fn coding_json(shares: Str) -> Text {
@@ -164,30 +170,40 @@ pub fn TestLine.store_bill(self, billed: Quantity, amount: Money, month: Str = "
 
 pub fn Team.close(self, month: Str) -> Reply { @accountant.post("/months/{month}/close", "") }
 
+// ## Reading lists
+
+// A row has these without their quotes, and any other field just as the reply wrote it.
+const text_fields: [Str] = [
+  "name", "reference", "vendor", "description", "since", "month", "ledger_account", "cost_centre",
+]
+
+// Returns a row for each item of a list in the reply, with these fields' values between spaces.
+pub fn rows_in(reply: Reply, fields: [Str], list: Str = "items") -> List<Text> {
+  cells_in(reply, fields, list).map(cells => cells.join(" "))
+}
+
+fn cells_in(reply: Reply, fields: [Str], list: Str = "items") -> List<List<Text>> {
+  List.filled_by(reply.int_at("{list}.size"), i => fields.map(field => {
+    path = "{list}.{i}.{field}"
+    if text_fields.has(field) { reply.text_at(path) } else { reply.json_at(path) }
+  }))
+}
+
 // Returns a page of postings in the form "1 6100/OPS 600.00, 1 6300/LAB -400.00".
 pub fn postings_in(page: Reply) -> Text {
-  List
-    .filled_by(page.int_at("items.size"), i => {
-      [line_id, account, centre] = ["line_id", "ledger_account", "cost_centre"].map(
-        field => page.text_at("items.{i}.{field}")
-      ) else panic("there are three")
-      "{line_id} {account}/{centre} {page.json_at("items.{i}.amount")}"
-    })
+  cells_in(page, ["line_id", "ledger_account", "cost_centre", "amount"])
+    .map(cells => "{cells[0]} {cells[1]}/{cells[2]} {cells[3]}")
     .join(", ")
 }
 
 // Returns a page of a journal in the form "2100 credit 600.00, 6100/OPS debit 600.00".
 pub fn journal_in(page: Reply) -> Text {
-  rows = List.filled_by(page.int_at("items.size"), i => {
-    pair = "{page.text_at("items.{i}.ledger_account")}/{page.text_at("items.{i}.cost_centre")}"
-    var row: Text = pair.trim_suffix("/")
-    for side in ["debit", "credit"] {
-      amount = page.json_at("items.{i}.{side}")
-      if amount != "0.00" { row.add(" {side} {amount}") }
-    }
-
-    row
-  })
-
-  rows.join(", ")
+  cells_in(page, ["ledger_account", "cost_centre", "debit", "credit"])
+    .map(cells => "{cells[0]}/{cells[1]}".trim_suffix("/") + " debit {cells[2]} credit {cells[3]}")
+    .map(row => row.replace(" debit 0.00", "").replace(" credit 0.00", ""))
+    .join(", ")
 }
+
+// ## Drawing cases
+
+pub fn one_of<T: Copy>(edit rng: random.Rng, choices: [T]) -> T { choices[rng.below(choices.size)] }

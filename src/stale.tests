@@ -1,7 +1,7 @@
 import keys
 import server/scenarios
 import ./model
-import ./office { Team, TestLine, chairs, with_office }
+import ./office { Team, TestLine, chairs, rows_in, with_office, yearly_service }
 
 with scenarios, keys.Keys, keys.KeyChecks = office.test_keys()
 
@@ -63,18 +63,10 @@ test "what a credit note brings back isn't as old as the part that was never bil
 
 // Returns the report with a row for each line, which has its `since`, `open_accrual` and `stale`.
 fn Team.stale_rows(self, months: Int = 3) -> List<Text> {
-  report = @accountant.get("{path}?months={months}")
-  List.filled_by(report.int_at("items.size"), i => {
-    amounts = "{report.json_at("items.{i}.open_accrual")} {report.json_at("items.{i}.stale")}"
-    "{report.text_at("items.{i}.since")} {amounts}"
-  })
+  rows_in(@accountant.get("{path}?months={months}"), ["since", "open_accrual", "stale"])
 }
 
 const january = 12 * 2026
-const yearly_service: Str = """
-  \{"method":"service","description":"Support","amount":12000,
-    "starts_on":"2026-01-01","ends_on":"2026-12-31"}
-  """
 
 fn Team.bill_whole_month(self, line: TestLine, month: Int) {
   (name, days) = (model.month_text(month), model.days_in(month))
