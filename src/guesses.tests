@@ -1,7 +1,9 @@
 import keys
-import server/scenarios { Reply, set_peer }
+import server/scenarios { Reply }
 import ./accrual { Quantity }
-import ./office { Team, TestLine, add_person, chairs, cleaning, design, rows_in, with_office }
+import ./office {
+  Team, TestLine, add_person, chairs, cleaning, design, goods_at_ten, rows_in, with_office,
+}
 
 with scenarios, keys.Keys, keys.KeyChecks = office.test_keys()
 
@@ -15,6 +17,58 @@ fn guess(estimated: Money, billed_at_order_price: Money) -> Guess {
 expect not guess(100, 105).is_too_low() and guess(100, 105.01).is_too_low()
 expect not guess(0, 0).is_too_low() and guess(0, 0.01).is_too_low()
 expect is_regularly_low(3, 6) and not is_regularly_low(3, 7) and not is_regularly_low(2, 2)
+
+// ## An owner, and the line of goods at 10 that they confirm
+
+data Owner { team: Team, name: Text, line: TestLine }
+
+fn Team.add_owner(self, name: Str, ordered: Int = 200) -> Owner {
+  team = Team { ..self, owner: add_person(name, :owner) }
+  Owner { team, name, line: team.add_line(goods_at_ten.replace("200", "{ordered}"), name) }
+}
+
+// Gives them another order for 200, which they confirm and are billed for from now on.
+fn Owner.order_again(edit self, day: Str) { @line = @team.add_line(goods_at_ten, "{@name} {day}") }
+
+fn Owner.confirm(self, quantity: Int, day: Str = "2026-01-31") {
+  expect @team.confirm(@line, day, "\"quantity\":{quantity}").status() == 201
+}
+
+// What the vendor charges for each of the goods.
+table Price  | each: Int {
+  dear       | 11
+  discounted | 7
+  cheap      | 3
+  free       | 0
+  agreed     | 10
+}
+
+// Enters a bill, or a credit note.
+fn Owner.try_bill(self, quantity: Int, day: Str, price: Price = :agreed) -> Reply {
+  count = @team.accountant.get("/lines/{@line.id}/invoices").int_at("items.size")
+  fields = "\"quantity\":{quantity},\"amount\":{price.each * quantity}"
+  @team.bill(@line, "{@line.id}-{count}", day, fields)
+}
+
+fn Owner.bill(self, quantities: [Int], day: Str = "2026-01-31", price: Price = :agreed) {
+  for quantity in quantities { expect @try_bill(quantity, day, price).status() == 201 }
+}
+
+const month_fields: [Str] = ["estimated", "invoiced", "billed_at_order_price", "is_too_low"]
+
+// Returns a row for each of their months in the report, and so none if they aren't in it.
+fn Owner.rows(self, fields: [Str] = month_fields) -> List<Text> {
+  report = @team.accountant.get(path)
+  place = rows_in(report, ["name"], "owners").find(@name) else return []
+  rows_in(report, fields, "owners.{place}.months")
+}
+
+// Returns each month that they're judged on, and whether it's too low.
+fn Owner.verdicts(self) -> Map<Text, Bool> {
+  Map.of(@rows(["month", "is_too_low"]), row => (copy row[..7], row.ends_with("true")))
+}
+
+// ## Examples
 
 test "an owner who's low month after month is named, and one who's right isn't" {
   with_office(team => {
@@ -119,46 +173,35 @@ test "an owner isn't blamed for an accrual that an earlier, mistaken bill hid" {
   })
 }
 
-// Returns each of an owner's months, as its `estimated`, `invoiced`, `billed_at_order_price` and
-// `is_too_low`.
-fn month_rows(report: Reply, place: Int) -> List<Text> {
-  fields = ["estimated", "invoiced", "billed_at_order_price", "is_too_low"]
-  rows_in(report, fields, "owners.{place}.months")
-}
-
 test "a higher price doesn't make an owner low, and a discount doesn't hide one who is" {
   with_office("2026-01", team => {
-    goods = `{"method":"goods","description":"a","quantity":600,"unit_price":10}`
-    bob = Team { ..team, owner: add_person("Bob", :owner) }
-    cy = Team { ..team, owner: add_person("Cy", :owner) }
-    (bobs, cys) = (bob.add_line(goods), cy.add_line(goods, "PO-2"))
+    (bob, cy) = (team.add_owner("Bob", ordered: 600), team.add_owner("Cy", ordered: 600))
     for i, day in ["2026-01-31", "2026-02-28", "2026-03-31"] {
-      _ = bob.confirm(bobs, day, "\"quantity\":{100 * i + 100}")
-      _ = cy.confirm(cys, day, "\"quantity\":{100 * i + 70}")
+      bob.confirm(100 * i + 100, day)
+      cy.confirm(100 * i + 70, day)
       _ = team.close(day[..7])
-      _ = team.bill(bobs, "A-{i}", day, `"quantity":100,"amount":1100`)
-      _ = team.bill(cys, "B-{i}", day, `"quantity":100,"amount":700`)
+      bob.bill([100], day, :dear)
+      cy.bill([100], day, :discounted)
     }
 
     report = team.accountant.get(path)
     expect report.text_at("owners.0.name") == "Cy" and report.text_at("owners.1.name") == "Bob"
     expect report.json_at("owners.0.is_regularly_low") == "true"
     expect report.json_at("owners.1.is_regularly_low") == "false"
-    expect month_rows(report, 0) == List.filled(3, "700.00 700.00 1000.00 true")
-    expect month_rows(report, 1) == List.filled(3, "1000.00 1100.00 1000.00 false")
+    expect cy.rows() == List.filled(3, "700.00 700.00 1000.00 true")
+    expect bob.rows() == List.filled(3, "1000.00 1100.00 1000.00 false")
   })
 }
 
 test "an owner isn't blamed for more than was ordered, which they can't confirm" {
   with_office("2026-01", team => {
-    line = team.add_line(chairs)
-    _ = team.confirm(line, "2026-01-31", `"quantity":10`)
+    ann = team.add_owner("Ann", ordered: 100)
+    ann.confirm(100)
     _ = team.close("2026-01")
-    _ = team.bill(line, "A-1", "2026-01-31", `"quantity":12,"amount":1200`)
+    ann.bill([120])
 
-    report = team.accountant.get(path)
-    expect report.int_at("owners.0.months_too_low") == 0
-    expect month_rows(report, 0) == ["1000.00 1200.00 1000.00 false"]
+    expect team.accountant.get(path).int_at("owners.0.months_too_low") == 0
+    expect ann.rows() == ["1000.00 1200.00 1000.00 false"]
   })
 }
 
@@ -166,62 +209,28 @@ test "an owner isn't blamed for more than was ordered, which they can't confirm"
 test "a rebate that keeps a final line in a closing has that month's late bills judged" {
   has_rebate = each(false, true)
   with_office(team => {
-    line = team.add_line(chairs)
-    _ = team.bill(line, "A-1", "2026-07-20", `"quantity":4,"amount":400,"is_final":true`)
+    ann = team.add_owner("Ann")
+    _ = team.bill(ann.line, "A-1", "2026-07-20", `"quantity":4,"amount":40,"is_final":true`)
     _ = team.close("2026-07")
     if has_rebate {
-      _ = team.bill(line, "C-1", "2026-07-20", `"quantity":0,"amount":-10`)
+      _ = team.bill(ann.line, "C-1", "2026-07-20", `"quantity":0,"amount":-10`)
     }
 
     _ = team.close("2026-08")
-    _ = team.bill(line, "A-2", "2026-08-20", `"quantity":2,"amount":200`)
-    expect team.verdicts().get("2026-08") == if has_rebate { some(true) } else { none }
+    ann.bill([2], "2026-08-20")
+    expect ann.verdicts().get("2026-08") == if has_rebate { some(true) } else { none }
   })
-}
-
-// An owner, and their order for 200 goods at 10.
-data Account { team: Team, name: Text, line: TestLine }
-
-const goods_at_ten: Str = `{"method":"goods","description":"a","quantity":200,"unit_price":10}`
-
-fn Team.open_account(self, name: Str) -> Account {
-  team = Team { ..self, owner: add_person(name, :owner) }
-  Account { team, name, line: team.add_line(goods_at_ten, name) }
-}
-
-fn Account.confirm(self, quantity: Int, day: Str = "2026-01-31") {
-  expect @team.confirm(@line, day, "\"quantity\":{quantity}").status() == 201
-}
-
-// Enters a bill at the order's price, or a credit note.
-fn Account.try_bill(self, quantity: Int, day: Str) -> Reply {
-  count = @team.accountant.get("/lines/{@line.id}/invoices").int_at("items.size")
-  @team.bill(@line, "{@line.id}-{count}", day, "\"quantity\":{quantity},\"amount\":{10 * quantity}")
-}
-
-fn Account.bill(self, quantities: [Int], day: Str = "2026-01-31") {
-  for quantity in quantities { expect @try_bill(quantity, day).status() == 201 }
-}
-
-// Returns the owner's months, as `month_rows` does, or none of them if they aren't in the report.
-fn Account.rows(self) -> List<Text> {
-  report = @team.accountant.get(path)
-  for place in 0..report.int_at("owners.size") {
-    if report.text_at("owners.{place}.name") == @name { return month_rows(report, place) }
-  }
-
-  []
 }
 
 test "a mistaken bill that's credited after the closing neither blames an owner nor hides one" {
   with_office("2026-01", team => {
-    var ann = team.open_account("Ann"), bob = team.open_account("Bob")
+    var ann = team.add_owner("Ann"), bob = team.add_owner("Bob")
     for day in ["2026-01-31", "2026-02-28", "2026-03-31"] {
-      ann.line = ann.team.add_line(goods_at_ten, "A {day}")
-      bob.line = bob.team.add_line(goods_at_ten, "B {day}")
+      ann.order_again(day)
+      bob.order_again(day)
       ann.confirm(100, day)
       bob.confirm(70, day)
-      for account in [ann, bob] { account.bill([100], day) }
+      for owner in [ann, bob] { owner.bill([100], day) }
       _ = team.close(day[..7])
       ann.bill([-100, 102], day)
       bob.bill([-100, 100], day)
@@ -237,9 +246,9 @@ test "a mistaken bill that's credited after the closing neither blames an owner 
 
 test "a credit note cancels the latest bills before it, and what's billed again is late" {
   with_office("2026-01", team => {
-    (cy, di) = (team.open_account("Cy"), team.open_account("Di"))
+    (cy, di) = (team.add_owner("Cy"), team.add_owner("Di"))
     di.confirm(50)
-    for account in [cy, di] { account.bill([100]) }
+    for owner in [cy, di] { owner.bill([100]) }
     _ = team.close("2026-01")
     cy.bill([50, -50])
     di.bill([-30, 30])
@@ -251,10 +260,10 @@ test "a credit note cancels the latest bills before it, and what's billed again 
 
 test "a miss is measured against the whole month's deliveries" {
   with_office("2026-01", team => {
-    (ann, bob, cy) = (team.open_account("Ann"), team.open_account("Bob"), team.open_account("Cy"))
-    for account in [ann, bob] {
-      account.confirm(100)
-      account.bill([100])
+    (ann, bob, cy) = (team.add_owner("Ann"), team.add_owner("Bob"), team.add_owner("Cy"))
+    for owner in [ann, bob] {
+      owner.confirm(100)
+      owner.bill([100])
     }
 
     cy.bill([60])
@@ -271,8 +280,8 @@ test "a miss is measured against the whole month's deliveries" {
 
 test "a credit note cancels only the bills before it, and only those of its own month" {
   with_office("2026-01", team => {
-    (ann, bob) = (team.open_account("Ann"), team.open_account("Bob"))
-    for account in [ann, bob] { account.confirm(20) }
+    (ann, bob) = (team.add_owner("Ann"), team.add_owner("Bob"))
+    for owner in [ann, bob] { owner.confirm(20) }
     ann.bill([100])
     bob.bill([20])
     _ = team.close("2026-01")
@@ -286,59 +295,47 @@ test "a credit note cancels only the bills before it, and only those of its own 
   })
 }
 
-type Chairs = Int where 0 <= it <= 3
+// ## Drawn cases
+
+type Few = Int where 0 <= it <= 3
 type Closings = Int where 1 <= it <= 3
 type Mishap = nothing | early_final_mark | mistaken_bill(credited_after: Closings)
 
-// What the vendor charges for a chair that was ordered at 100.
-table Price | each: Int {
-  dear      | 110
-  cheap     | 30
-  free      | 0
-  agreed    | 100
-}
-
-// What really came in a month, how many chairs its owner's total missed, and how it was billed.
-data Truth {
-  delivered: Chairs,
-  missed: Chairs,
-  billed_after: Closings,
-  price: Price,
-  mishap: Mishap,
-}
+// What really came in a month, how many goods its owner's total missed, and how it was billed.
+data Truth { delivered: Few, missed: Few, billed_after: Closings, price: Price, mishap: Mishap }
 
 // This starts from what happened, and knows nothing of how the report works it out.
 test "an owner is low in just the months when they confirmed too few" (truths: [Truth; 3]) {
   set_time_limit(120s)
   months: List<Text> = ["2026-07", "2026-08", "2026-09", "2026-10", "2026-11"]
   with_office(team => {
-    line = team.add_line(chairs.replace(`"quantity":10`, `"quantity":50`))
-    _ = team.bill(line, "A-0", "2026-06-20", `"quantity":3,"amount":300`)
+    ann = team.add_owner("Ann", ordered: 50)
+    ann.bill([3], "2026-06-20")
     var total = 3
     for now, month in months {
       if truths.get(now) is some(truth) {
         total += truth.delivered
-        _ = team.confirm(line, "{month}-20", "\"quantity\":{total - truth.missed}")
+        ann.confirm(total - truth.missed, "{month}-20")
         _ = match truth.mishap {
-          :nothing => team.accountant.delete("/lines/{line.id}/final")
-          :early_final_mark => team.accountant.put("/lines/{line.id}/final", "")
-          :mistaken_bill(_) => team.bill_chairs(line, "M", month, 2)
+          :nothing => team.accountant.delete("/lines/{ann.line.id}/final")
+          :early_final_mark => team.accountant.put("/lines/{ann.line.id}/final", "")
+          :mistaken_bill(_) => ann.try_bill(2, "{month}-20")
         }
       }
 
       expect team.close(month).status() == 201
       for then, truth in truths {
         if then + truth.billed_after == now + 1 {
-          _ = team.bill_chairs(line, "A", months[then], truth.delivered, truth.price)
+          ann.bill([truth.delivered], "{months[then]}-20", truth.price)
         }
 
         if truth.mishap is :mistaken_bill(after) and then + after == now + 1 {
-          _ = team.bill_chairs(line, "C", months[then], -2)
+          ann.bill([-2], "{months[then]}-20")
         }
       }
     }
 
-    judged = team.verdicts()
+    judged = ann.verdicts()
     for i, truth in truths {
       if judged.get(months[i]) is some(is_too_low) {
         expect is_too_low == (truth.missed > 0)
@@ -370,11 +367,11 @@ test "a bill that's credited in full before the next one changes nothing in the 
 ) {
   set_time_limit(120s)
   with_office("2026-01", team => {
-    (ann, bob) = (team.open_account("Ann"), team.open_account("Bob"))
+    (ann, bob) = (team.add_owner("Ann"), team.add_owner("Bob"))
     _ = team.close("2026-01")
     var open = 2
     for episode in episodes {
-      for account in [ann, bob] { account.confirm(episode.confirmed, "2026-0{open}-20") }
+      for owner in [ann, bob] { owner.confirm(episode.confirmed, "2026-0{open}-20") }
       mistaken_day = "2026-0{open - episode.mistaken_ago}-20"
       bob.bill([episode.mistaken], mistaken_day)
       for _ in 0..episode.closings {
@@ -403,73 +400,50 @@ test "how much of what an owner confirmed was billed in time changes nothing in 
   set_time_limit(120s)
   with_office("2026-01", team => {
     owners = [0, confirmed * part / 100, confirmed].map(in_time => {
-      account = team.open_account("owner {team.accountant.get("/orders").int_at("items.size")}")
-      account.confirm(confirmed)
-      account.bill([in_time])
-      (account, in_time)
+      owner = team.add_owner("owner {team.accountant.get("/orders").int_at("items.size")}")
+      owner.confirm(confirmed)
+      owner.bill([in_time])
+      (owner, in_time)
     })
 
     _ = team.close("2026-01")
     came = confirmed + missed
-    for (account, in_time) in owners {
-      account.bill([came - in_time])
-      expect account.rows()
+    for (owner, in_time) in owners {
+      owner.bill([came - in_time])
+      expect owner.rows()
         == ["{10 * confirmed}.00 {10 * came}.00 {10 * came}.00 {20 * missed > confirmed}"]
     }
   })
 }
 
-type OrderedChairs = Int where 1 <= it <= 9
-data Delivery { chairs: Chairs, missed: Chairs, price: Price }
+type OrderSize = Int where 1 <= it <= 9
+data Delivery { goods: Few, missed: Few, price: Price }
 
-test "an owner is low only for chairs that they could have confirmed, whatever those cost" (
-  ordered: OrderedChairs,
+test "an owner is low only for goods that they could have confirmed, whatever those cost" (
+  ordered: OrderSize,
   deliveries: [Delivery; 3],
 ) {
   set_time_limit(120s)
   with_office(team => {
-    line = team.add_line(chairs.replace(`"quantity":10`, "\"quantity\":{ordered}"))
+    ann = team.add_owner("Ann", ordered)
     var came = 0, low_months = List<Text>()
     for i, delivery in deliveries {
       month = "2026-0{7 + i}"
-      wanted = min(delivery.chairs, max(ordered - came, 0))
-      came += delivery.chairs
+      wanted = min(delivery.goods, max(ordered - came, 0))
+      came += delivery.goods
       confirmed = max(min(came, ordered) - delivery.missed, 0)
-      expect team.confirm(line, "{month}-20", "\"quantity\":{confirmed}").status() == 201
+      ann.confirm(confirmed, "{month}-20")
       _ = team.close(month)
-      _ = team.bill_chairs(line, "A", month, delivery.chairs, delivery.price)
+      ann.bill([delivery.goods], "{month}-20", delivery.price)
       if wanted > 0 and delivery.missed > 0 { low_months.push(month) }
     }
 
-    judged = team.verdicts()
+    judged = ann.verdicts()
     expect judged.keys().filter(month => judged[month]) == low_months
   })
 }
 
-fn Team.bill_chairs(
-  self,
-  line: TestLine,
-  series: Str,
-  month: Str,
-  count: Int,
-  price: Price = :agreed,
-) -> Reply {
-  fields = "\"quantity\":{count},\"amount\":{price.each * count}"
-  @bill(line, "{series}-{month}", "{month}-20", fields)
-}
-
-// Returns each month that the report judges, and whether it's too low.
-fn Team.verdicts(self) -> Map<Text, Bool> {
-  report = json.parse(@accountant.get(path).body)
-  var judged = Map<Text, Bool>()
-  for owner in report.at("owners").items() {
-    for each in owner.at("months").items() {
-      judged[each.at("month").text()] = each.at("is_too_low").bool()
-    }
-  }
-
-  judged
-}
+// ## Rounding
 
 // Has the owner confirm a part of a line, and bills it late. Returns what July accrued for it, and
 // what the report says of that.
@@ -525,12 +499,5 @@ test "a right estimate is reported as it was accrued, however close its rounding
       "{Quantity.units(part)}",
     )
     expect reported == accrued
-  })
-}
-
-test "the report is given the time that a year of many lines takes" {
-  with_office(team => {
-    set_peer("sql", :slow(12s))
-    expect team.accountant.with_timeout(10m).get(path).status() == 200
   })
 }

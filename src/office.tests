@@ -61,6 +61,8 @@ pub const cleaning: Str = """
 pub const design: Str =
   `{"method":"milestone","description":"Design","amount":5000,"due_on":"2026-08-15"}`
 
+pub const goods_at_ten: Str = `{"method":"goods","description":"a","quantity":200,"unit_price":10}`
+
 pub const yearly_service: Str = """
   \{"method":"service","description":"Rent","amount":12000,
     "starts_on":"2026-01-01","ends_on":"2026-12-31"}
