@@ -22,6 +22,15 @@ test "only an admin adds accounts and hands out tokens" {
   })
 }
 
+test "an account's name has 1 to 100 characters, and may be blank" {
+  with_server(() => {
+    for (size, letter, status) in [(1, " ", 201), (100, "a", 201), (0, "a", 400), (101, "a", 400)] {
+      body = "\{\"name\":\"{letter.repeat(size)}\",\"role\":\"owner\"}"
+      expect admin().post("/accounts", body).status() == status
+    }
+  })
+}
+
 test "a new token ends the last one" {
   with_server(() => {
     cy = add_person("cy", :accountant)

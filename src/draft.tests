@@ -1,6 +1,6 @@
 import keys
 import server/scenarios
-import ./office { chairs, cleaning, design, with_office }
+import ./office { Team, chairs, cleaning, design, goods_at_ten, rows_in, with_office }
 
 with scenarios, keys.Keys, keys.KeyChecks = office.test_keys()
 
@@ -14,6 +14,27 @@ test "the draft shows what the closing then books" {
 
     expect team.close("2026-08").body.starts_with(totals.body.trim_suffix("}"))
     expect team.accountant.get("/months/2026-08/figures").body == listed.body
+  })
+}
+
+// Returns the ids of the lines on each page.
+fn Team.lines_by_page(self, path: Str) -> List<Text> {
+  @pages(path).map(page => rows_in(page, ["line_id"]).join(" "))
+}
+
+test "flagged lines and the others are on the same pages, in the draft and once it's closed" {
+  with_office("2026-01", team => {
+    (due, not_due) =
+      (design.replace("2026-08-15", "2026-01-31"), design.replace("2026-08-15", "2026-02-01"))
+    lines: List<Text> = [due, goods_at_ten, due, not_due]
+    added = List.filled_by(lines.size, i => team.add_line(lines[i], "PO-{i}"))
+    _ = team.confirm(added[2], "2026-01-31", `"percent":100`)
+
+    for path in ["/draft", "/months/2026-01"] {
+      if path != "/draft" { expect team.close("2026-01").status() == 201 }
+      expect team.lines_by_page("{path}/figures?is_flagged=false&limit=2") == ["2 3", "4"]
+      expect team.lines_by_page("{path}/figures?is_flagged=true&limit=2") == ["1"]
+    }
   })
 }
 

@@ -1,7 +1,8 @@
-import json { Json }
 import keys
 import server/scenarios
-import ./office { Team, chairs, cleaning, coded, journal_in, postings_in, with_office }
+import ./office {
+  Team, chairs, cleaning, coded, goods_at_ten, journal_in, postings_in, with_office,
+}
 
 with scenarios, keys.Keys, keys.KeyChecks = office.test_keys()
 
@@ -22,25 +23,37 @@ test "the draft's postings show the lines that still need a coding" {
   })
 }
 
-data AnyPage is Json { items: List<json.RawJson>, next: Text? }
+test "a page of the draft's journal or postings names its last item, and no other key is taken" {
+  with_office("2026-01", team => {
+    line = team.add_line(coded(goods_at_ten, "6100/OPS 60, 6100/LAB 40"))
+    _ = team.confirm(line, "2026-01-31", `"quantity":10`)
 
-// Returns the items of each page in turn. `path` has a query.
-fn Team.pages(self, path: Str) -> List<Text> {
-  var pages = List<Text>(), after = ""
-  loop {
-    page = json.decode<AnyPage>(@accountant.get("{path}&after={after}").body)
-    pages.push(json.encode(page.items))
-    after = page.next else return pages
-  }
+    journal = team.pages("/draft/journal?limit=1")
+    expect journal[0].text_at("next") == "6100.LAB"
+    expect journal.map(page => journal_in(page))
+      == ["6100/LAB debit 40.00", "6100/OPS debit 60.00", "ACCRUALS credit 100.00"]
+
+    postings = team.pages("/draft/postings?limit=1")
+    expect postings[0].text_at("next") == "1.6100.LAB"
+    expect postings.map(page => postings_in(page)) == ["1 6100/LAB 40.00", "1 6100/OPS 60.00"]
+
+    for list in ["journal?after=6100", "postings?after=6100.LAB", "postings?after=x.6100.LAB"] {
+      expect team.accountant.get("/draft/{list}").status() == 400
+    }
+  })
+}
+
+fn Team.items_by_page(self, path: Str) -> List<Text> {
+  @pages(path).map(page => page.json_at("items"))
 }
 
 // Each list has to have this many pages in the draft, and the same ones after the closing.
 fn Team.close_and_compare(self, month: Str, lists: [(Str, Int)]) {
-  drafts = lists.map(((list, _)) => @pages("/draft/{list}"))
+  drafts = lists.map(((list, _)) => @items_by_page("/draft/{list}"))
   expect @close(month).status() == 201
   for i, (list, pages) in lists {
     expect drafts[i].size == pages
-    expect @pages("/months/{month}/{list}") == drafts[i]
+    expect @items_by_page("/months/{month}/{list}") == drafts[i]
   }
 }
 

@@ -295,6 +295,77 @@ test "a credit note cancels only the bills before it, and only those of its own 
   })
 }
 
+test "an invoice's items are entered in the order that they're given" {
+  with_office("2026-01", team => {
+    (ann, bob) = (team.add_owner("Ann"), team.add_owner("Bob"))
+    for owner in [ann, bob] {
+      owner.confirm(70)
+      owner.bill([100])
+    }
+
+    _ = team.close("2026-01")
+    for (owner, quantities) in [(ann, [-100, 100]), (bob, [100, -100])] {
+      items = quantities.map(quantity => {
+        office.item(owner.line, "2026-01-31", "\"quantity\":{quantity},\"amount\":{10 * quantity}")
+      })
+
+      expect team.invoice(owner.name, items).status() == 201
+    }
+
+    expect ann.rows() == ["700.00 1000.00 1000.00 true"]
+    expect bob.rows().is_empty()
+  })
+}
+
+test "the report looks at the latest closed months, from 1 to 120 of them" {
+  with_office("2026-01", team => {
+    ann = team.add_owner("Ann")
+    ann.confirm(20)
+    for month in 1..=4 { _ = team.close("2026-0{month}") }
+    ann.bill([20])
+
+    expect team.accountant.get("{path}?months=3").json_at("owners") == "[]"
+    for months in [4, 120] {
+      report = team.accountant.get("{path}?months={months}")
+      expect rows_in(report, month_fields, "owners.0.months") == ["200.00 200.00 200.00 false"]
+      expect report.text_at("owners.0.months.0.month") == "2026-01"
+    }
+
+    for months in [0, 121] {
+      expect team.accountant.get("{path}?months={months}").status() == 400
+    }
+  })
+}
+
+test "those who are regularly low come first, then those with more low months, then by account" {
+  // What each confirms in their months, from January on. Each month's bill is for 100.
+  histories: List<(Text, List<Int>)> = [
+    ("Ann", [100, 100, 100, 100, 100, 100, 100]),
+    ("Bob", [50, 50, 50, 100, 100, 100, 100]),
+    ("Cy", [50, 50, 50]),
+    ("Di", [50]),
+    ("Ed", [50]),
+  ]
+  with_office("2026-01", team => {
+    var owners = histories.map(((name, _)) => team.add_owner(name))
+    for month in 0..7 {
+      day = "{YearMonth { year: 2026, month: month + 1 }.last_day()}"
+      active = List.filled_by(owners.size, i => i).filter(i => month < histories[i].1.size)
+      for i in active {
+        if month > 0 { owners[i].order_again(day) }
+        owners[i].confirm(histories[i].1[month], day)
+      }
+
+      _ = team.close(day[..7])
+      for i in active { owners[i].bill([100], day) }
+    }
+
+    report = team.accountant.get(path)
+    expect rows_in(report, ["name", "months_too_low", "is_regularly_low"], "owners")
+      == ["Cy 3 true", "Bob 3 false", "Di 1 false", "Ed 1 false", "Ann 0 false"]
+  })
+}
+
 // ## Drawn cases
 
 type Few = Int where 0 <= it <= 3

@@ -166,6 +166,21 @@ test "each route that goes through every line may take minutes" {
   })
 }
 
+test "each list that has pages takes a limit of 1 to 200" {
+  with_office(team => {
+    _ = team.add_line(chairs)
+    _ = team.close("2026-07")
+    for path in [
+      "/accounts", "/orders", "/lines/1/confirmations", "/lines/1/invoices", "/lines/1/figures",
+      "/draft/figures", "/draft/journal", "/draft/postings", "/months", "/months/2026-07/figures",
+      "/months/2026-07/journal", "/months/2026-07/postings", "/reports/stale-accruals",
+    ] {
+      expect [0, 1, 200, 201].map(limit => team.accountant.get("{path}?limit={limit}").status())
+        == [400, 200, 200, 400]
+    }
+  })
+}
+
 fn with_open_books(scene: fn()) { with_office(_ => scene()) }
 
 // How far an owner's orders have come. A closing rightly changes any line that isn't finished, so

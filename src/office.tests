@@ -1,6 +1,6 @@
 // Helpers for the scenes, which run the real server beside an empty database, on a simulated
 // network and clock. The clock starts on 2027-03-01.
-import json
+import json { Json }
 import keys { FakeKeys }
 import random
 import server/db { Schema }
@@ -173,6 +173,18 @@ pub fn TestLine.store_bill(self, billed: Quantity, amount: Money, month: Str = "
 pub fn Team.close(self, month: Str) -> Reply { @accountant.post("/months/{month}/close", "") }
 
 // ## Reading lists
+
+data AnyPage is Json { next: Text? }
+
+// Returns each page of a list in turn. `path` has a query.
+pub fn Team.pages(self, path: Str) -> List<Reply> {
+  var pages = List<Reply>(), after = ""
+  loop {
+    page = @accountant.get("{path}&after={after}")
+    pages.push(page)
+    after = json.decode<AnyPage>(page.body).next else return pages
+  }
+}
 
 // A row has these without their quotes, and any other field just as the reply wrote it.
 const text_fields: [Str] = [

@@ -16,6 +16,14 @@ test "an order has lines for goods, services and milestones" {
   })
 }
 
+test "a reference is unique just as it's spelled" {
+  with_office(team => {
+    references = ["PO-1", "po-1", "PO-1 ", "PO-1"]
+    expect references.map(reference => team.enter_order(reference, [chairs]).status())
+      == [201, 201, 201, 409]
+  })
+}
+
 test "an order with a bad line or an unknown owner isn't saved" {
   with_office(team => {
     for line in [

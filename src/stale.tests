@@ -1,7 +1,7 @@
 import keys
 import server/scenarios
 import ./model
-import ./office { Team, TestLine, chairs, rows_in, with_office, yearly_service }
+import ./office { Team, TestLine, chairs, goods_at_ten, rows_in, with_office, yearly_service }
 
 with scenarios, keys.Keys, keys.KeyChecks = office.test_keys()
 
@@ -64,6 +64,25 @@ test "what a credit note brings back isn't as old as the part that was never bil
 // Returns the report with a row for each line, which has its `since`, `open_accrual` and `stale`.
 fn Team.stale_rows(self, months: Int = 3) -> List<Text> {
   rows_in(@accountant.get("{path}?months={months}"), ["since", "open_accrual", "stale"])
+}
+
+test "the report's pages skip a line that's been billed, and it looks back up to 1,200 months" {
+  with_office("2026-01", team => {
+    lines = List.filled_by(4, i => team.add_line(goods_at_ten, "PO-{i}"))
+    for i, line in lines {
+      _ = team.confirm(line, "2026-01-31", "\"quantity\":{10 * i + 10}")
+    }
+
+    for month in 1..=4 { _ = team.close("2026-0{month}") }
+    _ = team.bill(lines[1], "A-1", "2026-01-31", `"quantity":20,"amount":200`)
+
+    expect team.pages("{path}?limit=2").map(page => rows_in(page, ["line_id", "stale"]).join(", "))
+      == ["1 100.00, 3 300.00", "4 400.00"]
+    for months in [4, 1_200] { expect team.stale_rows(months).is_empty() }
+    for months in [-1, 1_201] {
+      expect team.accountant.get("{path}?months={months}").status() == 400
+    }
+  })
 }
 
 const january = 12 * 2026
