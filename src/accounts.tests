@@ -1,10 +1,7 @@
 import keys
-import server/db { Schema }
 import server/scenarios { anonymous }
-import server/test_db
 import ./database
-import ./main as server
-import ./office { Person, add_person, admin, with_server, with_token }
+import ./office { Person, add_person, admin, after_upgrade, with_server, with_token }
 
 with scenarios, Keys, keys.KeyChecks = office.test_keys()
 
@@ -48,18 +45,14 @@ test "the first admin's token is the setting, and no other is handed out for it"
 }
 
 test "a token that an earlier build stored for the first admin stops working" {
-  test_db.run(
-    server.main,
-    database.Migrations.steps[..41],  // These are the ones that it had.
-    inserts: [
-      "update account set token_hash = sha256('leaked')",
-      "insert into account values (default, 'cy', 'admin', sha256('kept'))",
-    ],
-    () => {
-      expect with_token("eve", "leaked").get("/accounts").status() == 401
-      expect with_token("cy", "kept").get("/accounts").status() == 200
-    },
-  )
+  rows: List<Sql> = [
+    "update account set token_hash = sha256('leaked')",
+    "insert into account values (default, 'cy', 'admin', sha256('kept'))",
+  ]
+  after_upgrade(database.before_admins_token_ended, rows, () => {
+    expect with_token("eve", "leaked").get("/accounts").status() == 401
+    expect with_token("cy", "kept").get("/accounts").status() == 200
+  })
 }
 
 type Pick = Int where 0 <= it <= 3

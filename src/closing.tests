@@ -2,7 +2,7 @@ import keys
 import time
 import server/scenarios { move_clock }
 import ./office {
-  Team, add_person, admin, chairs, cleaning, design, rows_in, with_office, with_server,
+  Team, admin, admin_and_ann, chairs, cleaning, design, rows_in, with_office, with_server,
 }
 
 with scenarios, keys.Keys, keys.KeyChecks = office.test_keys()
@@ -135,7 +135,7 @@ test "months close once, in order, and only after they've ended" {
 
 test "a month ends, and the next one's dates are accepted, at midnight in UTC+14" {
   with_server(() => {
-    team = Team { accountant: admin(), owner: add_person("ann", :owner) }
+    team = admin_and_ann()
     _ = admin().post("/books", `{"first_open_month":"2027-03"}`)
     line = team.add_line(chairs)
     midnight = time.parse("2027-03-31T10:00:00Z") else panic("that's a time")

@@ -9,10 +9,9 @@ import server/test_db
 import ./accrual { Amount, Count }
 import ./draft { LineFigure, Totals }
 import ./figures { Figure, Standing }
-import ./main as server
 import ./office {
-  Team, TestLine, add_person, admin, chairs, cleaning, coded, design, item, journal_in, postings_in,
-  with_office, with_server,
+  Team, TestLine, admin, admin_and_ann, after_upgrade, chairs, cleaning, coded, design, item,
+  journal_in, postings_in, with_office, with_server,
 }
 
 with scenarios, keys.Keys, keys.KeyChecks = office.test_keys()
@@ -510,7 +509,7 @@ test "the database itself refuses to accrue a day too many, or for a line that's
 // A rule that refused a right closing would stop the books for good.
 test "the database accepts closings at the edges of rounding and of the calendar" {
   with_server(() => {
-    team = Team { accountant: admin(), owner: add_person("ann", :owner) }
+    team = admin_and_ann()
     _ = admin().post("/books", `{"first_open_month":"0000-12"}`)
     _ = team.add_line(
       cleaning.replace("2026-07-01", "0001-01-01").replace("2026-09-30", "9999-12-31")
@@ -531,11 +530,11 @@ test "the database accepts closings at the edges of rounding and of the calendar
   })
 }
 
-// The migrations from before billed work was flagged, and what that build stored for a milestone
-// that was billed in full and never confirmed, once it had closed January and February.
-const older_steps = 46
+// ## What older builds stored
 
-const older_rows: [Sql] = [
+// What a build that didn't flag billed work stored for a milestone that was billed in full and
+// never confirmed, once it had closed January and February.
+const unflagged_rows: [Sql] = [
   """
     insert into books values (1, '2026-01');
     insert into purchase_order values (default, 'PO-1', 'Acme', 1);
@@ -557,7 +556,7 @@ const older_rows: [Sql] = [
 ]
 
 test "a milestone that an older build left out comes back, and its closed months stay as they were" {
-  test_db.run(server.main, Migrations.steps[..older_steps], inserts: older_rows, () => {
+  after_upgrade(before_billed_work_was_flagged, unflagged_rows, () => {
     march = admin().post("/months/2026-03/close", "")
     expect march.json_at("expense") == "0.00" and march.json_at("unconfirmed") == "5000.00"
     expect admin().get("/months/2026-03/figures?is_flagged=true").int_at("items.0.line_id") == 1
@@ -587,10 +586,22 @@ test "a milestone that an older build left out comes back, and its closed months
   })
 }
 
-// The migrations from before lines were coded, and what that build stored once it had closed
-// January with 6 of 10 chairs confirmed.
-const uncoded_steps = 51
+test "an older build's postings keep their text, and its invoice counts once, after a fix" {
+  after_upgrade(before_billed_work_was_flagged, unflagged_rows, () => {
+    team = admin_and_ann()
+    line = TestLine { id: 1, order_id: 1 }
+    expect team.fix_vendor(line, "Birch").status() == 200
+    expect team.fix_description(line, "Drawings").status() == 200
 
+    january = admin().get("/months/2026-01/postings")
+    expect january.text_at("items.0.vendor") == "Acme"
+    expect january.text_at("items.0.description") == "Design"
+    again = team.bill(line, "A-1", "2026-01-31", `"percent":100,"amount":5000`)
+    expect again.text_at("code") == "duplicate_invoice"
+  })
+}
+
+// What a build without journals stored, once it had closed January with 6 of 10 chairs confirmed.
 const uncoded_rows: [Sql] = [
   """
     insert into books values (1, '2026-01');
@@ -607,24 +618,9 @@ const uncoded_rows: [Sql] = [
     """,
 ]
 
-test "an older build's postings keep their text, and its invoice counts once, after a fix" {
-  test_db.run(server.main, Migrations.steps[..older_steps], inserts: older_rows, () => {
-    team = Team { accountant: admin(), owner: add_person("ann", :owner) }
-    line = TestLine { id: 1, order_id: 1 }
-    expect team.fix_vendor(line, "Birch").status() == 200
-    expect team.fix_description(line, "Drawings").status() == 200
-
-    january = admin().get("/months/2026-01/postings")
-    expect january.text_at("items.0.vendor") == "Acme"
-    expect january.text_at("items.0.description") == "Design"
-    again = team.bill(line, "A-1", "2026-01-31", `"percent":100,"amount":5000`)
-    expect again.text_at("code") == "duplicate_invoice"
-  })
-}
-
 test "a month that an older build closed reads as uncoded, and its accrual is reversed from there" {
-  test_db.run(server.main, Migrations.steps[..uncoded_steps], inserts: uncoded_rows, () => {
-    team = Team { accountant: admin(), owner: add_person("ann", :owner) }
+  after_upgrade(before_journals, uncoded_rows, () => {
+    team = admin_and_ann()
     line = TestLine { id: 1, order_id: 1 }
     expect team.show(line).json_at("coding") == "[]"
     _ = team.recode(line, "6100/OPS 100", is_correction: each(false, true))

@@ -4,12 +4,11 @@ import keys
 import random
 import sql
 import unicode
-import server/db { Schema }
 import server/scenarios
-import server/test_db
 import ./database
-import ./main as server
-import ./office { Team, TestLine, add_person, admin, chairs, is_duplicate, one_of, with_office }
+import ./office {
+  Team, TestLine, admin, admin_and_ann, after_upgrade, chairs, is_duplicate, one_of, with_office,
+}
 
 with scenarios, keys.Keys, keys.KeyChecks = office.test_keys()
 
@@ -81,20 +80,8 @@ test "text that shows nothing is refused, and changes nothing" {
 
 // ## What an older build stored
 
-// The migrations from when text was compared by `unicode.name_key` alone.
-const older_steps = 77
-
-fn with_older_rows(rows: [Sql], scene: fn(Team)) {
-  opening: Sql = "insert into books values (1, '2026-01')"
-  test_db.run(
-    server.main,
-    database.Migrations.steps[..older_steps],
-    inserts: [opening] + rows,
-    () => {
-      scene(Team { accountant: admin(), owner: add_person("ann", :owner) })
-    },
-  )
-}
+// That build compared text by `unicode.name_key` alone.
+const older_books: Sql = "insert into books values (1, '2026-01')"
 
 // Each order has one line of chairs, with the same id.
 fn older_line(id: Int) -> TestLine { TestLine { id, order_id: id } }
@@ -135,10 +122,11 @@ const older_january: Sql = """
 test "an older build's invoices all still count, and none is entered again" {
   (plain, pasted) = ("Acme Ltd", "Acme\u{a0}Ltd")
   invoices = [(1, plain, "A-1"), (2, pasted, "A-1"), (2, pasted, "B-1")]
-  rows = [older_order(1, plain), older_order(2, pasted)]
+  rows = [older_books, older_order(1, plain), older_order(2, pasted)]
     + invoices.map(((line_id, vendor, number)) => older_invoice(line_id, vendor, number))
     + [older_january]
-  with_older_rows(rows, team => {
+  after_upgrade(database.before_keys_were_respelled, rows, () => {
+    team = admin_and_ann()
     expect admin().get("/months/2026-01").json_at("invoiced") == "300.00"
     expect office.journal_in(admin().get("/months/2026-01/journal"))
       == "INVOICES credit 300.00, UNCODED/UNCODED debit 300.00"
@@ -221,10 +209,11 @@ fn Books.add_older_order(edit self, edit rng: random.Rng) -> List<Sql> {
 
 test "an invoice is accepted just if it's new, whatever the spelling or the build" (seed: Int) {
   set_time_limit(120s)
-  var rng = random.new(seed), books = Books {}, rows = List<Sql>()
+  var rng = random.new(seed), books = Books {}, rows: List<Sql> = [older_books]
   for _ in 0..6 { rows.append(books.add_older_order(edit rng)) }
 
-  with_older_rows(rows, team => {
+  after_upgrade(database.before_keys_were_respelled, rows, () => {
+    team = admin_and_ann()
     for _ in 0..16 {
       order = 1 + rng.below(books.vendors.size)
       if rng.below(3) == 0 {

@@ -7,7 +7,8 @@ import server/scenarios { Reply, TestClient, anonymous, kill, set_peer, start }
 import server/test_db
 import server/two_worlds
 import ./office {
-  Team, TestLine, add_person, admin, chairs, cleaning, coded, design, item, journal_in, with_office,
+  Team, TestLine, add_person, admin, admin_and_ann, chairs, cleaning, coded, design, item,
+  journal_in, with_office,
 }
 
 with scenarios, keys.Keys, keys.KeyChecks = office.test_keys()
@@ -301,7 +302,7 @@ test "an owner can't tell another's closed order from one that isn't there" {
 
 // Opens the books, and gives the second owner some chairs.
 fn two_owners() -> (Team, Team) {
-  ann = Team { accountant: admin(), owner: add_person("ann", :owner) }
+  ann = admin_and_ann()
   bo = Team { accountant: admin(), owner: add_person("bo", :owner) }
   _ = admin().post("/books", `{"first_open_month":"2026-07"}`)
   _ = bo.confirm(bo.add_line(chairs), "2026-07-10", `"quantity":3`)

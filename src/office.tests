@@ -3,6 +3,7 @@
 import json { Json }
 import keys { FakeKeys }
 import random
+import sql
 import server/db { Schema }
 import server/scenarios { Reply, TestClient, as_user }
 import server/test_db
@@ -49,6 +50,17 @@ pub fn with_office(first_open: Str = "2026-07", scene: fn(Team)) {
       == 201
     scene(team)
   })
+}
+
+// A team whose accountant is the first admin, for a scene that doesn't begin with `with_office`.
+pub fn admin_and_ann() -> Team {
+  Team { accountant: admin(), owner: add_person("ann", :owner) }
+}
+
+// Runs a scene in which today's server starts on a database where an older build has run `steps`,
+// such as `database.before_journals`, and stored `rows`.
+pub fn after_upgrade(steps: [db.Step], rows: [Sql], scene: fn()) {
+  test_db.run(server.main, steps, inserts: rows, scene)
 }
 
 // Ten chairs for 1,000, 92 days of cleaning for 920, and a design for 5,000.
