@@ -170,13 +170,17 @@ pub fn lines(viewer: Viewer) -> sql.Rows<Lines> {
 
 pub fn Turn.lines(self) -> sql.Writable<Lines, sql.Everyone> { Lines.rows() }
 
+// Keeps owners apart in any table that has a `line_id`.
+fn on_visible_lines<T: sql.Named>(viewer: Viewer, take all: sql.Rows<T>) -> sql.Rows<T> {
+  if viewer.sees_all { return all }
+  all.where("line_id in (select line.id from {lines(viewer)})")
+}
+
 pub type Codings {}
 Codings is tables.Shared { name = "coding" }
 
 pub fn codings(viewer: Viewer) -> sql.Rows<Codings> {
-  all = Codings.rows().read_only()
-  if viewer.sees_all { return all }
-  all.where("line_id in (select line.id from {lines(viewer)})")
+  on_visible_lines(viewer, Codings.rows().read_only())
 }
 
 pub fn Turn.codings(self) -> sql.Writable<Codings, sql.Everyone> { Codings.rows() }
@@ -187,12 +191,7 @@ pub type Confirmations {}
 Confirmations is tables.Shared { name = "confirmation" }
 
 pub fn confirmations(viewer: Viewer) -> sql.Rows<Confirmations> {
-  all = Confirmations.rows().read_only()
-  if viewer.sees_all {
-    all
-  } else {
-    all.where("line_id in (select line.id from {lines(viewer)})")
-  }
+  on_visible_lines(viewer, Confirmations.rows().read_only())
 }
 
 // Like a Turn, for the owner of one line's order.
@@ -241,12 +240,7 @@ pub type InvoiceItems {}
 InvoiceItems is tables.Shared { name = "invoice_item" }
 
 pub fn invoice_items(viewer: Viewer) -> sql.Rows<InvoiceItems> {
-  all = InvoiceItems.rows().read_only()
-  if viewer.sees_all {
-    all
-  } else {
-    all.where("line_id in (select line.id from {lines(viewer)})")
-  }
+  on_visible_lines(viewer, InvoiceItems.rows().read_only())
 }
 
 pub fn Turn.invoice_items(self) -> sql.Writable<InvoiceItems, sql.Everyone> { InvoiceItems.rows() }
@@ -264,12 +258,7 @@ pub type Figures {}
 Figures is tables.Shared { name = "figure" }
 
 pub fn figures(viewer: Viewer) -> sql.Rows<Figures> {
-  all = Figures.rows().read_only()
-  if viewer.sees_all {
-    all
-  } else {
-    all.where("line_id in (select line.id from {lines(viewer)})")
-  }
+  on_visible_lines(viewer, Figures.rows().read_only())
 }
 
 pub fn Turn.figures(self) -> sql.Writable<Figures, sql.Everyone> { Figures.rows() }
