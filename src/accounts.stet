@@ -5,10 +5,10 @@ import sql { Row }
 import server/auth
 import server/db { Page, Tx }
 import server/http { Created }
-import server/owned
 import server/row
 import server/verbs { Verbs }
 import ./access { Accountant, Admin, Role }
+import ./limits { Paging }
 
 pub fn add_routes(edit router: http.Router<Text>) {
   router.read("GET /accounts", list_accounts)
@@ -20,7 +20,7 @@ pub fn add_routes(edit router: http.Router<Text>) {
 
 data Account is Json, Row { id: Int, name: Text, role: Role }
 
-fn list_accounts(accountant: Accountant, paging: owned.Wanted<200>) -> Page<Account> {
+fn list_accounts(accountant: Accountant, paging: Paging) -> Page<Account> {
   db.page<Account>(access.accounts(accountant), "id", paging.page())
 }
 

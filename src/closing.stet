@@ -6,21 +6,19 @@ import sql { Row }
 import time { YearMonth }
 import server/db { Page, Tx }
 import server/http { Created }
-import server/owned
 import server/verbs { Verbs }
 import ./access { Accountant, Viewer }
 import ./calendar
 import ./draft { Filter, LineFigure, Totals }
 import ./journal
 import ./ledger
+import ./limits { Paging }
 import ./lines
 import ./postings
 
 pub fn add_routes(edit router: http.Router<Text>) {
   // A closing reads every line.
-  router.with(http.Options { time_limit: 10m }, group => {
-    group.change("POST /months/:month/close", close)
-  })
+  router.with(limits.long_request, group => { group.change("POST /months/:month/close", close) })
 
   router.read("GET /months", list_months)
   router.query("GET /months/:month", show_month)
@@ -89,8 +87,6 @@ fn close(accountant: Accountant, edit tx: Tx, month: YearMonth) -> Created<Close
   tx.must_change("update {turn.books()} set first_open_month = {next} where id = 1")
   Created(closed)
 }
-
-type Paging = owned.Wanted<200>
 
 fn list_months(accountant: Accountant, paging: Paging) -> Page<ClosedMonth> {
   db.page<ClosedMonth>(access.closed_months(accountant), "month", paging.page())

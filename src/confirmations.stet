@@ -6,12 +6,12 @@ import sql { Row }
 import time { Date, YearMonth }
 import server/db { Page, Tx }
 import server/http { Created }
-import server/owned
 import server/row
 import server/verbs { Verbs }
 import ./access { Viewer }
 import ./accrual { Count }
 import ./calendar { Day }
+import ./limits { Paging }
 import ./lines
 import ./terms { Measures }
 
@@ -50,7 +50,7 @@ fn confirm(viewer: Viewer, edit tx: Tx, id: Int, new: NewConfirmation) -> Create
     """)))
 }
 
-fn list(viewer: Viewer, edit tx: Tx, id: Int, paging: owned.Wanted<200>) -> Page<Confirmation> {
+fn list(viewer: Viewer, edit tx: Tx, id: Int, paging: Paging) -> Page<Confirmation> {
   line = lines.find(edit tx, viewer, id)
   rows = access.confirmations(viewer).where("line_id = {line.id}")
   tx.page<Confirmation>(rows, "id", paging.page())

@@ -13,11 +13,12 @@ import server/verbs { Verbs }
 import ./access { Accountant, Viewer }
 import ./accrual { Money }
 import ./figures { Figure }
+import ./limits { PageSize }
 import ./lines { Position }
 
 pub fn add_routes(edit router: http.Router<Text>) {
   // These may read every line.
-  router.with(http.Options { time_limit: 10m }, group => {
+  router.with(limits.long_request, group => {
     group.query("GET /draft", show)
     group.query("GET /draft/figures", list)
   })
@@ -104,8 +105,7 @@ fn Filter.keeps(self, figure: Figure) -> Bool {
   @is_flagged is none or @is_flagged == figure.is_flagged
 }
 
-pub type PageSize = Int where 1 <= it <= 200
-data Paging is http.Query { after: Int? = none, limit: PageSize = 200 }
+data Paging is http.Query { after: Int? = none, limit: PageSize = limits.default_page_size }
 
 fn list(accountant: Accountant, edit tx: Tx, filter: Filter, paging: Paging) -> Page<LineFigure> {
   var cursor = Cursor { month: access.first_open_month(edit tx), after_line: paging.after else 0 }

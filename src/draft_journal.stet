@@ -7,22 +7,23 @@ import server/http
 import server/verbs { Verbs }
 import ./access { Accountant, Viewer }
 import ./accrual { Money }
-import ./draft { Cursor, PageSize, Totals }
+import ./draft { Cursor, Totals }
 import ./journal { JournalRow }
 import ./ledger
+import ./limits { PageSize }
 import ./postings { LineLabel, PairFilter, Posting, PostingView }
 import ./shares { Entry, Pair }
 
 pub fn add_routes(edit router: http.Router<Text>) {
   // These may read every line.
-  router.with(http.Options { time_limit: 10m }, group => {
+  router.with(limits.long_request, group => {
     group.query("GET /draft/journal", list_rows)
     group.query("GET /draft/postings", list_postings)
   })
 }
 
 // A page's `next` names its last item, as in 6100.OPS for a row, or 12.6100.OPS for a posting.
-data Paging is http.Query { after: Text? = none, limit: PageSize = 200 }
+data Paging is http.Query { after: Text? = none, limit: PageSize = limits.default_page_size }
 
 fn key_of(pair: Pair) -> Text { "{pair.ledger_account}.{pair.cost_centre}" }
 

@@ -10,12 +10,11 @@ import server/http
 import server/verbs { Verbs }
 import ./access { Accountant, Viewer }
 import ./accrual { Money, Quantity }
+import ./limits
 
 pub fn add_routes(edit router: http.Router<Text>) {
   // This reads every invoice's items.
-  router.with(http.Options { time_limit: 10m }, group => {
-    group.query("GET /reports/owner-estimates", report)
-  })
+  router.with(limits.long_request, group => { group.query("GET /reports/owner-estimates", report) })
 }
 
 // What a month's invoices came to, on an owner's lines that were billed late, and how much of them

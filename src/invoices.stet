@@ -6,12 +6,12 @@ import sql { Row }
 import time { Date, YearMonth }
 import server/db { Page, Tx }
 import server/http { Created }
-import server/owned
 import server/row_ids { Id }
 import server/verbs { Verbs }
 import ./access { Accountant, Invoices, Turn }
 import ./accrual { Money, Quantity }
 import ./calendar { Day }
+import ./limits { Paging }
 import ./lines
 import ./spelling { Name }
 import ./terms { Measures, MethodName }
@@ -138,12 +138,7 @@ fn show(accountant: Accountant, edit tx: Tx, id: Int) -> InvoiceView {
 
 data ListedItem is Json, Row { id: Int, number: Text, item: format.Flat<Item> }
 
-fn list_for_line(
-  accountant: Accountant,
-  edit tx: Tx,
-  id: Int,
-  paging: owned.Wanted<200>,
-) -> Page<ListedItem> {
+fn list_for_line(accountant: Accountant, edit tx: Tx, id: Int, paging: Paging) -> Page<ListedItem> {
   viewer = access.as_viewer(accountant)
   line = lines.find(edit tx, viewer, id)
   rows: sql.Rows<ListedItem> = """

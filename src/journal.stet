@@ -7,12 +7,12 @@ import sql { Row }
 import time { YearMonth }
 import server/db { Page, Tx }
 import server/http
-import server/owned
 import server/row
 import server/verbs { Verbs }
 import ./access { Accountant, Turn }
 import ./accrual { Money }
 import ./closing
+import ./limits { Paging }
 import ./postings { PairFilter, PostingView }
 import ./shares { Entry, Pair }
 
@@ -20,7 +20,7 @@ pub fn add_routes(edit router: http.Router<Text>) {
   router.query("GET /months/:month/journal", list_rows)
 
   // These may read all that a month posted.
-  router.with(http.Options { time_limit: 10m }, group => {
+  router.with(limits.long_request, group => {
     group.query("GET /months/:month/journal.csv", download)
     group.query("GET /months/:month/postings", list_postings)
   })
@@ -61,8 +61,6 @@ pub fn row_too_large() -> error.Error {
     code: "totals_too_large",
   )
 }
-
-type Paging = owned.Wanted<200>
 
 fn list_rows(
   accountant: Accountant,

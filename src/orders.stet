@@ -5,12 +5,12 @@ import json { Json }
 import sql { Row }
 import server/db { Page, Tx }
 import server/http { Created }
-import server/owned
 import server/row_ids { Id }
 import server/verbs { Verbs }
 import ./access { Accountant, Orders, Turn, Viewer }
 import ./codings { LineCoding }
 import ./invoices
+import ./limits { Paging }
 import ./lines { LineView }
 import ./spelling { Name }
 import ./terms { NewLine, Terms }
@@ -66,7 +66,7 @@ fn check_owner(edit tx: Tx, accountant: Accountant, id: Int) {
   _ = error.check_field("owner_id", found, "isn't an account")
 }
 
-fn list(viewer: Viewer, paging: owned.Wanted<200>) -> Page<Order> {
+fn list(viewer: Viewer, paging: Paging) -> Page<Order> {
   db.page<Order>(access.orders(viewer), "id", paging.page())
 }
 

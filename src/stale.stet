@@ -5,17 +5,15 @@ import sql { Row }
 import time { YearMonth }
 import server/db { Page, Tx }
 import server/http
-import server/owned
 import server/verbs { Verbs }
 import ./access { Accountant, Viewer }
 import ./accrual { Amount, Billing, Count }
+import ./limits { Paging }
 import ./lines { Position }
 
 pub fn add_routes(edit router: http.Router<Text>) {
   // This may read every line's figures.
-  router.with(http.Options { time_limit: 10m }, group => {
-    group.query("GET /reports/stale-accruals", report)
-  })
+  router.with(limits.long_request, group => { group.query("GET /reports/stale-accruals", report) })
 }
 
 type Months = Int where 0 <= it <= 1_200
@@ -84,12 +82,7 @@ fn waiting_since(viewer: Viewer, cutoff: YearMonth) -> sql.Rows<WaitingLine> {
     """
 }
 
-fn report(
-  accountant: Accountant,
-  edit tx: Tx,
-  age: Age,
-  paging: owned.Wanted<200>,
-) -> Page<StaleAccrual> {
+fn report(accountant: Accountant, edit tx: Tx, age: Age, paging: Paging) -> Page<StaleAccrual> {
   cutoff = access.first_open_month(edit tx).plus_months(-1 - age.months)
     else return Page { items: [], next: none }
   rows = waiting_since(access.as_viewer(accountant), cutoff)
