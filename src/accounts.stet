@@ -24,9 +24,10 @@ fn list_accounts(accountant: Accountant, paging: Paging) -> Page<Account> {
   db.page<Account>(access.accounts(accountant), "id", paging.page())
 }
 
-type Name = Text where 1 <= it.char_count() <= 100
+// Unlike a `spelling.Name`, this may be blank.
+type AccountName = Text where 1 <= it.char_count() <= 100
 
-data NewAccount is Json { name: Name, role: Role }
+data NewAccount is Json { name: AccountName, role: Role }
 data Added is Json, Row { id: Int }
 
 fn add_account(admin: Admin, edit tx: Tx, new: NewAccount) -> Created<Added> {

@@ -28,7 +28,7 @@ type NewLines = List<NewLine> where 1 <= it.size <= 1_000
 data NewOrder is Json { reference: Name, vendor: Name, owner_id: Int, lines: NewLines }
 data LineToAdd is Row { order_id: Int, terms: Terms }
 
-pub data Order is Json, Row { id: Id<Orders>, reference: Text, vendor: Text, owner_id: Int }
+data Order is Json, Row { id: Id<Orders>, reference: Text, vendor: Text, owner_id: Int }
 data OrderView is Json { order: format.Flat<Order>, lines: List<LineView> }
 
 fn enter(accountant: Accountant, edit tx: Tx, new: NewOrder) -> Created<OrderView> {
@@ -70,12 +70,8 @@ fn list(viewer: Viewer, paging: Paging) -> Page<Order> {
   db.page<Order>(access.orders(viewer), "id", paging.page())
 }
 
-pub fn find(edit tx: Tx, viewer: Viewer, id: Int) -> Order {
-  error.found(tx.find<Order>(access.orders(viewer), id))
-}
-
 fn show(viewer: Viewer, edit tx: Tx, id: Int) -> OrderView {
-  order = find(edit tx, viewer, id)
+  order = error.found(tx.find<Order>(access.orders(viewer), id))
   positions = lines.of_order(edit tx, viewer, id)
   OrderView { order: format.Flat(order), lines: lines.views(edit tx, viewer, positions) }
 }
