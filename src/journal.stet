@@ -11,7 +11,7 @@ import server/row
 import server/verbs { Verbs }
 import ./access { Accountant, Turn }
 import ./accrual { Money }
-import ./closing
+import ./closed_months
 import ./limits { Paging }
 import ./postings { PairFilter, PostingView }
 import ./shares { Entry, Pair }
@@ -77,7 +77,7 @@ fn page_of_rows(
   month: YearMonth,
   wanted: db.PageRequest,
 ) -> Page<JournalRow> {
-  closing.check_closed(accountant, edit tx, month)
+  closed_months.check_closed(accountant, edit tx, month)
   rows = access.journal_rows(accountant).where("month = {month}")
   tx.page<JournalRow>(rows, "ledger_account, cost_centre", wanted)
 }
@@ -115,7 +115,7 @@ fn list_postings(
   filter: PairFilter,
   paging: Paging,
 ) -> Page<PostingView> {
-  closing.check_closed(accountant, edit tx, month)
+  closed_months.check_closed(accountant, edit tx, month)
   viewer = access.as_viewer(accountant)
   var rows: sql.Rows<PostingView> = """
     select posting.*, reference,

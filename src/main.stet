@@ -12,6 +12,7 @@ import server/http
 import ./access { Role }
 import ./accounts
 import ./books
+import ./closed_months
 import ./closing
 import ./confirmations
 import ./database
@@ -34,6 +35,7 @@ fn add_routes(edit router: http.Router<Text>) {
   confirmations.add_routes(edit router)
   invoices.add_routes(edit router)
   closing.add_routes(edit router)
+  closed_months.add_routes(edit router)
   draft.add_routes(edit router)
   journal.add_routes(edit router)
   draft_journal.add_routes(edit router)
