@@ -9,7 +9,7 @@ import server/verbs { Verbs }
 import ./access { Accountant }
 import ./calendar
 import ./closed_months { ClosedMonth }
-import ./draft { LineFigure, Totals }
+import ./draft { LineFigure }
 import ./journal
 import ./ledger
 import ./limits
@@ -45,19 +45,19 @@ fn close(accountant: Accountant, edit tx: Tx, month: YearMonth) -> Created<Close
     fail error.conflict("That month hasn't ended.", code: "month_not_ended")
   }
 
-  var totals = Totals { month }, cursor = draft.Cursor { month }, posted = 0
-  while cursor.next_batch(edit tx, turn.viewer) is some(batch) {
+  var placed = 0, posted = 0
+  totals = draft.walk(edit tx, accountant, month, (same, batch) => {
     var booked = List<PlacedFigure>()
     for figure in batch.figures() {
-      totals.add(figure.figure.value)
-      booked.push(PlacedFigure { place: totals.lines, figure })
+      placed += 1
+      booked.push(PlacedFigure { place: placed, figure })
     }
 
-    _ = tx.insert_all(turn.figures(), booked)
-    postings.in_parts(edit tx, accountant, batch, (same, part) => {
-      posted += same.insert_all(turn.postings(), part)
+    _ = same.insert_all(turn.figures(), booked)
+    postings.in_parts(edit same, accountant, batch, (inner, part) => {
+      posted += inner.insert_all(turn.postings(), part)
     })
-  }
+  })
 
   control = ledger.control_entries(edit tx, accountant, totals)
   journal_rows = journal.save(edit tx, turn, control)

@@ -70,33 +70,56 @@ fn total_of(so_far: Money, amount: Money) -> Money {
 // Goes through the lines in order, a batch at a time. `month` has to be the first open one.
 pub data Cursor { month: YearMonth, after_line: Int = 0 }
 
-pub data Batch { month: YearMonth, lines: List<Position> }
+pub data Batch { month: YearMonth, lines: List<DraftLine> }
+
+// A line that's finished has no figure.
+pub data DraftLine { position: Position, figure: Figure? }
 
 // Returns none after the last line.
 pub fn Cursor.next_batch(edit self, edit tx: Tx, viewer: Viewer) -> Batch? {
-  batch = lines.next_batch(edit tx, viewer, @month, @after_line)
-  @after_line = (try batch.last()).id
-  Batch { month: @month, lines: batch }
+  positions = lines.next_batch(edit tx, viewer, @month, @after_line)
+  @after_line = (try positions.last()).id
+  var batch = Batch { month: @month, lines: [] }
+  for line in take positions {
+    figure = figures.close_if_active(line.terms.line(), line.last_closing, line.facts(@month))
+    batch.lines.push(DraftLine { position: line, figure })
+  }
+
+  batch
 }
 
-// A line that's finished has no figure.
 pub fn Batch.figures(self) -> List<LineFigure> {
-  @lines.filter_map(line => figure_of(line, @month))
+  @lines.filter_map(line => LineFigure {
+    month: @month,
+    line_id: line.position.id,
+    owner_id: line.position.owner_id,
+    figure: format.Flat(try line.figure),
+  })
 }
 
-fn figure_of(line: Position, month: YearMonth) -> LineFigure? {
-  figure = try figures.close_if_active(line.terms.line(), line.last_closing, line.facts(month))
-  LineFigure { month, line_id: line.id, owner_id: line.owner_id, figure: format.Flat(figure) }
+// Gives `visit` each batch of the first open `month`, and returns the month's totals. The draft
+// and the closing both go through this, so that one shows what the other books.
+pub fn walk(
+  edit tx: Tx,
+  accountant: Accountant,
+  month: YearMonth,
+  visit: fn(edit Tx, Batch) fails error.Error,
+) -> Totals {
+  var totals = Totals { month }, cursor = Cursor { month }
+  while cursor.next_batch(edit tx, access.as_viewer(accountant)) is some(batch) {
+    for line in batch.lines {
+      if line.figure is some(figure) { totals.add(figure) }
+    }
+
+    visit(edit tx, batch)
+  }
+
+  totals
 }
 
 fn show(accountant: Accountant, edit tx: Tx) -> Totals {
   month = access.first_open_month(edit tx)
-  var totals = Totals { month }, cursor = Cursor { month }
-  while cursor.next_batch(edit tx, access.as_viewer(accountant)) is some(batch) {
-    for line in batch.figures() { totals.add(line.figure.value) }
-  }
-
-  totals
+  walk(edit tx, accountant, month, (_, _) => {})
 }
 
 pub data Filter is http.Query { is_flagged: Bool? = none }

@@ -7,7 +7,7 @@ import server/http
 import server/verbs { Verbs }
 import ./access { Accountant, Viewer }
 import ./accrual { Money }
-import ./draft { Cursor, Totals }
+import ./draft { Cursor }
 import ./journal { JournalRow }
 import ./ledger
 import ./limits { PageSize }
@@ -59,13 +59,11 @@ fn Window.add(edit self, entry: Entry) {
 
 fn Window.fill(edit self, edit tx: Tx, accountant: Accountant) {
   month = access.first_open_month(edit tx)
-  var totals = Totals { month }, cursor = Cursor { month }
-  while cursor.next_batch(edit tx, access.as_viewer(accountant)) is some(batch) {
-    for line in batch.figures() { totals.add(line.figure.value) }
-    postings.in_parts(edit tx, accountant, batch, (_, part) => {
+  totals = draft.walk(edit tx, accountant, month, (same, batch) => {
+    postings.in_parts(edit same, accountant, batch, (_, part) => {
       for posting in part { @add(posting.entry) }
     })
-  }
+  })
 
   for entry in ledger.control_entries(edit tx, accountant, totals) { @add(entry) }
 }

@@ -9,15 +9,15 @@ import server/http
 import ./access { Accountant }
 import ./accrual { Money }
 import ./codings { LineCoding }
-import ./draft { Batch }
+import ./draft { Batch, DraftLine }
 import ./entries { Placement }
-import ./figures
+import ./figures { Figure }
 import ./shares { Code, Coding, Entry, Pair }
 
 pub data Posting is Row { month: YearMonth, line_id: Int, entry: Entry }
 
 // Gives `visit` the batch's postings by line and then by pair, a part at a time, since corrections
-// can make very many. A finished line has some only if it's being corrected.
+// can make very many.
 pub fn in_parts(
   edit tx: Tx,
   accountant: Accountant,
@@ -25,24 +25,24 @@ pub fn in_parts(
   visit: fn(edit Tx, [Posting]) fails error.Error,
 ) {
   (viewer, month) = (access.as_viewer(accountant), batch.month)
-  present = codings.as_of(edit tx, viewer, month, batch.lines.map(line => line.id))
+  present = codings.as_of(edit tx, viewer, month, batch.lines.map(line => line.position.id))
   recoded = present.filter_map((id, coding) => if coding.month == month { id } else { none })
   replaced = codings.before(edit tx, viewer, month, recoded)
 
   var part = List<Posting>()
   for line in batch.lines {
-    coding = coding_of(present, line.id)
+    line_id = line.position.id
+    coding = coding_of(present, line_id)
     var placement = Placement { earlier: coding, present: coding }
-    if present.get(line.id) is some(latest) and latest.month == month {
-      placement.earlier = coding_of(replaced, line.id)
+    if present.get(line_id) is some(latest) and latest.month == month {
+      placement.earlier = coding_of(replaced, line_id)
       if latest.is_correction {
-        placement.to_take_back = posted_so_far(edit tx, accountant, line.id)
+        placement.to_take_back = posted_so_far(edit tx, accountant, line_id)
       }
     }
 
-    figure = figures.close(line.terms.line(), line.last_closing, line.facts(month))
-    for entry in entries.post(figure, placement) {
-      part.push(Posting { month, line_id: line.id, entry })
+    for entry in entries.post(figure_to_post(line, month), placement) {
+      part.push(Posting { month, line_id, entry })
     }
 
     if part.size >= 5_000 {
@@ -52,6 +52,15 @@ pub fn in_parts(
   }
 
   visit(edit tx, part)
+}
+
+// A finished line has no figure in the closing, but a correction still has to move its invoices.
+// `figures.close` gives it one that has their total, and no expense or accrual. So it posts nothing
+// unless it's being corrected.
+fn figure_to_post(line: DraftLine, month: YearMonth) -> Figure {
+  position = line.position
+  line.figure
+    else figures.close(position.terms.line(), position.last_closing, position.facts(month))
 }
 
 fn coding_of(found: Map<Int, LineCoding>, line_id: Int) -> Coding {
