@@ -383,9 +383,9 @@ fn World.compare_owner_estimates(self) {
   for months in [2, 12] {
     shown = @team.accountant.get("/reports/owner-estimates?months={months}")
     worst_first = @owners
-      .filter_map(owner => model.guesses(@lines, owner.id, @open - months, @open))
+      .filter_map(owner => model.owner_estimates(@lines, owner.id, @open - months, @open))
       .sorted_by(owner => (not owner.is_regularly_low, -owner.months_too_low))
-    expect field<List<model.OwnerGuesses>>(shown, "owners") == worst_first
+    expect field<List<model.OwnerEstimates>>(shown, "owners") == worst_first
   }
 }
 

@@ -18,12 +18,12 @@ import ./confirmations
 import ./database
 import ./draft
 import ./draft_journal
-import ./guesses
 import ./invoices
 import ./journal
 import ./ledger
 import ./lines
 import ./orders
+import ./owner_estimates
 import ./stale
 
 fn add_routes(edit router: http.Router<Text>) {
@@ -40,7 +40,7 @@ fn add_routes(edit router: http.Router<Text>) {
   journal.add_routes(edit router)
   draft_journal.add_routes(edit router)
   stale.add_routes(edit router)
-  guesses.add_routes(edit router)
+  owner_estimates.add_routes(edit router)
   router.health("/healthz", () => true)
 }
 

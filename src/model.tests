@@ -274,7 +274,7 @@ pub fn Line.stale(self, months: Int) -> StaleAccrual? {
   }
 }
 
-pub data Guess {
+pub data OwnerMonth {
   month: Text,
   estimated: Money,
   invoiced: Money,
@@ -282,11 +282,11 @@ pub data Guess {
   is_too_low: Bool,
 }
 
-pub data OwnerGuesses is Json {
+pub data OwnerEstimates is Json {
   owner_id: Int,
   is_regularly_low: Bool,
   months_too_low: Int,
-  months: List<Guess>,
+  months: List<OwnerMonth>,
 }
 
 // Returns what the closing knew of its month's deliveries, their bills, and the order's price for
@@ -321,8 +321,13 @@ fn Line.judge(self, closing: Closing) -> (Int, Int, Int)? {
 }
 
 // Judges an owner by the closings from `first` up to `first_open`. Returns none if it can't.
-pub fn guesses(lines: [Line], owner_id: Int, first: Int, first_open: Int) -> OwnerGuesses? {
-  var months = List<Guess>()
+pub fn owner_estimates(
+  lines: [Line],
+  owner_id: Int,
+  first: Int,
+  first_open: Int,
+) -> OwnerEstimates? {
+  var months = List<OwnerMonth>()
   for month in first..first_open {
     judged = lines.filter_map(line => {
       line.judge(
@@ -334,7 +339,7 @@ pub fn guesses(lines: [Line], owner_id: Int, first: Int, first_open: Int) -> Own
 
     (estimated, invoiced) = (judged.sum(each => each.0), judged.sum(each => each.1))
     at_order_price = judged.sum(each => each.2)
-    months.push(Guess {
+    months.push(OwnerMonth {
       month: month_text(month),
       estimated: Money.units(estimated),
       invoiced: Money.units(invoiced),
@@ -345,7 +350,7 @@ pub fn guesses(lines: [Line], owner_id: Int, first: Int, first_open: Int) -> Own
 
   if months.is_empty() { return none }
   low = months.count(month => month.is_too_low)
-  OwnerGuesses {
+  OwnerEstimates {
     owner_id,
     is_regularly_low: low >= 3 and low >= months.size - low,
     months_too_low: low,

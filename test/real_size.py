@@ -109,9 +109,9 @@ def run_many_lines(owner_id, owner):
     for number, ids in enumerate(line_ids):
         bill(f"all-{number}", ids, 10**9, LARGEST)
     assert call("GET", "/reports/stale-accruals")["items"] == []
-    [guess] = call("GET", "/reports/owner-estimates")["owners"][0]["months"]
-    assert guess["estimated"] == 200 * LARGEST and guess["is_too_low"], guess
-    assert guess["billed_at_order_price"] == ORDERS * 1000 * LARGEST, guess
+    [judged] = call("GET", "/reports/owner-estimates")["owners"][0]["months"]
+    assert judged["estimated"] == 200 * LARGEST and judged["is_too_low"], judged
+    assert judged["billed_at_order_price"] == ORDERS * 1000 * LARGEST, judged
 
     draft = call("GET", "/draft")
     closed.append(call("POST", f"/months/{MONTHS[4]}/close"))

@@ -9,13 +9,13 @@ with scenarios, keys.Keys, keys.KeyChecks = office.test_keys()
 
 const path: Str = "/reports/owner-estimates"
 
-fn guess(estimated: Money, billed_at_order_price: Money) -> Guess {
+fn owner_month(estimated: Money, billed_at_order_price: Money) -> OwnerMonth {
   month = YearMonth { year: 2026, month: 7 }
-  Guess { owner_id: 1, name: "ann", month, estimated, invoiced: 50, billed_at_order_price }
+  OwnerMonth { owner_id: 1, name: "ann", month, estimated, invoiced: 50, billed_at_order_price }
 }
 
-expect not guess(100, 105).is_too_low() and guess(100, 105.01).is_too_low()
-expect not guess(0, 0).is_too_low() and guess(0, 0.01).is_too_low()
+expect not owner_month(100, 105).is_too_low() and owner_month(100, 105.01).is_too_low()
+expect not owner_month(0, 0).is_too_low() and owner_month(0, 0.01).is_too_low()
 expect is_regularly_low(3, 6) and not is_regularly_low(3, 7) and not is_regularly_low(2, 2)
 
 // ## An owner, and the line of goods at 10 that they confirm
@@ -417,14 +417,14 @@ test "an owner is low in just the months when they confirmed too few" (truths: [
   })
 }
 
-type Guessed = Int where 0 <= it <= 12
+type SoFar = Int where 0 <= it <= 12
 type Billed = Int where -3 <= it <= 6
 type Mistaken = Int where 1 <= it <= 9
 type MonthsAgo = Int where 0 <= it <= 1
 
 // A mistaken bill is credited after that many closings, and then the real document comes.
 data Episode {
-  confirmed: Guessed,
+  confirmed: SoFar,
   mistaken: Mistaken,
   mistaken_ago: MonthsAgo,
   closings: MonthsAgo,

@@ -1,7 +1,7 @@
-// Reports which owners regularly guess too low, by looking back at closed months. When goods or
-// work from such a month are billed after its closing, the month's bills show what the owner
-// should have confirmed. Services are left out, since they accrue by the calendar and not on an
-// owner's word.
+// The owner estimates report says which owners regularly guess too low, by looking back at closed
+// months. When goods or work from such a month are billed after its closing, the month's bills show
+// what the owner should have confirmed. Services are left out, since they accrue by the calendar
+// and not on an owner's word.
 import json { Json }
 import sql { Row }
 import time { YearMonth }
@@ -19,7 +19,7 @@ pub fn add_routes(edit router: http.Router<Text>) {
 
 // What a month's invoices came to, on an owner's lines that were billed late, and how much of them
 // the closing knew of.
-data Guess is Row {
+data OwnerMonth is Row {
   owner_id: Int,
   name: Text,
   month: YearMonth,
@@ -30,7 +30,7 @@ data Guess is Row {
 
 // An owner confirms only a quantity, so the vendor's price doesn't count. Nor does a miss of 5% or
 // less.
-fn Guess.is_too_low(self) -> Bool {
+fn OwnerMonth.is_too_low(self) -> Bool {
   i128(@billed_at_order_price.units) * 100 > i128(@estimated.units) * 105
 }
 
@@ -81,11 +81,11 @@ fn billed_late(viewer: Viewer, first_month: YearMonth) -> sql.Rows<MonthOfBills>
 //
 // The owner is whoever had the order at that closing, and a line that the closing didn't have isn't
 // judged. Nor is any quantity past what was ordered, which an owner can't confirm.
-fn guesses_since(edit tx: Tx, accountant: Accountant, first_month: YearMonth) -> List<Guess> {
+fn months_since(edit tx: Tx, accountant: Accountant, first_month: YearMonth) -> List<OwnerMonth> {
   viewer = access.as_viewer(accountant)
 
   // A price is rounded with `div`, which is exact. Postgres's `/` would round before `round` did.
-  tx.all<Guess>("""
+  tx.all<OwnerMonth>("""
     select figure.owner_id, account.name, figure.month,
       0.01 * sum(div(
         200 * line.amount
@@ -138,27 +138,27 @@ fn report(accountant: Accountant, edit tx: Tx, window: Window) -> Report {
   earliest = YearMonth { year: 1, month: 1 }
   first_month =
     max(access.first_open_month(edit tx).plus_months(-window.months) else earliest, earliest)
-  guesses = guesses_since(edit tx, accountant, first_month)
-  var owners = guesses.group_by(guess => guess.owner_id).values().map(own => owner_view(own))
+  months = months_since(edit tx, accountant, first_month)
+  var owners = months.group_by(each => each.owner_id).values().map(own => owner_view(own))
   owners.sort_by(owner => (not owner.is_regularly_low, -owner.months_too_low))
   Report { owners }
 }
 
-fn owner_view(guesses: [Guess]) -> OwnerView {
-  require not guesses.is_empty()
+fn owner_view(months: [OwnerMonth]) -> OwnerView {
+  require not months.is_empty()
 
-  months_too_low = guesses.count(guess => guess.is_too_low())
+  months_too_low = months.count(each => each.is_too_low())
   OwnerView {
-    owner_id: guesses[0].owner_id,
-    name: guesses[0].name,
-    is_regularly_low: is_regularly_low(months_too_low, guesses.size),
+    owner_id: months[0].owner_id,
+    name: months[0].name,
+    is_regularly_low: is_regularly_low(months_too_low, months.size),
     months_too_low,
-    months: guesses.map(guess => MonthView {
-      month: guess.month,
-      estimated: guess.estimated,
-      invoiced: guess.invoiced,
-      billed_at_order_price: guess.billed_at_order_price,
-      is_too_low: guess.is_too_low(),
+    months: months.map(each => MonthView {
+      month: each.month,
+      estimated: each.estimated,
+      invoiced: each.invoiced,
+      billed_at_order_price: each.billed_at_order_price,
+      is_too_low: each.is_too_low(),
     }),
   }
 }
