@@ -73,38 +73,46 @@ fn billed_late(viewer: Viewer, first_month: YearMonth) -> sql.Rows<MonthOfBills>
     """
 }
 
+// These tell the statement's check which fragment goes where.
+type PartOfLine {}
+type Cents {}
+
+// The order's price for a part of `line`, to the nearest cent, as `Line.price_of` has it. It's
+// rounded with `div`, which is exact. Postgres's `/` would round before `round` did.
+fn cents_for(part: sql.Fragment<PartOfLine>) -> sql.Fragment<Cents> {
+  "div(200 * line.amount * {part} + line.ordered, 2 * line.ordered)"
+}
+
 // Each invoice counts for the month of its delivery alone, so one miss isn't counted again at each
-// closing that it waits through. A month's bills are compared with what the owner had confirmed by
-// its closing, less what's billed for earlier deliveries. That isn't what was accrued, since a
-// final mark or a mistaken bill can lower an accrual, and neither is the owner's guess. What was
-// billed in time needed no guess, so it's never counted as missed.
-//
-// The owner is whoever had the order at that closing, and a line that the closing didn't have isn't
-// judged. Nor is any quantity past what was ordered, which an owner can't confirm.
+// closing that it waits through. The owner is whoever had the order at that closing, and a line
+// that the closing didn't have isn't judged. Each line and month has three quantities:
+// - `earlier` is what's billed for earlier deliveries, which takes up the start of the order.
+// - `judged` is what's billed for the month's own, as far as the rest of the order goes. An owner
+//   can't confirm more than that.
+// - `known` is as much of that as the owner had confirmed beyond `earlier` or, if it's more, as was
+//   billed in time and so needed no guess. It isn't what was accrued, since a final mark or a
+//   mistaken bill can lower an accrual, and neither is the owner's guess.
 fn months_since(edit tx: Tx, accountant: Accountant, first_month: YearMonth) -> List<OwnerMonth> {
   viewer = access.as_viewer(accountant)
-
-  // A price is rounded with `div`, which is exact. Postgres's `/` would round before `round` did.
+  (known, judged) = (cents_for("known.quantity"), cents_for("judged.quantity"))
   tx.all<OwnerMonth>("""
     select figure.owner_id, account.name, figure.month,
-      0.01 * sum(div(
-        200 * line.amount
-          * least(judged.billed, greatest(figure.received - earlier.billed, bills.billed_in_time))
-          + line.ordered,
-        2 * line.ordered)) as estimated,
+      0.01 * sum({known}) as estimated,
       sum(bills.amount) as invoiced,
-      0.01 * sum(div(200 * line.amount * judged.billed + line.ordered, 2 * line.ordered))
-        as billed_at_order_price
+      0.01 * sum({judged}) as billed_at_order_price
     from {billed_late(viewer, first_month)} bills
     join {access.figures(viewer)} on figure.line_id = bills.line_id and figure.month = bills.delivered_in
     join {access.lines(viewer)} on line.id = bills.line_id
     join {access.accounts(accountant)} on account.id = figure.owner_id
     cross join lateral (
-      select greatest(0, sum(invoice_item.billed)) as billed from {access.invoice_items(viewer)}
+      select greatest(0, sum(invoice_item.billed)) as quantity from {access.invoice_items(viewer)}
       where invoice_item.line_id = line.id
         and to_char(invoice_item.delivered_on, 'YYYY-MM') < figure.month) earlier
     cross join lateral (
-      select greatest(0, least(bills.billed, line.ordered - earlier.billed)) as billed) judged
+      select greatest(0, least(bills.billed, line.ordered - earlier.quantity)) as quantity) judged
+    cross join lateral (
+      select least(judged.quantity,
+        greatest(figure.received - earlier.quantity, bills.billed_in_time)) as quantity) known
     where line.method <> 'service'
     group by figure.owner_id, account.name, figure.month
     order by figure.owner_id, figure.month
