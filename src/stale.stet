@@ -7,7 +7,7 @@ import server/db { Page, Tx }
 import server/http
 import server/verbs { Verbs }
 import ./access { Accountant, Viewer }
-import ./accrual { Amount, Billing, Count }
+import ./accrual { Amount, Count, Line }
 import ./limits { Paging }
 import ./lines { Position }
 
@@ -42,43 +42,47 @@ data WaitingLine is Row {
   stale_quantity: Count,
 }
 
-// Returns the lines with some quantity that has waited since the closing of `cutoff`.
+// Returns the lines with some quantity that has waited since the closing of `cutoff`. For each:
+// - `dated` has its figures and its bills in one list, so that the bills are read once, and not
+//   once for each closing.
+// - `monthly` has each month's shortfall, which is the part of its `unbilled` that no bill for that
+//   month or an earlier one covers yet. A month with bills and no figure wasn't one of the line's
+//   closings, so it's then passed over. That's how the bills for open months play no part.
+// - `waited` has what has waited since each closing, which is the least shortfall from then on.
 //
-// A closing's shortfall is the part of its `unbilled` that no bill for its month or an earlier one
-// covers yet, so the bills for open months play no part. What has waited since a closing is the
-// least shortfall from then on. Nothing waited through a closing that left the line out.
+// Nothing waited through a closing that left the line out, so a month counts only if the line
+// `is_in_every_closing` from then on. It is if stepping a month ahead for each of its later figures
+// reaches its latest one.
 //
-// The figures and the bills go in one list, so that a line's bills are read once, and not once for
-// each closing. A month that has bills and no figure has a null `unbilled`.
+// `waiting` has a row for every line, with a null `stale_quantity` if nothing is old enough.
 fn waiting_since(viewer: Viewer, cutoff: YearMonth) -> sql.Rows<WaitingLine> {
   """
     select line.*, reference, vendor, waiting.since, waiting.open_quantity, waiting.stale_quantity
     from {lines.positions(viewer)} line
     join {access.orders(viewer)} on purchase_order.id = line.order_id
     cross join lateral (
+      with dated as (
+        select figure.month, figure.received, figure.unbilled, 0 as billed
+        from {access.figures(viewer)} where figure.line_id = line.id
+        union all
+        select to_char(invoice_item.delivered_on, 'YYYY-MM'), null, null, invoice_item.billed
+        from {access.invoice_items(viewer)} where invoice_item.line_id = line.id),
+      monthly as (
+        select dated.month, sum(dated.unbilled) is not null as has_figure,
+          least(sum(dated.unbilled),
+            sum(dated.received) - sum(sum(dated.billed)) over (order by dated.month)) as shortfall
+        from dated group by dated.month),
+      waited as (
+        select monthly.month, min(monthly.shortfall) over later as quantity,
+          to_date(monthly.month, 'YYYY-MM') + (count(*) over later - 1) * interval '1 month'
+            = to_date(max(monthly.month) over later, 'YYYY-MM') as is_in_every_closing
+        from monthly where monthly.has_figure
+        window later as (order by monthly.month desc))
       select min(waited.month) as since, max(waited.quantity) as open_quantity,
         min(waited.quantity) filter (where waited.month = {cutoff}) as stale_quantity
-      from (
-        select closing.month, min(closing.shortfall) over later as quantity,
-          to_date(closing.month, 'YYYY-MM') + (count(*) over later - 1) * interval '1 month'
-            = to_date(max(closing.month) over later, 'YYYY-MM') as is_in_every_closing
-        from (
-          select dated.month, sum(dated.unbilled) as unbilled,
-            least(sum(dated.unbilled),
-              sum(dated.received) - sum(sum(dated.billed)) over (order by dated.month)) as shortfall
-          from (
-            select figure.month, figure.received, figure.unbilled, 0 as billed
-            from {access.figures(viewer)} where figure.line_id = line.id
-            union all
-            select to_char(invoice_item.delivered_on, 'YYYY-MM'), null, null, invoice_item.billed
-            from {access.invoice_items(viewer)} where invoice_item.line_id = line.id) dated
-          group by dated.month) closing
-        where closing.unbilled is not null
-        window later as (order by closing.month desc)) waited
-      where waited.is_in_every_closing and waited.quantity > 0) waiting
+      from waited where waited.is_in_every_closing and waited.quantity > 0) waiting
     where line.accrual > 0 and not line.is_final and line.billed < line.ordered
-      and waiting.since is not null
-      and waiting.open_quantity is not null and waiting.stale_quantity is not null
+      and waiting.stale_quantity is not null
     """
 }
 
@@ -99,7 +103,14 @@ fn WaitingLine.view(self) -> StaleAccrual {
     description: @line.terms.description,
     owner_id: @line.owner_id,
     since: @since,
-    open_accrual: @line.terms.line().estimate(@open_quantity, Billing {}),
-    stale: @line.terms.line().estimate(@stale_quantity, Billing {}),
+    open_accrual: price_of(@line.terms.line(), @open_quantity),
+    stale: price_of(@line.terms.line(), @stale_quantity),
   }
+}
+
+fn price_of(line: Line, waiting: Count) -> Amount {
+  // No more waits than a closing left unbilled, which is part of what was ordered.
+  require waiting <= line.ordered
+
+  line.price_of(waiting)
 }
