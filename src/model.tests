@@ -252,16 +252,14 @@ fn Line.shortfall(self, closing: Closing) -> Int {
 }
 
 fn Line.waited_since(self, month: Int) -> Int {
-  shortfalls = @closings.filter(each => each.month >= month).map(each => @shortfall(each))
-  min(shortfalls.min() else 0, @last_closing().received - @billed(ever))
+  @closings.filter(each => each.month >= month).map(each => @shortfall(each)).min() else 0
 }
 
 // What has waited through `months` more closings is stale, unless the line is fully invoiced or has
-// no accrual. Apart from that, the bills for open months are ignored.
+// no accrual. Apart from that, the bills for open months are ignored, since no shortfall has them.
 pub fn Line.stale(self, months: Int) -> StaleAccrual? {
   if @is_done(ever) or @accrual(@last_closing()) == 0 { return none }
-  seen = Line { ..self, bills: @bills.filter(bill => bill.delivered <= @last_closing().month) }
-  since = (try @closings.first_where(each => seen.waited_since(each.month) > 0)).month
+  since = (try @closings.first_where(each => @waited_since(each.month) > 0)).month
   cutoff = @last_closing().month - months
   if since > cutoff { return none }
   StaleAccrual {
@@ -269,8 +267,8 @@ pub fn Line.stale(self, months: Int) -> StaleAccrual? {
     order_id: @order_id,
     owner_id: @owner_id,
     since: month_text(since),
-    open_accrual: Money.units(seen.open_accrual()),
-    stale: Money.units(@price(seen.waited_since(cutoff))),
+    open_accrual: Money.units(@price(@shortfall(@last_closing()))),
+    stale: Money.units(@price(@waited_since(cutoff))),
   }
 }
 
