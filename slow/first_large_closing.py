@@ -2,40 +2,15 @@
 """Closes a year of 5 lines, loads 100,000 more, and times the next two closings against those of
 fresh books. It does the same with 160,000. Postgres samples the tables by itself, so this waits for
 it, and takes about a quarter of an hour. Build the program first."""
-import json
 import os
-import subprocess
 import sys
-import tempfile
 import time
-import urllib.request
 
-ADMIN = "a token for this script alone"
-PORT = os.environ.get("PORT", "18441")
-TOP = os.path.dirname(os.path.dirname(os.path.abspath(__file__)))
+sys.path.insert(0, os.path.join(os.path.dirname(__file__), "..", "test"))
+from service import call, running_on_new_database
+
 TERM = {"starts_on": "2025-01-01", "ends_on": "2026-12-31"}
 LINE = {"method": "service", "description": "s", "amount": 7300, **TERM}
-
-
-def call(method, path, body=None):
-    request = urllib.request.Request(
-        f"http://127.0.0.1:{PORT}{path}",
-        method=method,
-        data=None if body is None else json.dumps(body).encode(),
-        headers={"authorization": f"Bearer {ADMIN}", "content-type": "application/json"},
-    )
-    with urllib.request.urlopen(request, timeout=660) as reply:
-        return json.load(reply)
-
-
-def wait_until_up():
-    for _ in range(600):
-        try:
-            urllib.request.urlopen(f"http://127.0.0.1:{PORT}/healthz", timeout=5).close()
-            return
-        except OSError:
-            time.sleep(0.1)
-    raise AssertionError("the server didn't start")
 
 
 def enter_order(reference, lines):
@@ -64,17 +39,8 @@ def time_closings(early_lines, orders):
 
 
 def on_new_database(early_lines, orders):
-    with tempfile.TemporaryDirectory() as work, open(f"{work}/server.log", "w") as log:
-        environment = {**os.environ, "ADMIN_TOKEN": ADMIN, "PORT": PORT, "DATA": f"{work}/data"}
-        environment.pop("DATABASE_URL", None)
-        command = [f"{TOP}/kit/bin/with-database", os.environ.get("PROGRAM", f"{TOP}/tmp/main")]
-        server = subprocess.Popen(command, cwd=work, env=environment, stdout=log, stderr=log)
-        try:
-            wait_until_up()
-            return list(time_closings(early_lines, orders))
-        finally:
-            server.terminate()
-            server.wait()
+    with running_on_new_database():
+        return list(time_closings(early_lines, orders))
 
 
 for orders in map(int, sys.argv[1:] or [100, 160]):

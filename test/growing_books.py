@@ -4,17 +4,14 @@ the same many lines into each. Their closings may read little more than those of
 
 It counts the database's pages, since a busy machine changes times. ORDERS is the number of
 1,000-line orders, and PASTS how many are drawn. With TIMED set, it compares the times too."""
-import json
 import os
 import random
 import shutil
-import subprocess
 import sys
 import time
-import urllib.request
 
-ADMIN = "a token for this script alone"
-ADDRESS = f"http://127.0.0.1:{os.environ['PORT']}"
+from service import call, close_next, running, sql
+
 ORDERS = int(os.environ.get("ORDERS", 9))
 PASTS = int(os.environ.get("PASTS", 4))
 CODING = [{"ledger_account": "6100", "cost_centre": "OPS", "percent": 100}]
@@ -23,36 +20,6 @@ KINDS = [
     ("quantity", {"method": "goods", "quantity": 100, "unit_price": 10, "coding": CODING}),
     ("percent", {"method": "milestone", "amount": 1000, "due_on": "2020-01-31"}),
 ]
-
-
-def call(method, path, body=None):
-    request = urllib.request.Request(
-        ADDRESS + path,
-        method=method,
-        data=None if body is None else json.dumps(body).encode(),
-        headers={"authorization": f"Bearer {ADMIN}", "content-type": "application/json"},
-    )
-    with urllib.request.urlopen(request, timeout=600) as reply:
-        return json.load(reply)
-
-
-def sql(statement):
-    command = ["psql", os.environ["DATABASE_URL"], "-Atc", statement]
-    return subprocess.run(command, check=True, capture_output=True, text=True).stdout
-
-
-def wait_until_up():
-    for _ in range(600):
-        try:
-            urllib.request.urlopen(f"{ADDRESS}/healthz", timeout=5).close()
-            return
-        except OSError:
-            time.sleep(0.1)
-    raise AssertionError("the server didn't start")
-
-
-def open_month():
-    return call("GET", "/books")["first_open_month"]
 
 
 def enter_order(reference, kind, size, is_billed):
@@ -68,7 +35,7 @@ def enter_order(reference, kind, size, is_billed):
 def pages_read():
     """A connection reports what it has read when it's next used, at most once a second."""
     time.sleep(1.1)
-    open_month()
+    call("GET", "/books")
     return int(sql("""
         select sum(heap_blks_hit + heap_blks_read + coalesce(idx_blks_hit + idx_blks_read, 0))
         from pg_statio_user_tables"""))
@@ -95,7 +62,7 @@ def grow_and_close(past):
     if past:
         enter_order("early", KINDS[past["kind"]], past["lines"], past["is_billed"])
         for closed in range(past["closings_before_sample"] + past["closings_after_sample"]):
-            call("POST", f"/months/{open_month()}/close")
+            close_next()
             if closed + 1 == past["closings_before_sample"]:
                 sql("analyze")
 
@@ -106,7 +73,7 @@ def grow_and_close(past):
 
     pages, began = pages_read(), time.monotonic()
     for _ in range(2):
-        assert call("POST", f"/months/{open_month()}/close")["lines"] >= 1000 * ORDERS
+        assert close_next()["lines"] >= 1000 * ORDERS
     seconds = time.monotonic() - began
     return pages_read() - pages, seconds
 
@@ -115,17 +82,10 @@ def on_empty_database(past):
     sql("drop schema public cascade; create schema public")
 
     # One connection keeps the plans that it made while the books were small.
-    environment = {**os.environ, "ADMIN_TOKEN": ADMIN, "SQL_POOL": "1"}
-    with open("server.log", "w") as log:
-        server = subprocess.Popen([os.environ["PROGRAM"]], env=environment, stdout=log, stderr=log)
-    try:
-        wait_until_up()
+    with running(SQL_POOL="1"):
         pages, seconds = grow_and_close(past)
-        print(f"{pages:10} pages {seconds:6.1f} s  {past or 'fresh books'}", flush=True)
-        return pages, seconds
-    finally:
-        server.terminate()
-        server.wait()
+    print(f"{pages:10} pages {seconds:6.1f} s  {past or 'fresh books'}", flush=True)
+    return pages, seconds
 
 
 if not shutil.which("psql"):

@@ -1,37 +1,10 @@
 #!/usr/bin/env python3
 """Bills 60 lines under 20 new pairs in each of 100 months, and then corrects them all at once.
 Working all of those out without a pause would pass the server's limit on a request's CPU time."""
-import json
-import os
-import subprocess
-import time
-import urllib.request
+from service import call, running
 
-ADMIN = "a token for this script alone"
-ADDRESS = f"http://127.0.0.1:{os.environ['PORT']}"
 LINES = 60
 MONTHS = [f"{2010 + n // 12}-{1 + n % 12:02}" for n in range(101)]
-
-
-def call(method, path, body=None):
-    request = urllib.request.Request(
-        ADDRESS + path,
-        method=method,
-        data=None if body is None else json.dumps(body).encode(),
-        headers={"authorization": f"Bearer {ADMIN}", "content-type": "application/json"},
-    )
-    with urllib.request.urlopen(request, timeout=600) as reply:
-        return json.load(reply)
-
-
-def wait_until_up():
-    for _ in range(600):
-        try:
-            urllib.request.urlopen(f"{ADDRESS}/healthz", timeout=5).close()
-            return
-        except OSError:
-            time.sleep(0.1)
-    raise AssertionError("the server didn't start")
 
 
 def recode(line_ids, account, is_correction):
@@ -60,12 +33,5 @@ def run():
     assert call("GET", f"/months/{MONTHS[-1]}/journal")["items"] == journal
 
 
-with open("server.log", "w") as log:
-    environment = {**os.environ, "ADMIN_TOKEN": ADMIN}
-    server = subprocess.Popen([os.environ["PROGRAM"]], env=environment, stdout=log, stderr=log)
-try:
-    wait_until_up()
+with running():
     run()
-finally:
-    server.terminate()
-    server.wait()

@@ -5,59 +5,16 @@ that they accept, races writes against closings, and checks that the books add u
 ORDERS is the number of 1,000-line orders. With STALE_STATISTICS set, it has Postgres sample the
 tables just before they grow, which needs psql."""
 import itertools
-import json
 import os
 import random
-import subprocess
-import time
-import urllib.error
-import urllib.request
 from concurrent.futures import ThreadPoolExecutor
 from decimal import Decimal
 
-ADMIN = "a token for this script alone"
-PORTS = [int(os.environ["PORT"]), int(os.environ["PORT"]) + 1]
+from service import call, close_next, running, slowest, sql
+
 ORDERS = int(os.environ.get("ORDERS", 3))
 LARGEST = 100_000_000_000
 MONTHS = ["2024-01", "2024-02", "2024-03", "2024-04", "2024-05"]
-slowest = {}
-
-
-def call(method, path, body=None, token=ADMIN, copy=0, refusal=None):
-    request = urllib.request.Request(
-        f"http://127.0.0.1:{PORTS[copy]}{path}",
-        method=method,
-        data=None if body is None else json.dumps(body, ensure_ascii=False).encode(),
-        headers={"authorization": f"Bearer {token}", "content-type": "application/json"},
-    )
-    began = time.monotonic()
-    try:
-        with urllib.request.urlopen(request, timeout=600) as reply:
-            text = reply.read().decode()
-            answer = text if path.endswith(".csv") else json.loads(text, parse_float=Decimal)
-    except urllib.error.HTTPError as error:
-        if error.code == refusal:
-            return json.loads(error.read())
-        raise AssertionError(f"{method} {path}: {error.code} {error.read()}") from None
-    route = method + " " + "".join(c for c in path if not c.isdigit())
-    slowest[route] = max(slowest.get(route, 0), time.monotonic() - began)
-    return answer
-
-
-def start(port):
-    environment = {**os.environ, "PORT": str(port), "ADMIN_TOKEN": ADMIN}
-    log = open(f"server-{port}.log", "w")
-    return subprocess.Popen([os.environ["PROGRAM"]], env=environment, stdout=log, stderr=log)
-
-
-def wait_until_up(port):
-    for _ in range(600):
-        try:
-            urllib.request.urlopen(f"http://127.0.0.1:{port}/healthz", timeout=5).close()
-            return
-        except OSError:
-            time.sleep(0.1)
-    raise AssertionError("the server didn't start")
 
 
 def enter_order(number, owner_id):
@@ -74,8 +31,7 @@ def bill(number, line_ids, quantity, amount, copy=0):
 
 def sample_tables():
     if os.environ.get("STALE_STATISTICS"):
-        statement = "analyze purchase_order, line, confirmation, invoice_item, figure, coding, posting"
-        subprocess.run(["psql", os.environ["DATABASE_URL"], "-qc", statement], check=True)
+        sql("analyze purchase_order, line, confirmation, invoice_item, figure, coding, posting")
 
 
 def run_many_lines(owner_id, owner):
@@ -174,7 +130,7 @@ def run_races(owner_id, owner):
         for turn in range(12):
             writes = [pool.submit(write, 40 * turn + n) for n in range(40)]
             writes[turn].result()
-            call("POST", f"/months/{call('GET', '/books')['first_open_month']}/close", copy=turn % 2)
+            close_next(copy=turn % 2)
             for each in writes:
                 each.result()
 
@@ -189,10 +145,6 @@ def run_races(owner_id, owner):
             expense += figure["expense"]
             assert figure["closing"]["received"] == confirmed[-1], figure
             assert expense - figure["closing"]["accrual"] == 110 * sum(map(counts, items)), figure
-
-
-def close_next():
-    return call("POST", f"/months/{call('GET', '/books')['first_open_month']}/close")
 
 
 def run_busy_line_stale(line_id, owner):
@@ -293,10 +245,7 @@ def run_fixes(busy_line_id):
     assert bill("after the fix", [busy_line_id], 1, 1)["vendor"] == vendor
 
 
-servers = [start(port) for port in PORTS]
-try:
-    for port in PORTS:
-        wait_until_up(port)
+def run():
     owner_id = call("POST", "/accounts", {"name": "ann", "role": "owner"})["id"]
     owner = call("POST", f"/accounts/{owner_id}/token")["token"]
     run_many_lines(owner_id, owner)
@@ -306,9 +255,11 @@ try:
     run_many_milestones(owner_id)
     run_split_lines(owner_id)
     run_fixes(busy_line_id)
+
+
+try:
+    with running(copies=2):
+        run()
 finally:
-    for server in servers:
-        server.terminate()
-        server.wait()
     for route, seconds in slowest.items():
         print(f"{seconds:6.2f} s  {route}")
