@@ -3,7 +3,13 @@
 the same many lines into each. Their closings may read little more than those of fresh books do.
 
 It counts the database's pages, since a busy machine changes times. ORDERS is the number of
-1,000-line orders, and PASTS how many are drawn. With TIMED set, it compares the times too."""
+1,000-line orders, and PASTS how many are drawn.
+
+Postgres samples 30,000 rows of a larger table at random, and that can't be seeded. Some of a closing's
+checks have plans of nearly equal cost, so the sample decides between them, and each choice can add a
+few pages for every line. With 40 orders, one past has read from 3.4 to 4.3 million pages that way. So
+the close comparison has Postgres sample every row, which gives the same count in each run. With TIMED
+set, it then runs each past again with Postgres's own samples, and compares the times too."""
 import os
 import random
 import shutil
@@ -14,6 +20,7 @@ from service import call, close_next, running, sql
 
 ORDERS = int(os.environ.get("ORDERS", 9))
 PASTS = int(os.environ.get("PASTS", 4))
+POSTGRES_TARGET = 100  # Its default for default_statistics_target.
 CODING = [{"ledger_account": "6100", "cost_centre": "OPS", "percent": 100}]
 KINDS = [
     ("days", {"method": "service", "amount": 7300, "starts_on": "2020-01-01", "ends_on": "2029-12-31"}),
@@ -88,13 +95,25 @@ def on_empty_database(past):
     return pages, seconds
 
 
+def compare_pasts(statistics_target, most_pages, most_seconds=None):
+    """A sample has 300 rows for each of `statistics_target`. The limits are multiples of fresh books'."""
+    database = sql("select quote_ident(current_database())").strip()
+    sql(f"alter database {database} set default_statistics_target = {statistics_target}")
+    print(f"With samples of up to {300 * statistics_target} rows:", flush=True)
+    fresh_pages, fresh_seconds = on_empty_database(None)
+    for pages, seconds in [on_empty_database(draw_past(seed)) for seed in range(PASTS)]:
+        assert pages < most_pages * fresh_pages, f"{pages} pages, and {fresh_pages} in fresh books"
+        assert not most_seconds or seconds < most_seconds * fresh_seconds, seconds
+
+
 if not shutil.which("psql"):
     with open(os.environ["SKIP_FILE"], "w") as reason:
         reason.write("it needs psql")
     sys.exit(0)
 
 assert not sql("select relname from pg_stat_user_tables"), "this erases its database, so give it a new one"
-fresh_pages, fresh_seconds = on_empty_database(None)
-for pages, seconds in [on_empty_database(draw_past(seed)) for seed in range(PASTS)]:
-    assert pages < 1.2 * fresh_pages, f"{pages} pages, and {fresh_pages} in fresh books"
-    assert seconds < 1.5 * fresh_seconds or not os.environ.get("TIMED"), seconds
+
+# The largest table ends with little more than 2,000 rows for each order.
+compare_pasts(max(POSTGRES_TARGET, 10 * ORDERS), most_pages=1.2)
+if os.environ.get("TIMED"):
+    compare_pasts(POSTGRES_TARGET, most_pages=1.5, most_seconds=1.5)
