@@ -1,6 +1,6 @@
 // A service that accrues the cost of purchases at each month's end. Any number of copies can share
-// the database. database.stet has the tables, and access.stet says who may do what. NOTES.md lists
-// the rules that must always hold.
+// the database. database/ has the tables and their rules, and access.stet says who may do what.
+// NOTES.md lists the rules that must always hold.
 
 import cores
 import keys
